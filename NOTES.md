@@ -1,0 +1,18 @@
+# Notes
+
+## Open questions about the spec
+The spec is a brief, so each of these is a decision that the owner should confirm.
+
+1. **Does a shortfall in one group block overrides everywhere?** "Any group" is taken to mean any group that the device belongs to. A fault in the galley doesn't stop work on the wellheads.
+2. **What is "quickly"?** The control room says, with `reapply_window`, which has no default. The gap counts toward the age.
+3. **What is "valid substitute cover"?** A patrol of that group which has kept to its rounds, and is booked until the override expires. The control room says which groups accept patrols, and how many devices must work even with one.
+4. **What if a refused override was applied anyway?** The log is taken as requests, so its device counts as working. The refusal stays on the register, and `check` points to it. If the device really is out, log a fault.
+5. **Who holds which authority?** Each entry states its signer's role, and is believed. There's no list of people.
+
+## Rules that must always hold
+1. No override is granted or extended if that leaves one of the device's groups below its minimum without valid cover.
+2. Removing an override and quickly reapplying it never resets its age, and nor does anything else.
+3. An override stays on the register, expired or not, until its removal is recorded.
+4. Nobody signs for an override that's older than their authority allows, and one that outgrows its signature is shown as overdue.
+5. A fault is never turned away, and its device counts as out until it's repaired.
+6. When the register says that one more override is permissible, it would be granted, and when it says not, it wouldn't.
