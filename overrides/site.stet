@@ -1,0 +1,122 @@
+// The rules that the control room supplies: protection groups, and who may sign for an override as
+// it ages.
+
+// A name or a remark. It's one printable line, so that it can't forge a line of the register.
+pub type Label = Text where is_label(it), "must be one line of text, with no space at either end"
+
+fn is_label(text: Str) -> Bool {
+  not text.is_empty() and text.trim() == text and not text.chars.any(c => c.is_unsafe_to_print())
+}
+
+// Devices that protect an area together. A device may be in several groups.
+pub data Group {
+  name: Label,
+  area: Label,
+  devices: Set<Label>,
+  minimum: Size,
+  patrol: PatrolTerms? = none,  // With none, a patrol can't stand in for this group's devices.
+}
+
+pub data PatrolTerms {
+  minimum: Size,  // the devices that must work even while there's a patrol
+  round_every: Duration,
+}
+
+// A role that may sign for an override until it's `up_to` old, or at any age if that's none.
+pub data Authority { role: Label, up_to: Duration? = none }
+
+pub fn Authority.may_sign(self, age: Duration) -> Bool {
+  if @up_to is some(limit) { age < limit } else { true }
+}
+
+pub fn Authority.outranks(self, other: Authority) -> Bool {
+  limit = other.up_to else return false
+  @may_sign(limit)
+}
+
+pub type Site {
+  pub readonly groups: List<Group>,
+  pub readonly authorities: List<Authority>,  // from the most junior to the most senior
+  pub readonly reapply_window: Duration,
+  pub readonly devices: Set<Label>,  // those of all the groups
+}
+  // However old an override gets, there's someone to escalate it to.
+  claim @authorities.any(authority => authority.up_to is none)
+  claim @reapply_window > 0s
+
+pub type SiteError =
+  | repeated_group(Label)
+  | minimum_above_size(Label)
+  | patrol_minimum_too_high(Label)
+  | repeated_role(Label)
+  | roles_out_of_order(Label)
+  | no_top_authority
+  | not_positive(Text)
+
+pub SiteError is Shown {
+  fn text(self) -> Text {
+    match self {
+      :repeated_group(name) => "there are two groups named {name}"
+      :minimum_above_size(name) => "the minimum of {name} is more than its number of devices"
+      :patrol_minimum_too_high(name) => "the patrol minimum of {name} must be below its minimum"
+      :repeated_role(role) => "the role {role} is listed twice"
+      :roles_out_of_order(role) => "{role} is listed after a more senior role"
+      :no_top_authority => "one role must have no up_to, to sign for the oldest overrides"
+      :not_positive(what) => "{what} must be more than zero"
+    }
+  }
+}
+
+// An override that's reapplied within `reapply_window` of its removal keeps its age.
+pub fn Site.new(
+  take groups: List<Group>,
+  take authorities: List<Authority>,
+  reapply_window: Duration,
+) -> Site fails SiteError {
+  check_groups(groups)
+  check_authorities(authorities)
+  if not authorities.any(authority => authority.up_to is none) { fail :no_top_authority }
+  if reapply_window <= 0s { fail :not_positive("reapply_window") }
+
+  var devices = Set<Label>()
+  for group in groups { devices.add_all(group.devices) }
+  Site { groups, authorities, reapply_window, devices }
+}
+
+fn check_groups(groups: [Group]) fails SiteError {
+  var names = Set<Label>()
+  for group in groups {
+    if not names.add(group.name) { fail :repeated_group(group.name) }
+    if group.minimum > group.devices.size { fail :minimum_above_size(group.name) }
+    if group.patrol is some(terms) {
+      if terms.minimum >= group.minimum { fail :patrol_minimum_too_high(group.name) }
+      if terms.round_every <= 0s { fail :not_positive("round_every of {group.name}") }
+    }
+  }
+}
+
+fn check_authorities(authorities: [Authority]) fails SiteError {
+  for index, authority in authorities {
+    earlier = authorities[..index]
+    role = authority.role
+    if earlier.any(other => other.role == role) { fail :repeated_role(role) }
+    if earlier.any(other => other.outranks(authority)) { fail :roles_out_of_order(role) }
+    if not authority.may_sign(0s) { fail :not_positive("up_to of {role}") }
+  }
+}
+
+pub fn Site.group(self, name: Str) -> read Group? {
+  @groups.first_where(group => group.name == name)
+}
+
+pub fn Site.authority(self, role: Str) -> read Authority? {
+  @authorities.first_where(authority => authority.role == role)
+}
+
+// Returns the most junior authority that may sign for an override of this age.
+pub fn Site.authority_needed(self, age: Duration) -> read Authority {
+  claim @authorities.has(result) and result.may_sign(age)
+
+  @authorities.first_where(authority => authority.may_sign(age))
+    else panic("a site has an authority with no limit")
+}

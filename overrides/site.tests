@@ -1,0 +1,50 @@
+import ./fixtures { group, ladder, platform }
+
+test "the authority that's needed rises at each limit" {
+  site = platform()
+  expect site.authority_needed(0s).role == "operator"
+  expect site.authority_needed(12h - 1us).role == "operator"
+  expect site.authority_needed(12h).role == "supervisor"
+  expect site.authority_needed(72h).role == "manager"
+  expect site.authority_needed(1_000_000h).role == "manager"
+}
+
+test "a site knows each device once" { expect platform().devices.size == 6 }
+
+test "groups that make no sense are rejected" {
+  gas = group("gas", ["G1", "G2"], 2)
+  expect Site.new([gas, gas], ladder(), 4h) fails :repeated_group("gas")
+  expect Site.new([Group { ..gas, minimum: 3 }], ladder(), 4h) fails :minimum_above_size("gas")
+
+  useless = Group { ..gas, patrol: PatrolTerms { minimum: 2, round_every: 1h } }
+  expect Site.new([useless], ladder(), 4h) fails :patrol_minimum_too_high("gas")
+
+  restless = Group { ..gas, patrol: PatrolTerms { minimum: 1, round_every: 0s } }
+  expect Site.new([restless], ladder(), 4h) fails :not_positive("round_every of gas")
+}
+
+test "authorities that make no sense are rejected" {
+  junior = Authority { role: "junior", up_to: 1h }
+  senior = Authority { role: "senior" }
+  expect Site.new([], [], 4h) fails :no_top_authority
+  expect Site.new([], [junior], 4h) fails :no_top_authority
+  expect Site.new([], [junior, junior, senior], 4h) fails :repeated_role("junior")
+  expect Site.new([], [senior, junior], 4h) fails :roles_out_of_order("junior")
+  expect Site.new([], [Authority { ..junior, up_to: 0s }, senior], 4h) fails :not_positive(
+    "up_to of junior"
+  )
+}
+
+test "two roles may have the same limit" {
+  site = Site.new([], [Authority { role: "manager" }, Authority { role: "deputy" }], 4h)
+  expect site.authority_needed(1h).role == "manager"
+}
+
+test "the rule about reapplying can't be turned off" {
+  expect Site.new([], ladder(), each(0s, -1h)) fails :not_positive("reapply_window")
+}
+
+test "a label is one printable line" {
+  expect is_label("Bjørn's deck")
+  expect not is_label(each("", " ", "G1 ", "G1\nG2", "G1\tG2"))
+}
