@@ -1,4 +1,6 @@
 // A small platform that the library's tests share.
+import ./entries { Entry, Event, FaultReport, OnDevice, Request }
+import ./register { Register }
 import ./site { Authority, Group, Label, PatrolTerms, Site }
 
 pub fn group(
@@ -27,4 +29,34 @@ pub fn platform() -> Site {
   ]
 
   Site.new(groups, ladder(), 4h)
+}
+
+// Times are given as how long after the log began.
+pub fn at(elapsed: Duration) -> Moment { Moment.epoch() + elapsed }
+
+pub fn entry(elapsed: Duration, take event: Event, by: Label = "Ann") -> Entry {
+  Entry { at: at(elapsed), by, event }
+}
+
+pub fn override(elapsed: Duration, device: Label, until: Duration) -> Entry {
+  entry(elapsed, :override(Request { device, until: at(until), reason: "service" }))
+}
+
+pub fn remove(elapsed: Duration, device: Label) -> Entry {
+  entry(elapsed, :remove(OnDevice { device }))
+}
+
+pub fn fault(elapsed: Duration, device: Label) -> Entry {
+  entry(elapsed, :fault(FaultReport { device, reason: "drift" }))
+}
+
+pub fn repair(elapsed: Duration, device: Label) -> Entry {
+  entry(elapsed, :repair(OnDevice { device }))
+}
+
+// Returns the platform's register after entries that all have to be accepted.
+pub fn after(entries: [Entry]) -> Register {
+  var register = Register.new(platform())
+  for logged in entries { expect register.record(logged) is none }
+  register
 }

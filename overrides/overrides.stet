@@ -2,6 +2,8 @@
 
 pub module
 
+import ./entries
+import ./register
 import ./site
 
 pub type Label = site.Label
@@ -10,3 +12,17 @@ pub type Group = site.Group
 pub type PatrolTerms = site.PatrolTerms
 pub type Authority = site.Authority
 pub type SiteError = site.SiteError
+
+pub type Entry = entries.Entry
+pub type Event = entries.Event
+pub type Request = entries.Request
+pub type FaultReport = entries.FaultReport
+pub type OnDevice = entries.OnDevice
+pub type Refusal = entries.Refusal
+pub type Shortfall = entries.Shortfall
+pub type Mistake = entries.Mistake
+
+pub type Register = register.Register
+pub type Override = register.Override
+pub type Fault = register.Fault
+pub type Refused = register.Refused

@@ -1,0 +1,24 @@
+// What the control room logs, and the answers that an entry can get.
+import ./site { Label }
+
+pub data Entry { at: Moment, by: Label, event: Event }
+
+pub type Event = override(Request) | remove(OnDevice) | fault(FaultReport) | repair(OnDevice)
+
+pub data Request { device: Label, until: Moment, reason: Label }
+pub data FaultReport { device: Label, reason: Label }
+pub data OnDevice { device: Label }
+
+// Why the rules turn an entry down.
+pub type Refusal =
+  | already_overridden
+  | not_overridden
+  | not_faulty
+  | ends_too_soon
+  | below_minimum(Shortfall)
+
+pub data Shortfall { group: Label, working: Size, minimum: Size }
+
+// An entry that can't be judged at all. It's a failure and not a refusal, since carrying on past a
+// fault with a misspelled device would overstate the protection.
+pub type Mistake = unknown_device(Text) | out_of_order

@@ -1,0 +1,57 @@
+import ./fixtures { after, at, fault, override, remove, repair }
+
+fn short(group: Label, working: Size, minimum: Size) -> Refusal {
+  :below_minimum(Shortfall { group, working, minimum })
+}
+
+test "a group can go down to its minimum and no further" {
+  var register = after([override(0h, "G1", 8h)])
+  expect register.record(override(1h, "G2", 8h)) == short("gas", 1, 2)
+  expect register.overrides.keys() == ["G1"]
+  expect register.refused.map(refused => refused.entry) == [override(1h, "G2", 8h)]
+}
+
+test "every group of the device has to spare it" {
+  expect after([override(0h, "G4", 8h)]).check(override(1h, "G3", 8h)) == short("intake", 0, 1)
+  expect after([override(0h, "G1", 8h)]).check(override(1h, "G3", 8h)) == short("gas", 1, 2)
+}
+
+test "an expired override keeps its device out until it's removed" {
+  var register = after([override(0h, "F1", 1h)])
+  expect register.check(override(900h, "F2", 901h)) == short("fire", 0, 1)
+  expect register.check(override(900h, "F1", 901h)) == :already_overridden
+  expect register.record(remove(900h, "F1")) is none
+  expect register.check(override(900h, "F2", 901h)) is none
+}
+
+test "faults are recorded even below the minimum, and block only their own groups" {
+  register = after([fault(0h, "F1"), fault(1h, "F2")])
+  expect register.check(override(2h, "F1", 8h)) == short("fire", 0, 1)
+  expect register.check(override(2h, "G1", 8h)) is none
+}
+
+test "a device that's faulty and overridden is out once, and until both are cleared" {
+  both = [fault(0h, "F1"), override(1h, "F1", 8h)]
+  expect not after(both + [repair(2h, "F1")]).is_working("F1")
+  expect not after(both + [remove(2h, "F1")]).is_working("F1")
+  expect after(both + [remove(2h, "F1"), repair(2h, "F1")]).is_working("F1")
+}
+
+test "a fault that's reported again keeps its first time" {
+  expect after([fault(1h, "F1"), fault(2h, "F1")]).faults["F1"].since == at(1h)
+}
+
+test "entries that don't fit the register are refused" {
+  register = after([])
+  expect register.check(remove(1h, "G1")) == :not_overridden
+  expect register.check(repair(1h, "G1")) == :not_faulty
+  expect register.check(override(1h, "G1", each(0h, 1h))) == :ends_too_soon
+}
+
+test "a mistake fails, and changes nothing" {
+  before = after([fault(2h, "F1")])
+  var register = copy before
+  expect register.record(fault(3h, "f2")) fails :unknown_device("f2")
+  expect register.record(fault(1h, "F2")) fails :out_of_order
+  expect register == before
+}
