@@ -3,11 +3,22 @@ import ./site { Label }
 
 pub data Entry { at: Moment, by: Label, event: Event }
 
-pub type Event = override(Request) | remove(OnDevice) | fault(FaultReport) | repair(OnDevice)
+pub type Event =
+  | override(Request)
+  | remove(OnDevice)
+  | fault(FaultReport)
+  | repair(OnDevice)
+  | patrol(Booking)
+  | round(OnGroup)
+  | end_patrol(OnGroup)
 
 pub data Request { device: Label, until: Moment, reason: Label }
 pub data FaultReport { device: Label, reason: Label }
 pub data OnDevice { device: Label }
+
+// The person who makes a patrol's entries is the one who walks it.
+pub data Booking { group: Label, until: Moment }
+pub data OnGroup { group: Label }
 
 // Why the rules turn an entry down.
 pub type Refusal =
@@ -16,9 +27,13 @@ pub type Refusal =
   | not_faulty
   | ends_too_soon
   | below_minimum(Shortfall)
+  | below_patrol_minimum(Shortfall)
+  | cover_ends_first(Booking)
+  | patrols_not_accepted
+  | no_such_patrol
 
 pub data Shortfall { group: Label, working: Size, minimum: Size }
 
 // An entry that can't be judged at all. It's a failure and not a refusal, since carrying on past a
 // fault with a misspelled device would overstate the protection.
-pub type Mistake = unknown_device(Text) | out_of_order
+pub type Mistake = unknown_device(Text) | unknown_group(Text) | out_of_order

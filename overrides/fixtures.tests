@@ -1,5 +1,5 @@
 // A small platform that the library's tests share.
-import ./entries { Entry, Event, FaultReport, OnDevice, Request }
+import ./entries { Booking, Entry, Event, FaultReport, OnDevice, OnGroup, Request }
 import ./register { Register }
 import ./site { Authority, Group, Label, PatrolTerms, Site }
 
@@ -52,6 +52,23 @@ pub fn fault(elapsed: Duration, device: Label) -> Entry {
 
 pub fn repair(elapsed: Duration, device: Label) -> Entry {
   entry(elapsed, :repair(OnDevice { device }))
+}
+
+pub fn patrol(
+  elapsed: Duration,
+  until: Duration,
+  by: Label = "Pat",
+  group_name: Label = "gas",
+) -> Entry {
+  entry(elapsed, :patrol(Booking { group: group_name, until: at(until) }), by)
+}
+
+pub fn round(elapsed: Duration, by: Label = "Pat") -> Entry {
+  entry(elapsed, :round(OnGroup { group: "gas" }), by)
+}
+
+pub fn end_patrol(elapsed: Duration, by: Label = "Pat") -> Entry {
+  entry(elapsed, :end_patrol(OnGroup { group: "gas" }), by)
 }
 
 // Returns the platform's register after entries that all have to be accepted.

@@ -3,6 +3,7 @@
 pub module
 
 import ./entries
+import ./patrols
 import ./register
 import ./site
 
@@ -21,8 +22,12 @@ pub type OnDevice = entries.OnDevice
 pub type Refusal = entries.Refusal
 pub type Shortfall = entries.Shortfall
 pub type Mistake = entries.Mistake
+pub type Booking = entries.Booking
+pub type OnGroup = entries.OnGroup
 
 pub type Register = register.Register
 pub type Override = register.Override
 pub type Fault = register.Fault
 pub type Refused = register.Refused
+
+pub type Patrol = patrols.Patrol

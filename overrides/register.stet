@@ -1,5 +1,6 @@
 // The state of a platform's overrides, and the rules for changing it.
-import ./entries { Entry, Event, Mistake, Refusal, Request, Shortfall }
+import ./entries { Booking, Entry, Event, Mistake, Refusal, Request, Shortfall }
+import ./patrols { Patrol, cover_until }
 import ./site { Group, Label, Site }
 
 pub data Override {
@@ -16,6 +17,7 @@ pub type Register {
   pub readonly latest: Moment? = none,  // the time of the last entry
   pub readonly overrides: Map<Label, Override> = Map(),
   pub readonly faults: Map<Label, Fault> = Map(),
+  pub readonly patrols: List<Patrol> = [],
   pub readonly refused: List<Refused> = [],
 }
 
@@ -50,6 +52,15 @@ pub fn Register.check(self, entry: Entry) -> Refusal? fails Mistake {
       @check_device(repair.device)
       if @faults.has(repair.device) { none } else { :not_faulty }
     }
+    :patrol(booking) => {
+      if @known_group(booking.group).patrol is none { return :patrols_not_accepted }
+      if booking.until > entry.at { none } else { :ends_too_soon }
+    }
+    :round(on) | :end_patrol(on) => {
+      group = @known_group(on.group)
+      is_booked = @patrols.any(patrol => patrol.is_booked(group.name, entry.by, entry.at))
+      if is_booked { none } else { :no_such_patrol }
+    }
   }
 }
 
@@ -61,23 +72,44 @@ fn Register.check_device(self, device: Label) fails Mistake {
   if not @site.devices.has(device) { fail :unknown_device(device) }
 }
 
+fn Register.known_group(self, name: Label) -> read Group fails Mistake {
+  @site.group(name) else fail :unknown_group(name)
+}
+
 fn Register.override_refusal(self, request: Request, now: Moment) -> Refusal? {
   if @overrides.has(request.device) { return :already_overridden }
   if request.until <= now { return :ends_too_soon }
-  @protection_refusal(request.device)
+  @protection_refusal(request.device, now, request.until)
 }
 
-// Says why the device can't be spared, if it can't.
-fn Register.protection_refusal(self, device: Label) -> Refusal? {
+// Says why the device can't be spared from now until then, if it can't.
+fn Register.protection_refusal(self, device: Label, now: Moment, until: Moment) -> Refusal? {
   for group in @site.groups {
     if not group.devices.has(device) { continue }
-    working = group.devices.count(other => other != device and @is_working(other))
-    if working < group.minimum {
-      return :below_minimum(Shortfall { group: group.name, working, minimum: group.minimum })
-    }
+    if @group_refusal(group, device, now, until) is some(refusal) { return refusal }
   }
 
   none
+}
+
+// Devices that are out are taken to stay out, since only a removal or a repair brings one back.
+fn Register.group_refusal(
+  self,
+  group: Group,
+  device: Label,
+  now: Moment,
+  until: Moment,
+) -> Refusal? {
+  working = @working_without(group, device)
+  if working >= group.minimum { return none }
+  if group.patrol is some(terms) and working < terms.minimum {
+    return :below_patrol_minimum(Shortfall { group: group.name, working, minimum: terms.minimum })
+  }
+
+  cover_ends = cover_until(@patrols, group, now)
+    else return :below_minimum(Shortfall { group: group.name, working, minimum: group.minimum })
+  if cover_ends >= until { return none }
+  :cover_ends_first(Booking { group: group.name, until: cover_ends })
 }
 
 fn Register.apply(edit self, entry: Entry) {
@@ -94,7 +126,25 @@ fn Register.apply(edit self, entry: Entry) {
       @faults[report.device] = Fault { since, reason: report.reason }
     }
     :repair(repair) => @faults.swap_remove(repair.device)
+    :patrol(booking) => {
+      @end_patrol(booking.group, entry.by, now)
+      @patrols.push(Patrol {
+        group: booking.group,
+        by: entry.by,
+        until: booking.until,
+        last_round: now,
+      })
+    }
+    :round(on) => for edit patrol in @patrols {
+      if patrol.is_booked(on.group, entry.by, now) { patrol.last_round = now }
+    }
+    :end_patrol(on) => @end_patrol(on.group, entry.by, now)
   }
+}
+
+// This also forgets the patrols whose bookings have run out.
+fn Register.end_patrol(edit self, group: Str, by: Str, now: Moment) {
+  @patrols.retain(patrol => now < patrol.until and not patrol.is_booked(group, by, now))
 }
 
 // An override that has expired is still on the device, so the time doesn't come into this.
@@ -104,4 +154,8 @@ pub fn Register.is_working(self, device: Str) -> Bool {
 
 pub fn Register.working(self, group: Group) -> Size {
   group.devices.count(device => @is_working(device))
+}
+
+fn Register.working_without(self, group: Group, spared: Label) -> Size {
+  group.devices.count(device => device != spared and @is_working(device))
 }

@@ -1,0 +1,24 @@
+// People who stand in for a group's devices, and when that counts as cover.
+import ./site { Group, Label }
+
+pub data Patrol {
+  group: Label,
+  by: Label,
+  until: Moment,  // the end of its booking
+  last_round: Moment,
+}
+
+pub fn Patrol.is_booked(self, group: Str, by: Str, now: Moment) -> Bool {
+  @group == group and @by == by and now < @until
+}
+
+// A patrol is cover for its group while it's booked and keeps to its rounds.
+pub fn Patrol.covers(self, group: Group, now: Moment) -> Bool {
+  terms = group.patrol else return false
+  @group == group.name and now < @until and now - @last_round <= terms.round_every
+}
+
+// Returns when the last of the patrols that cover the group ends, or none if none does.
+pub fn cover_until(patrols: [Patrol], group: Group, now: Moment) -> Moment? {
+  patrols.filter(patrol => patrol.covers(group, now)).max_by(patrol => patrol.until)?.until
+}

@@ -1,0 +1,58 @@
+import ./entries { Booking, Entry, Refusal, Shortfall }
+import ./fixtures { after, at, end_patrol, fault, override, patrol, round }
+
+// Asks for G2 while G1 is faulty, which the gas group can spare only with cover.
+fn ask(entries: [Entry], elapsed: Duration, until: Duration) -> Refusal? {
+  after([fault(0h, "G1")] + entries).check(override(elapsed, "G2", until))
+}
+
+fn uncovered() -> Refusal {
+  :below_minimum(Shortfall { group: "gas", working: 1, minimum: 2 })
+}
+
+test "a patrol has to be booked until the override expires" {
+  expect ask([patrol(0h, 8h)], 0h, 8h) is none
+  expect ask([patrol(0h, 8h)], 0h, 8h + 1us)
+    == :cover_ends_first(Booking { group: "gas", until: at(8h) })
+}
+
+test "a patrol isn't cover while its round is late" {
+  expect ask([patrol(0h, 8h)], 1h, 8h) is none
+  expect ask([patrol(0h, 8h)], 1h + 1us, 8h) == uncovered()
+  expect ask([patrol(0h, 8h), round(3h)], 4h, 8h) is none
+}
+
+test "a patrol isn't cover once it has ended" {
+  expect ask([patrol(0h, 30m)], 30m, 8h) == uncovered()
+  expect ask([patrol(0h, 8h), end_patrol(1m)], 1m, 8h) == uncovered()
+}
+
+test "each person's patrol stands by itself" {
+  both = [patrol(0h, 8h), patrol(0h, 4h, "Sam")]
+  expect ask(both, 0h, 8h) is none
+  expect ask(both + [end_patrol(0h, "Sam")], 0h, 8h) is none
+  expect ask(both + [round(2h, "Sam")], 2h, 8h) is :cover_ends_first(_)
+}
+
+test "a new booking replaces that person's old one" {
+  expect ask([patrol(0h, 8h), patrol(0h, 2h)], 0h, 8h) is :cover_ends_first(_)
+}
+
+test "a patrol can't stand in for more than its terms allow" {
+  expect ask([fault(0h, "G3"), patrol(0h, 8h)], 0h, 8h)
+    == :below_patrol_minimum(Shortfall { group: "gas", working: 0, minimum: 1 })
+}
+
+test "a patrol covers only its own group" {
+  register = after([fault(0h, "G4"), patrol(0h, 8h)])
+  expect register.check(override(0h, "G3", 8h))
+    == :below_minimum(Shortfall { group: "intake", working: 0, minimum: 1 })
+}
+
+test "patrol entries that don't fit are turned down" {
+  register = after([patrol(0h, 2h)])
+  expect register.check(patrol(1h, 8h, group_name: "fire")) == :patrols_not_accepted
+  expect register.check(patrol(1h, 1h)) == :ends_too_soon
+  expect register.check(each(round(2h), round(1h, "Sam"), end_patrol(1h, "Sam"))) == :no_such_patrol
+  expect register.check(patrol(1h, 8h, group_name: "smoke")) fails :unknown_group("smoke")
+}
