@@ -7,6 +7,8 @@ import ./patrols
 import ./register
 import ./site
 
+pub type Removal = register.Removal
+
 pub type Label = site.Label
 pub type Site = site.Site
 pub type Group = site.Group

@@ -4,10 +4,15 @@ import ./patrols { Patrol, cover_until }
 import ./site { Group, Label, Site }
 
 pub data Override {
-  since: Moment,
+  since: Moment,  // when it was first applied, before any quick removals
   until: Moment,  // when it expires
   reason: Label,
 }
+
+pub fn Override.age(self, now: Moment) -> Duration { now - @since }
+
+// The last removal of an override from a device, and the `since` that the override had.
+pub data Removal { at: Moment, since: Moment }
 
 pub data Fault { since: Moment, reason: Label }
 pub data Refused { entry: Entry, refusal: Refusal }
@@ -16,6 +21,7 @@ pub type Register {
   pub readonly site: Site,
   pub readonly latest: Moment? = none,  // the time of the last entry
   pub readonly overrides: Map<Label, Override> = Map(),
+  pub readonly removals: Map<Label, Removal> = Map(),
   pub readonly faults: Map<Label, Fault> = Map(),
   pub readonly patrols: List<Patrol> = [],
   pub readonly refused: List<Refused> = [],
@@ -116,11 +122,14 @@ fn Register.apply(edit self, entry: Entry) {
   now = entry.at
   match entry.event {
     :override(request) => @overrides[request.device] = Override {
-      since: now,
+      since: @age_starts(request.device, now),
       until: request.until,
       reason: request.reason,
     }
-    :remove(removal) => @overrides.swap_remove(removal.device)
+    :remove(removal) => {
+      removed = @overrides.swap_remove(removal.device) else panic("the removal was checked")
+      @removals[removal.device] = Removal { at: now, since: removed.since }
+    }
     :fault(report) => {
       since = @faults.get(report.device)?.since else now
       @faults[report.device] = Fault { since, reason: report.reason }
@@ -145,6 +154,12 @@ fn Register.apply(edit self, entry: Entry) {
 // This also forgets the patrols whose bookings have run out.
 fn Register.end_patrol(edit self, group: Str, by: Str, now: Moment) {
   @patrols.retain(patrol => now < patrol.until and not patrol.is_booked(group, by, now))
+}
+
+// Returns the time from which a new override of the device would count its age.
+pub fn Register.age_starts(self, device: Str, now: Moment) -> Moment {
+  removal = @removals.get(device) else return now
+  if now - removal.at <= @site.reapply_window { removal.since } else { now }
 }
 
 // An override that has expired is still on the device, so the time doesn't come into this.

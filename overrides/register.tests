@@ -55,3 +55,24 @@ test "a mistake fails, and changes nothing" {
   expect register.record(fault(1h, "F2")) fails :out_of_order
   expect register == before
 }
+
+test "an override that's reapplied within the window keeps its age, with the gap" {
+  removed = [override(0h, "G1", 8h), remove(2h, "G1")]
+  expect after(removed + [override(6h, "G1", 9h)]).overrides["G1"].age(at(7h)) == 7h
+  expect after(removed + [override(6h + 1us, "G1", 9h)]).overrides["G1"].since == at(6h + 1us)
+  expect after(removed + [override(3h, "G2", 9h)]).overrides["G2"].since == at(3h)
+}
+
+test "the age survives a chain of quick removals" {
+  register = after([
+    override(0h, "G1", 8h),
+    remove(1h, "G1"),
+    override(5h, "G1", 8h),
+    remove(6h, "G1"),
+    fault(7h, "G1"),
+    repair(8h, "G1"),
+    override(10h, "G1", 11h),
+  ])
+
+  expect register.overrides["G1"].since == at(0h)
+}
