@@ -5,6 +5,8 @@ pub data Entry { at: Moment, by: Label, event: Event }
 
 pub type Event =
   | override(Request)
+  | extend(Extension)
+  | review(Review)
   | remove(OnDevice)
   | fault(FaultReport)
   | repair(OnDevice)
@@ -12,7 +14,9 @@ pub type Event =
   | round(OnGroup)
   | end_patrol(OnGroup)
 
-pub data Request { device: Label, until: Moment, reason: Label }
+pub data Request { device: Label, until: Moment, role: Label, reason: Label }
+pub data Extension { device: Label, until: Moment, role: Label }
+pub data Review { device: Label, role: Label }
 pub data FaultReport { device: Label, reason: Label }
 pub data OnDevice { device: Label }
 
@@ -26,6 +30,8 @@ pub type Refusal =
   | not_overridden
   | not_faulty
   | ends_too_soon
+  | not_longer
+  | needs_authority(Label)
   | below_minimum(Shortfall)
   | below_patrol_minimum(Shortfall)
   | cover_ends_first(Booking)
@@ -36,4 +42,4 @@ pub data Shortfall { group: Label, working: Size, minimum: Size }
 
 // An entry that can't be judged at all. It's a failure and not a refusal, since carrying on past a
 // fault with a misspelled device would overstate the protection.
-pub type Mistake = unknown_device(Text) | unknown_group(Text) | out_of_order
+pub type Mistake = unknown_device(Text) | unknown_group(Text) | unknown_role(Text) | out_of_order

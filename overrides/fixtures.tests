@@ -1,5 +1,7 @@
 // A small platform that the library's tests share.
-import ./entries { Booking, Entry, Event, FaultReport, OnDevice, OnGroup, Request }
+import ./entries {
+  Booking, Entry, Event, Extension, FaultReport, OnDevice, OnGroup, Request, Review,
+}
 import ./register { Register }
 import ./site { Authority, Group, Label, PatrolTerms, Site }
 
@@ -38,8 +40,26 @@ pub fn entry(elapsed: Duration, take event: Event, by: Label = "Ann") -> Entry {
   Entry { at: at(elapsed), by, event }
 }
 
-pub fn override(elapsed: Duration, device: Label, until: Duration) -> Entry {
-  entry(elapsed, :override(Request { device, until: at(until), reason: "service" }))
+pub fn override(
+  elapsed: Duration,
+  device: Label,
+  until: Duration,
+  role: Label = "operator",
+) -> Entry {
+  entry(elapsed, :override(Request { device, until: at(until), role, reason: "service" }))
+}
+
+pub fn extend(
+  elapsed: Duration,
+  device: Label,
+  until: Duration,
+  role: Label = "operator",
+) -> Entry {
+  entry(elapsed, :extend(Extension { device, until: at(until), role }))
+}
+
+pub fn review(elapsed: Duration, device: Label, role: Label = "operator") -> Entry {
+  entry(elapsed, :review(Review { device, role }))
 }
 
 pub fn remove(elapsed: Duration, device: Label) -> Entry {

@@ -26,10 +26,13 @@ pub type Shortfall = entries.Shortfall
 pub type Mistake = entries.Mistake
 pub type Booking = entries.Booking
 pub type OnGroup = entries.OnGroup
+pub type Extension = entries.Extension
+pub type Review = entries.Review
 
 pub type Register = register.Register
 pub type Override = register.Override
 pub type Fault = register.Fault
 pub type Refused = register.Refused
+pub type Signature = register.Signature
 
 pub type Patrol = patrols.Patrol

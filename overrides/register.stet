@@ -1,15 +1,25 @@
 // The state of a platform's overrides, and the rules for changing it.
-import ./entries { Booking, Entry, Event, Mistake, Refusal, Request, Shortfall }
+import ./entries { Booking, Entry, Event, Extension, Mistake, Refusal, Request, Review, Shortfall }
 import ./patrols { Patrol, cover_until }
-import ./site { Group, Label, Site }
+import ./site { Authority, Group, Label, Site }
 
 pub data Override {
   since: Moment,  // when it was first applied, before any quick removals
   until: Moment,  // when it expires
   reason: Label,
+  signature: Signature,
 }
 
+pub data Signature { by: Label, authority: Authority }
+
 pub fn Override.age(self, now: Moment) -> Duration { now - @since }
+
+pub fn Override.has_expired(self, now: Moment) -> Bool { now >= @until }
+
+// True once it's older than whoever signed for it may allow.
+pub fn Override.is_escalated(self, now: Moment) -> Bool {
+  not @signature.authority.may_sign(@age(now))
+}
 
 // The last removal of an override from a device, and the `since` that the override had.
 pub data Removal { at: Moment, since: Moment }
@@ -44,7 +54,17 @@ pub fn Register.check(self, entry: Entry) -> Refusal? fails Mistake {
   match entry.event {
     :override(request) => {
       @check_device(request.device)
-      @override_refusal(request, entry.at)
+      @override_refusal(request, @known_authority(request.role), entry.at)
+    }
+    :extend(extension) => {
+      @check_device(extension.device)
+      @extension_refusal(extension, @known_authority(extension.role), entry.at)
+    }
+    :review(review) => {
+      @check_device(review.device)
+      authority = @known_authority(review.role)
+      current = @overrides.get(review.device) else return :not_overridden
+      @authority_refusal(authority, current.age(entry.at))
     }
     :remove(removal) => {
       @check_device(removal.device)
@@ -82,10 +102,38 @@ fn Register.known_group(self, name: Label) -> read Group fails Mistake {
   @site.group(name) else fail :unknown_group(name)
 }
 
-fn Register.override_refusal(self, request: Request, now: Moment) -> Refusal? {
+fn Register.known_authority(self, role: Label) -> read Authority fails Mistake {
+  @site.authority(role) else fail :unknown_role(role)
+}
+
+fn Register.override_refusal(
+  self,
+  request: Request,
+  authority: Authority,
+  now: Moment,
+) -> Refusal? {
   if @overrides.has(request.device) { return :already_overridden }
   if request.until <= now { return :ends_too_soon }
   @protection_refusal(request.device, now, request.until)
+    else @authority_refusal(authority, now - @age_starts(request.device, now))
+}
+
+// An extension asks to keep a device out for longer, so it's judged as an override is.
+fn Register.extension_refusal(
+  self,
+  extension: Extension,
+  authority: Authority,
+  now: Moment,
+) -> Refusal? {
+  current = @overrides.get(extension.device) else return :not_overridden
+  if extension.until <= now { return :ends_too_soon }
+  if extension.until <= current.until { return :not_longer }
+  @protection_refusal(extension.device, now, extension.until)
+    else @authority_refusal(authority, current.age(now))
+}
+
+fn Register.authority_refusal(self, authority: Authority, age: Duration) -> Refusal? {
+  if authority.may_sign(age) { none } else { :needs_authority(@site.authority_needed(age).role) }
 }
 
 // Says why the device can't be spared from now until then, if it can't.
@@ -125,6 +173,21 @@ fn Register.apply(edit self, entry: Entry) {
       since: @age_starts(request.device, now),
       until: request.until,
       reason: request.reason,
+      signature: @signature(entry.by, request.role),
+    }
+    :extend(extension) => {
+      // A senior's signature was for the old expiry, so it doesn't carry over to the new one.
+      signature = @signature(entry.by, extension.role)
+      edit current = @overrides[extension.device]
+      current.until = extension.until
+      current.signature = signature
+    }
+    :review(review) => {
+      signature = @signature(entry.by, review.role)
+      edit current = @overrides[review.device]
+      if not current.signature.authority.outranks(signature.authority) {
+        current.signature = signature
+      }
     }
     :remove(removal) => {
       removed = @overrides.swap_remove(removal.device) else panic("the removal was checked")
@@ -149,6 +212,10 @@ fn Register.apply(edit self, entry: Entry) {
     }
     :end_patrol(on) => @end_patrol(on.group, entry.by, now)
   }
+}
+
+fn Register.signature(self, by: Label, role: Label) -> Signature {
+  Signature { by, authority: @site.authority(role) else panic("the role was checked") }
 }
 
 // This also forgets the patrols whose bookings have run out.

@@ -1,4 +1,4 @@
-import ./fixtures { after, at, fault, override, remove, repair }
+import ./fixtures { after, at, extend, fault, override, patrol, remove, repair, review }
 
 fn short(group: Label, working: Size, minimum: Size) -> Refusal {
   :below_minimum(Shortfall { group, working, minimum })
@@ -75,4 +75,51 @@ test "the age survives a chain of quick removals" {
   ])
 
   expect register.overrides["G1"].since == at(0h)
+}
+
+test "an override escalates at each limit, until that authority signs" {
+  var register = after([override(0h, "G1", 100h)])
+  expect not register.overrides["G1"].is_escalated(at(12h - 1us))
+  expect register.overrides["G1"].is_escalated(at(12h))
+  expect register.record(review(12h, "G1")) == :needs_authority("supervisor")
+  expect register.record(review(13h, "G1", "supervisor")) is none
+  expect not register.overrides["G1"].is_escalated(at(71h))
+  expect register.overrides["G1"].is_escalated(at(72h))
+}
+
+test "reapplying takes the authority for the age that's kept" {
+  register = after([override(0h, "G1", 11h), remove(11h, "G1")])
+  expect register.check(override(12h, "G1", 20h)) == :needs_authority("supervisor")
+  expect register.check(override(12h, "G1", 20h, "supervisor")) is none
+  expect register.check(override(16h, "G1", 20h)) is none
+}
+
+test "an extension moves the expiry and keeps the age, even after it has expired" {
+  var register = after([override(0h, "G1", 8h)])
+  expect register.overrides["G1"].has_expired(at(8h))
+  expect register.record(extend(13h, "G1", 20h)) == :needs_authority("supervisor")
+  expect register.record(extend(13h, "G1", 20h, "supervisor")) is none
+  expect not register.overrides["G1"].has_expired(at(19h))
+  expect register.overrides["G1"].age(at(19h)) == 19h
+}
+
+test "an extension needs cover as an override does" {
+  register = after([override(0h, "G1", 2h), fault(1h, "G2"), patrol(1h, 6h)])
+  expect register.check(extend(2h, "G1", 6h)) is none
+  expect register.check(extend(2h, "G1", 7h)) is :cover_ends_first(_)
+  expect register.check(extend(3h, "G1", 6h)) == short("gas", 1, 2)
+}
+
+test "a junior's review keeps a senior's signature, but a junior's extension doesn't" {
+  signed = [override(0h, "G1", 20h, "manager")]
+  expect not after(signed + [review(1h, "G1")]).overrides["G1"].is_escalated(at(12h))
+  expect after(signed + [extend(1h, "G1", 900h)]).overrides["G1"].is_escalated(at(12h))
+}
+
+test "extensions and reviews that don't fit are turned down" {
+  register = after([override(0h, "G1", 8h)])
+  expect register.check(each(extend(1h, "G2", 9h), review(1h, "G2"))) == :not_overridden
+  expect register.check(extend(1h, "G1", 8h)) == :not_longer
+  expect register.check(extend(10h, "G1", 9h)) == :ends_too_soon
+  expect register.check(review(1h, "G1", "cook")) fails :unknown_role("cook")
 }
