@@ -13,6 +13,7 @@ pub type Event =
   | patrol(Booking)
   | round(OnGroup)
   | end_patrol(OnGroup)
+  | handover(Handover)
 
 pub data Request { device: Label, until: Moment, role: Label, reason: Label }
 pub data Extension { device: Label, until: Moment, role: Label }
@@ -23,6 +24,10 @@ pub data OnDevice { device: Label }
 // The person who makes a patrol's entries is the one who walks it.
 pub data Booking { group: Label, until: Moment }
 pub data OnGroup { group: Label }
+
+// The outgoing shift makes the entry, and lists the overrides that the incoming one has been told
+// of.
+pub data Handover { to: Label, acknowledged: List<Label> }
 
 // Why the rules turn an entry down.
 pub type Refusal =

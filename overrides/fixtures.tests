@@ -1,6 +1,6 @@
 // A small platform that the library's tests share.
 import ./entries {
-  Booking, Entry, Event, Extension, FaultReport, OnDevice, OnGroup, Request, Review,
+  Booking, Entry, Event, Extension, FaultReport, Handover, OnDevice, OnGroup, Request, Review,
 }
 import ./register { Register }
 import ./site { Authority, Group, Label, PatrolTerms, Site }
@@ -89,6 +89,10 @@ pub fn round(elapsed: Duration, by: Label = "Pat") -> Entry {
 
 pub fn end_patrol(elapsed: Duration, by: Label = "Pat") -> Entry {
   entry(elapsed, :end_patrol(OnGroup { group: "gas" }), by)
+}
+
+pub fn handover(elapsed: Duration, take acknowledged: List<Label>) -> Entry {
+  entry(elapsed, :handover(Handover { to: "Ben", acknowledged }))
 }
 
 // Returns the platform's register after entries that all have to be accepted.

@@ -28,11 +28,13 @@ pub type Booking = entries.Booking
 pub type OnGroup = entries.OnGroup
 pub type Extension = entries.Extension
 pub type Review = entries.Review
+pub type Handover = entries.Handover
 
 pub type Register = register.Register
 pub type Override = register.Override
 pub type Fault = register.Fault
 pub type Refused = register.Refused
 pub type Signature = register.Signature
+pub type Shift = register.Shift
 
 pub type Patrol = patrols.Patrol

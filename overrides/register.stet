@@ -25,6 +25,7 @@ pub fn Override.is_escalated(self, now: Moment) -> Bool {
 pub data Removal { at: Moment, since: Moment }
 
 pub data Fault { since: Moment, reason: Label }
+pub data Shift { since: Moment, from: Label, lead: Label }
 pub data Refused { entry: Entry, refusal: Refusal }
 
 pub type Register {
@@ -34,6 +35,9 @@ pub type Register {
   pub readonly removals: Map<Label, Removal> = Map(),
   pub readonly faults: Map<Label, Fault> = Map(),
   pub readonly patrols: List<Patrol> = [],
+  pub readonly shift: Shift? = none,
+  // The overrides that the last handover left out, and that nobody has signed for since.
+  pub readonly missed: Set<Label> = Set(),
   pub readonly refused: List<Refused> = [],
 }
 
@@ -86,6 +90,11 @@ pub fn Register.check(self, entry: Entry) -> Refusal? fails Mistake {
       group = @known_group(on.group)
       is_booked = @patrols.any(patrol => patrol.is_booked(group.name, entry.by, entry.at))
       if is_booked { none } else { :no_such_patrol }
+    }
+    :handover(handover) => {
+      // The shift changes whatever was left unsaid, so a handover is never refused.
+      for device in handover.acknowledged { @check_device(device) }
+      none
     }
   }
 }
@@ -181,6 +190,7 @@ fn Register.apply(edit self, entry: Entry) {
       edit current = @overrides[extension.device]
       current.until = extension.until
       current.signature = signature
+      @missed.swap_remove(extension.device)
     }
     :review(review) => {
       signature = @signature(entry.by, review.role)
@@ -188,10 +198,13 @@ fn Register.apply(edit self, entry: Entry) {
       if not current.signature.authority.outranks(signature.authority) {
         current.signature = signature
       }
+
+      @missed.swap_remove(review.device)
     }
     :remove(removal) => {
       removed = @overrides.swap_remove(removal.device) else panic("the removal was checked")
       @removals[removal.device] = Removal { at: now, since: removed.since }
+      @missed.swap_remove(removal.device)
     }
     :fault(report) => {
       since = @faults.get(report.device)?.since else now
@@ -211,6 +224,10 @@ fn Register.apply(edit self, entry: Entry) {
       if patrol.is_booked(on.group, entry.by, now) { patrol.last_round = now }
     }
     :end_patrol(on) => @end_patrol(on.group, entry.by, now)
+    :handover(handover) => {
+      @shift = Shift { since: now, from: entry.by, lead: handover.to }
+      @missed = Set.of(@overrides.keys()).difference(Set.of(handover.acknowledged))
+    }
   }
 }
 

@@ -1,4 +1,4 @@
-import ./fixtures { after, at, extend, fault, override, patrol, remove, repair, review }
+import ./fixtures { after, at, extend, fault, handover, override, patrol, remove, repair, review }
 
 fn short(group: Label, working: Size, minimum: Size) -> Refusal {
   :below_minimum(Shortfall { group, working, minimum })
@@ -122,4 +122,20 @@ test "extensions and reviews that don't fit are turned down" {
   expect register.check(extend(1h, "G1", 8h)) == :not_longer
   expect register.check(extend(10h, "G1", 9h)) == :ends_too_soon
   expect register.check(review(1h, "G1", "cook")) fails :unknown_role("cook")
+}
+
+test "a handover carries everything over, and notes the overrides that it left out" {
+  before = [override(0h, "G1", 8h), override(0h, "F1", 20h), fault(1h, "G4")]
+  register = after(before + [handover(12h, ["F1", "G4"])])
+  expect register.overrides == after(before).overrides and register.faults == after(before).faults
+  expect register.shift == Shift { since: at(12h), from: "Ann", lead: "Ben" }
+  expect register.missed.keys() == ["G1"]
+  expect register.check(handover(13h, ["G9"])) fails :unknown_device("G9")
+}
+
+test "an override that a handover left out is noted until someone deals with it" {
+  missed = [override(0h, "G1", 8h), handover(1h, [])]
+  remedy = each(review(2h, "G1"), extend(2h, "G1", 9h), remove(2h, "G1"), handover(2h, ["G1"]))
+  expect after(missed + [remedy]).missed.is_empty()
+  expect after(missed + [fault(2h, "G1")]).missed.has("G1")
 }
