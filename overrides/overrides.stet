@@ -5,6 +5,7 @@ pub module
 import ./entries
 import ./patrols
 import ./register
+import ./report as reports
 import ./site
 
 pub type Removal = register.Removal
@@ -38,3 +39,17 @@ pub type Signature = register.Signature
 pub type Shift = register.Shift
 
 pub type Patrol = patrols.Patrol
+
+pub type Report = reports.Report
+pub type OverrideRow = reports.OverrideRow
+pub type Overdue = reports.Overdue
+pub type FaultRow = reports.FaultRow
+pub type PatrolRow = reports.PatrolRow
+pub type GroupRow = reports.GroupRow
+pub type Protection = reports.Protection
+pub type NextOverride = reports.NextOverride
+pub type Permission = reports.Permission
+pub type Terms = reports.Terms
+
+// Returns the handover register as it stands at `now`, which can't be before the last entry.
+pub fn report(state: Register, now: Moment) -> Report fails Mistake { reports.report(state, now) }

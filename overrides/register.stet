@@ -146,7 +146,12 @@ fn Register.authority_refusal(self, authority: Authority, age: Duration) -> Refu
 }
 
 // Says why the device can't be spared from now until then, if it can't.
-fn Register.protection_refusal(self, device: Label, now: Moment, until: Moment) -> Refusal? {
+internal fn Register.protection_refusal(
+  self,
+  device: Label,
+  now: Moment,
+  until: Moment,
+) -> Refusal? {
   for group in @site.groups {
     if not group.devices.has(device) { continue }
     if @group_refusal(group, device, now, until) is some(refusal) { return refusal }
@@ -255,6 +260,6 @@ pub fn Register.working(self, group: Group) -> Size {
   group.devices.count(device => @is_working(device))
 }
 
-fn Register.working_without(self, group: Group, spared: Label) -> Size {
+internal fn Register.working_without(self, group: Group, spared: Label) -> Size {
   group.devices.count(device => device != spared and @is_working(device))
 }

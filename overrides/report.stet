@@ -1,0 +1,142 @@
+// The handover register: what's out, what's overdue for review, and what else could be overridden.
+import ./entries { Mistake, Refusal }
+import ./patrols { Patrol, cover_until }
+import ./register { Fault, Override, Refused, Register, Shift }
+import ./site { Group, Label }
+
+pub data Report {
+  at: Moment,
+  shift: Shift?,
+  overrides: List<OverrideRow>,  // oldest first
+  faults: List<FaultRow>,        // oldest first
+  patrols: List<PatrolRow>,      // those that are still booked
+  groups: List<GroupRow>,
+  next_overrides: List<NextOverride>,  // one for each device that isn't overridden
+  refused: List<Refused>,
+}
+
+pub data OverrideRow {
+  device: Label,
+  override: Override,
+  needs: Label,            // the role that can sign for it now
+  overdue: List<Overdue>,  // why it's overdue for review, if it is
+}
+
+pub type Overdue = expired | escalated | missed_at_handover
+
+pub data FaultRow { device: Label, fault: Fault }
+pub data PatrolRow { patrol: Patrol, is_round_late: Bool }
+
+pub data GroupRow {
+  name: Label,
+  area: Label,
+  devices: Size,
+  working: Size,
+  minimum: Size,
+  protection: Protection,
+}
+
+pub type Protection = enough_devices | patrolled | unprotected
+
+pub data NextOverride { device: Label, permission: Permission }
+
+// Whether one more override could be granted. Each device is judged alone.
+pub type Permission = permitted(Terms) | refused(Refusal)
+
+pub data Terms {
+  needs: Label,            // the most junior role that could sign for it
+  latest_expiry: Moment?,  // if it would rely on patrols, when their cover ends
+}
+
+// Fails if `now` is before the register's last entry.
+pub fn report(register: Register, now: Moment) -> Report fails Mistake {
+  register.check_time(now)
+  free = register.site.devices.keys().filter(device => not register.overrides.has(device))
+  Report {
+    at: now,
+    shift: register.shift,
+    overrides: override_rows(register, now),
+    faults: fault_rows(register),
+    patrols: patrol_rows(register, now),
+    groups: register.site.groups.map(group => group_row(register, group, now)),
+    next_overrides: free.map(device => NextOverride {
+      device,
+      permission: permission(register, device, now),
+    }),
+    refused: register.refused,
+  }
+}
+
+fn override_rows(register: Register, now: Moment) -> List<OverrideRow> {
+  var rows = register.overrides.map((device, override) => OverrideRow {
+    device,
+    override,
+    needs: register.site.authority_needed(override.age(now)).role,
+    overdue: overdue(override, register.missed.has(device), now),
+  })
+
+  rows.sort_by(row => (row.override.since, row.device[..]))
+  rows
+}
+
+fn overdue(override: Override, was_missed: Bool, now: Moment) -> List<Overdue> {
+  var reasons = List<Overdue>()
+  if override.has_expired(now) { reasons.push(:expired) }
+  if override.is_escalated(now) { reasons.push(:escalated) }
+  if was_missed { reasons.push(:missed_at_handover) }
+  reasons
+}
+
+fn fault_rows(register: Register) -> List<FaultRow> {
+  var rows = register.faults.map((device, fault) => FaultRow { device, fault })
+  rows.sort_by(row => (row.fault.since, row.device[..]))
+  rows
+}
+
+fn patrol_rows(register: Register, now: Moment) -> List<PatrolRow> {
+  register.patrols.filter(patrol => now < patrol.until).map(patrol => PatrolRow {
+    patrol,
+    is_round_late: not register.site.groups.any(group => patrol.covers(group, now)),
+  })
+}
+
+fn group_row(register: Register, group: Group, now: Moment) -> GroupRow {
+  working = register.working(group)
+  GroupRow {
+    name: group.name,
+    area: group.area,
+    devices: group.devices.size,
+    working,
+    minimum: group.minimum,
+    protection: protection(group, working, register.patrols, now),
+  }
+}
+
+fn protection(group: Group, working: Size, patrols: [Patrol], now: Moment) -> Protection {
+  if working >= group.minimum { return :enough_devices }
+  terms = group.patrol else return :unprotected
+  is_covered = working >= terms.minimum and cover_until(patrols, group, now) is not none
+  if is_covered { :patrolled } else { :unprotected }
+}
+
+fn permission(register: Register, device: Label, now: Moment) -> Permission {
+  if register.protection_refusal(device, now, until: now) is some(refusal) {
+    return :refused(refusal)
+  }
+
+  :permitted(Terms {
+    needs: register.site.authority_needed(now - register.age_starts(device, now)).role,
+    latest_expiry: latest_expiry(register, device, now),
+  })
+}
+
+// Returns when cover first ends, among the groups that would be short without the device.
+fn latest_expiry(register: Register, device: Label, now: Moment) -> Moment? {
+  register.site.groups
+    .filter_map(group => {
+      if not group.devices.has(device) { return none }
+      if register.working_without(group, device) >= group.minimum { return none }
+      cover_until(register.patrols, group, now)
+    })
+    .min()
+}
