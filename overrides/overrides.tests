@@ -1,0 +1,211 @@
+// Compares the library with a model that keeps no state but the accepted entries, and answers each
+// question by reading them again. It spells out the rules of the fixtures' platform for itself.
+import random
+import ./fixtures {
+  at, end_patrol, extend, fault, handover, override, patrol, platform, remove, repair, review,
+  round,
+}
+
+const devices: List<Label> = ["G1", "G2", "G3", "G4", "F1", "F2"]
+const roles: List<Label> = ["operator", "supervisor", "manager"]
+const walkers: List<Label> = ["Pat", "Sam"]
+
+// These land on the platform's limits, and on either side of them.
+const gaps: List<Duration> = [0s, 0s, 0s, 0s, 1us, 30m, 30m, 1h, 1h, 4h, 11h]
+const lengths: List<Duration> = [0s, 1h, 4h, 8h, 100h]
+
+type Model { accepted: List<Entry> = [] }
+
+type Held { since: Moment, until: Moment, rank: Int, is_missed: Bool = false }
+
+fn rank_of(role: Label) -> Int { roles.find(role) else panic("tests use known roles") }
+
+fn rank_for(age: Duration) -> Int {
+  if age < 12h { 0 } else if age < 72h { 1 } else { 2 }
+}
+
+// Returns the device's override, if it has one, and when a new one would count its age from.
+fn Model.story(self, device: Label, now: Moment) -> (Held?, Moment) {
+  var held = Held { since: now, until: now, rank: 0 }, is_on = false
+  var removed_at: Moment? = none
+  for entry in @accepted {
+    match entry.event {
+      :override(e) if e.device == device => {
+        is_quick = removed_at is some(then) and entry.at <= then + 4h
+        held = Held {
+          since: if is_quick { held.since } else { entry.at },
+          until: e.until,
+          rank: rank_of(e.role),
+        }
+
+        is_on = true
+      }
+      :extend(e) if e.device == device => held = Held {
+        since: held.since,
+        until: e.until,
+        rank: rank_of(e.role),
+      }
+      :review(e) if e.device == device => held = Held {
+        ..held,
+        rank: max(held.rank, rank_of(e.role)),
+        is_missed: false,
+      }
+      :handover(e) => held.is_missed = not e.acknowledged.has(device)
+      :remove(e) if e.device == device => {
+        is_on = false
+        removed_at = entry.at
+      }
+      else => {}
+    }
+  }
+
+  is_quick = removed_at is some(then) and now <= then + 4h
+  (if is_on { held } else { none }, if is_quick { held.since } else { now })
+}
+
+fn Model.is_faulty(self, device: Label) -> Bool {
+  for entry in reverse @accepted {
+    if entry.event is :fault(e) and e.device == device { return true }
+    if entry.event is :repair(e) and e.device == device { return false }
+  }
+
+  false
+}
+
+// Returns the end of the person's booking and the time of their last round, if they're booked.
+fn Model.booking(self, walker: Label, now: Moment) -> (Moment, Moment)? {
+  own = @accepted.filter(entry => entry.by == walker)
+  latest = try own.last()
+  if latest.event is :end_patrol(_) { return none }
+  :patrol(booked) = (try own.last_where(entry => entry.event is :patrol(_))).event else return none
+  if now < booked.until { (booked.until, latest.at) } else { none }
+}
+
+fn Model.working(self, members: List<Label>, spared: Label?, now: Moment) -> Int {
+  members.count(
+    device => spared != device and @story(device, now).0 is none and not @is_faulty(device)
+  )
+}
+
+// Says whether gas, intake and fire would each be protected without that device.
+fn Model.protected(self, spared: Label?, now: Moment, until: Moment) -> List<Bool> {
+  gas = @working(["G1", "G2", "G3"], spared, now)
+  is_patrolled = walkers.any(
+    walker => @booking(walker, now) is some((ends, walked)) and ends >= until and now <= walked + 1h
+  )
+  [
+    gas >= 2 or (gas == 1 and is_patrolled),
+    @working(["G3", "G4"], spared, now) >= 1,
+    @working(["F1", "F2"], spared, now) >= 1,
+  ]
+}
+
+fn Model.can_spare(self, device: Label, now: Moment, until: Moment) -> Bool {
+  protected = @protected(device, now, until)
+  until > now and match device {
+    "G1" | "G2" => protected[0]
+    "G3" => protected[0] and protected[1]
+    "G4" => protected[1]
+    else => protected[2]
+  }
+}
+
+fn Model.accepts(self, entry: Entry) -> Bool {
+  now = entry.at
+  match entry.event {
+    :override(e) => {
+      (held, since) = @story(e.device, now)
+      held is none
+        and @can_spare(e.device, now, e.until)
+        and rank_of(e.role) >= rank_for(now - since)
+    }
+    :extend(e) => {
+      held = @story(e.device, now).0 else return false
+      e.until > held.until
+        and @can_spare(e.device, now, e.until)
+        and rank_of(e.role) >= rank_for(now - held.since)
+    }
+    :review(e) =>
+      @story(e.device, now).0 is some(held) and rank_of(e.role) >= rank_for(now - held.since)
+    :remove(e) => @story(e.device, now).0 is not none
+    :repair(e) => @is_faulty(e.device)
+    :patrol(e) => e.until > now
+    :round(_) | :end_patrol(_) => @booking(entry.by, now) is not none
+    :fault(_) | :handover(_) => true
+  }
+}
+
+fn Model.expect_override_row(self, shown: Report, device: Label) {
+  now = shown.at
+  rows = shown.overrides.filter(row => row.device == device)
+  held = @story(device, now).0 else {
+    expect rows == []
+    return
+  }
+
+  expect rows.size == 1
+  row = rows[0]
+  expect row.override.since == held.since and row.override.until == held.until
+  expect row.needs == roles[rank_for(now - held.since)]
+  expect row.overdue.has(:expired) == (now >= held.until)
+  expect row.overdue.has(:escalated) == (held.rank < rank_for(now - held.since))
+  expect row.overdue.has(:missed_at_handover) == held.is_missed
+}
+
+// The report has to permit just the requests that the model accepts.
+fn Model.expect_permission(self, shown: Report, device: Label, elapsed: Duration) {
+  permission = shown.next_overrides.first_where(next => next.device == device)?.permission
+  for role in roles {
+    for length in [1us, 1h, 8h] {
+      is_permitted = permission is some(:permitted(terms))
+        and rank_of(role) >= rank_of(terms.needs)
+        and (terms.latest_expiry is none
+          or (terms.latest_expiry is some(ends) and shown.at + length <= ends))
+      expect is_permitted == @accepts(override(elapsed, device, elapsed + length, role))
+    }
+  }
+}
+
+fn pick<T: Copy>(edit rng: random.Rng, choices: [T]) -> T { choices[rng.below(choices.size)] }
+
+fn any_entry(edit rng: random.Rng, elapsed: Duration) -> Entry {
+  device = pick(edit rng, devices)
+  role = pick(edit rng, roles)
+  walker = pick(edit rng, walkers)
+  until = elapsed + pick(edit rng, lengths)
+  match rng.below(20) {
+    0..=4 => override(elapsed, device, until, role)
+    5 | 6 => extend(elapsed, device, until, role)
+    7 => review(elapsed, device, role)
+    8..=10 => remove(elapsed, device)
+    11 => fault(elapsed, device)
+    12..=14 => repair(elapsed, device)
+    15 | 16 => patrol(elapsed, until, walker)
+    17 => round(elapsed, walker)
+    18 => end_patrol(elapsed, walker)
+    else => handover(elapsed, devices.filter(_ => rng.below(2) == 0))
+  }
+}
+
+test "the register and its report agree with a model that rereads the log" (seed: u32) {
+  set_time_limit(120s)
+  var rng = random.new(seed), state = Register.new(platform()), model = Model {}, elapsed = 0s
+  for _ in 0..80 {
+    entry = any_entry(edit rng, elapsed)
+    is_accepted = state.record(entry) is none
+    expect is_accepted == model.accepts(entry)
+    if is_accepted { model.accepted.push(entry) }
+
+    elapsed += pick(edit rng, gaps)
+    now = at(elapsed)
+    shown = report(state, now)
+    expect shown.groups.map(row => row.protection != :unprotected)
+      == model.protected(none, now, now)
+    for device in devices {
+      model.expect_override_row(shown, device)
+      expect shown.faults.any(row => row.device == device) == model.is_faulty(device)
+    }
+
+    model.expect_permission(shown, pick(edit rng, devices), elapsed)
+  }
+}
