@@ -20,5 +20,13 @@ pub fn Patrol.covers(self, group: Group, now: Moment) -> Bool {
 
 // Returns when the last of the patrols that cover the group ends, or none if none does.
 pub fn cover_until(patrols: [Patrol], group: Group, now: Moment) -> Moment? {
+  claim (result is none) == not patrols.any(patrol => patrol.covers(group, now))
+  claim if result is some(ends) {
+    patrols.any(patrol => patrol.covers(group, now) and patrol.until == ends)
+      and every patrol in patrols {
+        if patrol.covers(group, now) { patrol.until <= ends }
+      }
+  }
+
   patrols.filter(patrol => patrol.covers(group, now)).max_by(patrol => patrol.until)?.until
 }

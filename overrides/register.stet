@@ -2,6 +2,7 @@
 import ./entries { Booking, Entry, Event, Extension, Mistake, Refusal, Request, Review, Shortfall }
 import ./patrols { Patrol, cover_until }
 import ./site { Authority, Group, Label, Site }
+import ./terms { can_spare, is_protected }
 
 pub data Override {
   since: Moment,  // when it was first applied, before any quick removals
@@ -45,6 +46,35 @@ pub fn Register.new(take site: Site) -> Register { Register { site } }
 
 // Applies an entry and returns none, or else adds it to `refused` and returns why.
 pub fn Register.record(edit self, entry: Entry) -> Refusal? fails Mistake {
+  claim if fails { identical(self, old self) }
+  claim identical(@site, old @site)
+
+  // **Protection.** Once an override is granted or extended, each group of its device is protected.
+  claim if succeeds and result is none and entry.event is :override(request) {
+    @overrides.has(request.device) and every group in @site.groups {
+      if group.devices.has(request.device) {
+        is_protected(self, group, none, entry.at, request.until)
+      }
+    }
+  }
+
+  claim if succeeds and result is none and entry.event is :extend(extension) {
+    @overrides.has(extension.device) and every group in @site.groups {
+      if group.devices.has(extension.device) {
+        is_protected(self, group, none, entry.at, extension.until)
+      }
+    }
+  }
+
+  // No request for an override, granted or not, takes protection away from any group on the site.
+  claim if entry.event is :override(_) {
+    every group in @site.groups {
+      if is_protected(old self, group, none, entry.at, entry.at) {
+        is_protected(self, group, none, entry.at, entry.at)
+      }
+    }
+  }
+
   verdict = @check(entry)
   @latest = entry.at
   if verdict is some(refusal) { @refused.push(Refused { entry, refusal }) } else { @apply(entry) }
@@ -152,6 +182,8 @@ internal fn Register.protection_refusal(
   now: Moment,
   until: Moment,
 ) -> Refusal? {
+  claim (result is none) == can_spare(self, device, now, until)
+
   for group in @site.groups {
     if not group.devices.has(device) { continue }
     if @group_refusal(group, device, now, until) is some(refusal) { return refusal }
@@ -168,6 +200,8 @@ fn Register.group_refusal(
   now: Moment,
   until: Moment,
 ) -> Refusal? {
+  claim (result is none) == is_protected(self, group, device, now, until)
+
   working = @working_without(group, device)
   if working >= group.minimum { return none }
   if group.patrol is some(terms) and working < terms.minimum {

@@ -1,0 +1,37 @@
+// The words that the claims use. They restate the spec, and call nothing of the code that they
+// judge.
+import ./entries { Event }
+import ./register { Override, Register }
+import ./site { Authority, Group, Label }
+
+// The group's devices that are neither overridden nor faulty, apart from one that's to be spared.
+pub spec fn left_working(state: Register, group: Group, spared: Label?) -> Int {
+  group.devices.count(
+    device => spared != device and not state.overrides.has(device) and not state.faults.has(device)
+  )
+}
+
+// The group has its minimum, or has valid cover that's booked until then.
+pub spec fn is_protected(
+  state: Register,
+  group: Group,
+  spared: Label?,
+  now: Moment,
+  until: Moment,
+) -> Bool {
+  working = left_working(state, group, spared)
+  if working >= group.minimum { return true }
+  terms = group.patrol else return false
+  working >= terms.minimum and any patrol in state.patrols {
+    patrol.group == group.name
+      and now < patrol.until
+      and until <= patrol.until
+      and now - patrol.last_round <= terms.round_every
+  }
+}
+
+pub spec fn can_spare(state: Register, device: Label, now: Moment, until: Moment) -> Bool {
+  every group in state.site.groups {
+    if group.devices.has(device) { is_protected(state, group, device, now, until) }
+  }
+}
