@@ -2,7 +2,7 @@
 import ./entries { Booking, Entry, Event, Extension, Mistake, Refusal, Request, Review, Shortfall }
 import ./patrols { Patrol, cover_until }
 import ./site { Authority, Group, Label, Site }
-import ./terms { can_spare, is_protected }
+import ./terms { can_spare, is_allowed_at, is_protected, is_signed_as, removes, repairs }
 
 pub data Override {
   since: Moment,  // when it was first applied, before any quick removals
@@ -48,6 +48,7 @@ pub fn Register.new(take site: Site) -> Register { Register { site } }
 pub fn Register.record(edit self, entry: Entry) -> Refusal? fails Mistake {
   claim if fails { identical(self, old self) }
   claim identical(@site, old @site)
+  claim if succeeds { result == (old self).check(entry) }
 
   // **Protection.** Once an override is granted or extended, each group of its device is protected.
   claim if succeeds and result is none and entry.event is :override(request) {
@@ -75,6 +76,65 @@ pub fn Register.record(edit self, entry: Entry) -> Refusal? fails Mistake {
     }
   }
 
+  // **Age.** An override stays, with the same starting time, until its removal is recorded.
+  claim every device, was in old @overrides {
+    removes(entry.event, device)
+      or (@overrides.get(device) is some(kept) and kept.since == was.since)
+  }
+
+  // Its removal remembers that time, and nothing but the next removal disturbs the memory.
+  claim if succeeds
+      and entry.event is :remove(removal)
+      and (old @overrides).get(removal.device) is some(was) {
+    not @overrides.has(removal.device)
+      and @removals.get(removal.device) == Removal { at: entry.at, since: was.since }
+  }
+
+  claim every device: Label {
+    (removes(entry.event, device) and (old @overrides).has(device))
+      or @removals.get(device) == (old @removals).get(device)
+  }
+
+  // An override that's applied soon after a removal starts from that time.
+  claim if succeeds and result is none and entry.event is :override(request) {
+    @overrides[request.device].since
+      == if @removals.get(request.device) is some(last)
+          and entry.at - last.at <= @site.reapply_window {
+            last.since
+          } else {
+            entry.at
+          }
+  }
+
+  // **Authority.** An override appears or has its expiry moved only by an accepted request that's
+  // signed by a role which may sign at its age.
+  claim every device, override in @overrides {
+    (old @overrides).get(device)?.until == override.until
+      or (succeeds and result is none and match entry.event {
+        :override(request) => request.device == device
+          and request.until == override.until
+          and is_signed_as(self, override, request.role, entry.at)
+        :extend(extension) => extension.device == device
+          and extension.until == override.until
+          and is_signed_as(self, override, extension.role, entry.at)
+        else => false
+      })
+  }
+
+  claim if entry.event is :review(review) {
+    every device, override in @overrides {
+      (old @overrides).get(device) == override
+        or (device == review.device and is_signed_as(self, override, review.role, entry.at))
+    }
+  }
+
+  // **Faults.** A fault is never refused, and stays until it's repaired.
+  claim if succeeds and entry.event is :fault(report) {
+    result is none and @faults.has(report.device)
+  }
+
+  claim every device, _ in old @faults { repairs(entry.event, device) or @faults.has(device) }
+
   verdict = @check(entry)
   @latest = entry.at
   if verdict is some(refusal) { @refused.push(Refused { entry, refusal }) } else { @apply(entry) }
@@ -84,6 +144,26 @@ pub fn Register.record(edit self, entry: Entry) -> Refusal? fails Mistake {
 
 // Returns what `record` would, and changes nothing.
 pub fn Register.check(self, entry: Entry) -> Refusal? fails Mistake {
+  // A fault or a request fails only for a name that the site doesn't have, or for being out of
+  // order.
+  spec is_in_order = not (@latest is some(latest) and entry.at < latest)
+
+  claim if entry.event is :fault(report) {
+    succeeds == (is_in_order and @site.devices.has(report.device))
+  }
+
+  // A request is granted exactly when the rules allow it.
+  claim if entry.event is :override(request) and @site.authority(request.role) is some(authority) {
+    succeeds == (is_in_order and @site.devices.has(request.device))
+      and if succeeds {
+        (result is none)
+          == (not @overrides.has(request.device)
+            and request.until > entry.at
+            and can_spare(self, request.device, entry.at, request.until)
+            and is_allowed_at(authority, entry.at - @age_starts(request.device, entry.at)))
+      }
+  }
+
   @check_time(entry.at)
   match entry.event {
     :override(request) => {

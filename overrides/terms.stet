@@ -35,3 +35,23 @@ pub spec fn can_spare(state: Register, device: Label, now: Moment, until: Moment
     if group.devices.has(device) { is_protected(state, group, device, now, until) }
   }
 }
+
+pub spec fn is_allowed_at(authority: Authority, age: Duration) -> Bool {
+  authority.up_to is none or (authority.up_to is some(limit) and age < limit)
+}
+
+// The signature is from one of the site's roles, which may sign for the override at its age.
+pub spec fn is_signed_as(state: Register, override: Override, role: Label, now: Moment) -> Bool {
+  authority = override.signature.authority
+  authority.role == role
+    and state.site.authorities.has(authority)
+    and is_allowed_at(authority, now - override.since)
+}
+
+pub spec fn removes(event: Event, device: Label) -> Bool {
+  event is :remove(removal) and removal.device == device
+}
+
+pub spec fn repairs(event: Event, device: Label) -> Bool {
+  event is :repair(repair) and repair.device == device
+}
