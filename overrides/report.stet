@@ -3,6 +3,7 @@ import ./entries { Mistake, Refusal }
 import ./patrols { Patrol, cover_until }
 import ./register { Fault, Override, Refused, Register, Shift }
 import ./site { Group, Label }
+import ./terms { can_spare, is_allowed_at, is_protected }
 
 pub data Report {
   at: Moment,
@@ -50,6 +51,45 @@ pub data Terms {
 
 // Fails if `now` is before the register's last entry.
 pub fn report(register: Register, now: Moment) -> Report fails Mistake {
+  claim fails == (register.latest is some(latest) and now < latest)
+
+  // Everything that's out is shown, whether or not it has expired.
+  claim if succeeds {
+    every device, override in register.overrides {
+      result.overrides.any(row => row.device == device and row.override == override)
+    }
+  }
+
+  claim if succeeds {
+    every device, _ in register.faults { result.faults.any(row => row.device == device) }
+  }
+
+  // An override is marked as overdue exactly when it is.
+  claim if succeeds {
+    every row in result.overrides {
+      row.overdue.has(:expired) == (now >= row.override.until)
+        and row.overdue.has(:escalated)
+          == not is_allowed_at(row.override.signature.authority, now - row.override.since)
+        and row.overdue.has(:missed_at_handover) == register.missed.has(row.device)
+    }
+  }
+
+  // Every group is shown, and as unprotected exactly when it is.
+  claim if succeeds {
+    result.groups.size == register.site.groups.size and every index, group in register.site.groups {
+      result.groups[index].name == group.name
+        and (result.groups[index].protection != :unprotected)
+          == is_protected(register, group, none, now, now)
+    }
+  }
+
+  // One more override is shown as permitted exactly when its device can be spared.
+  claim if succeeds {
+    every next in result.next_overrides {
+      (next.permission is :permitted(_)) == can_spare(register, next.device, now, now)
+    }
+  }
+
   register.check_time(now)
   free = register.site.devices.keys().filter(device => not register.overrides.has(device))
   Report {
