@@ -135,6 +135,23 @@ pub fn Register.record(edit self, entry: Entry) -> Refusal? fails Mistake {
 
   claim every device, _ in old @faults { repairs(entry.event, device) or @faults.has(device) }
 
+  // **Patrols.** Only a patrol's own entries can book it or log its round.
+  claim every patrol in @patrols {
+    (old @patrols).has(patrol)
+      or (patrol.by == entry.by and patrol.last_round == entry.at and match entry.event {
+        :patrol(booking) => patrol.group == booking.group and patrol.until == booking.until
+        :round(on) => patrol.group == on.group
+          and (old @patrols).any(
+            was => was.is_booked(on.group, entry.by, entry.at) and was.until == patrol.until
+          )
+        else => false
+      })
+  }
+
+  claim if succeeds and entry.event is :end_patrol(on) {
+    not @patrols.any(patrol => patrol.is_booked(on.group, entry.by, entry.at))
+  }
+
   verdict = @check(entry)
   @latest = entry.at
   if verdict is some(refusal) { @refused.push(Refused { entry, refusal }) } else { @apply(entry) }

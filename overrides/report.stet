@@ -83,10 +83,11 @@ pub fn report(register: Register, now: Moment) -> Report fails Mistake {
     }
   }
 
-  // One more override is shown as permitted exactly when its device can be spared.
+  // One more override is shown as permitted for exactly as long as its device can be spared.
   claim if succeeds {
     every next in result.next_overrides {
-      (next.permission is :permitted(_)) == can_spare(register, next.device, now, now)
+      not register.overrides.has(next.device)
+        and is_right(next.permission, register, next.device, now)
     }
   }
 
@@ -105,6 +106,19 @@ pub fn report(register: Register, now: Moment) -> Report fails Mistake {
     }),
     refused: register.refused,
   }
+}
+
+spec fn is_by(until: Moment, latest: Moment?) -> Bool {
+  if latest is some(ends) { until <= ends } else { true }
+}
+
+spec fn is_right(permission: Permission, register: Register, device: Label, now: Moment) -> Bool {
+  :permitted(terms) = permission else return not can_spare(register, device, now, now)
+  can_spare(register, device, now, now)
+    and terms.needs == register.site.authority_needed(now - register.age_starts(device, now)).role
+    and every until: Moment {
+      can_spare(register, device, now, until) == is_by(until, terms.latest_expiry)
+    }
 }
 
 fn override_rows(register: Register, now: Moment) -> List<OverrideRow> {
@@ -160,6 +174,8 @@ fn protection(group: Group, working: Size, patrols: [Patrol], now: Moment) -> Pr
 }
 
 fn permission(register: Register, device: Label, now: Moment) -> Permission {
+  claim is_right(result, register, device, now)
+
   if register.protection_refusal(device, now, until: now) is some(refusal) {
     return :refused(refusal)
   }
@@ -172,11 +188,25 @@ fn permission(register: Register, device: Label, now: Moment) -> Permission {
 
 // Returns when cover first ends, among the groups that would be short without the device.
 fn latest_expiry(register: Register, device: Label, now: Moment) -> Moment? {
-  register.site.groups
-    .filter_map(group => {
-      if not group.devices.has(device) { return none }
-      if register.working_without(group, device) >= group.minimum { return none }
-      cover_until(register.patrols, group, now)
-    })
-    .min()
+  claim if can_spare(register, device, now, now) {
+    every until: Moment {
+      can_spare(register, device, now, until) == is_by(until, result)
+    }
+  }
+
+  register.site.groups.filter_map(group => cover_relied_on(register, group, device, now)).min()
+}
+
+// Returns when the group's cover ends, if it would need cover without the device.
+fn cover_relied_on(register: Register, group: Group, device: Label, now: Moment) -> Moment? {
+  claim if not group.devices.has(device) { result is none }
+  claim if group.devices.has(device) and is_protected(register, group, device, now, now) {
+    every until: Moment {
+      is_protected(register, group, device, now, until) == is_by(until, result)
+    }
+  }
+
+  if not group.devices.has(device) { return none }
+  if register.working_without(group, device) >= group.minimum { return none }
+  cover_until(register.patrols, group, now)
 }

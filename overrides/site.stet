@@ -42,7 +42,14 @@ pub type Site {
 }
   // However old an override gets, there's someone to escalate it to.
   claim @authorities.any(authority => authority.up_to is none)
+  claim has_distinct_roles(@authorities)
   claim @reapply_window > 0s
+
+spec fn has_distinct_roles(authorities: [Authority]) -> Bool {
+  every later in 0..authorities.size {
+    every earlier in 0..later { authorities[earlier].role != authorities[later].role }
+  }
+}
 
 pub type SiteError =
   | repeated_group(Label)
@@ -96,7 +103,11 @@ fn check_groups(groups: [Group]) fails SiteError {
 }
 
 fn check_authorities(authorities: [Authority]) fails SiteError {
+  claim if succeeds { has_distinct_roles(authorities) }
+
   for index, authority in authorities {
+    invariant has_distinct_roles(authorities[..index])
+
     earlier = authorities[..index]
     role = authority.role
     if earlier.any(other => other.role == role) { fail :repeated_role(role) }
@@ -116,6 +127,7 @@ pub fn Site.authority(self, role: Str) -> read Authority? {
 // Returns the most junior authority that may sign for an override of this age.
 pub fn Site.authority_needed(self, age: Duration) -> read Authority {
   claim @authorities.has(result) and result.may_sign(age)
+  claim @authority(result.role) == result
 
   @authorities.first_where(authority => authority.may_sign(age))
     else panic("a site has an authority with no limit")
