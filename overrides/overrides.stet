@@ -7,6 +7,7 @@ import ./patrols
 import ./register
 import ./report as reports
 import ./site
+import ./site_file
 
 pub type Removal = register.Removal
 
@@ -16,6 +17,7 @@ pub type Group = site.Group
 pub type PatrolTerms = site.PatrolTerms
 pub type Authority = site.Authority
 pub type SiteError = site.SiteError
+pub type BadRules = site_file.BadRules
 
 pub type Entry = entries.Entry
 pub type Event = entries.Event
@@ -50,6 +52,9 @@ pub type Protection = reports.Protection
 pub type NextOverride = reports.NextOverride
 pub type Permission = reports.Permission
 pub type Terms = reports.Terms
+
+// Reads the control room's rules from JSON.
+pub fn read_site(source: [u8]) -> Site fails BadRules { site_file.read_site(source) }
 
 // Returns the handover register as it stands at `now`, which can't be before the last entry.
 pub fn report(state: Register, now: Moment) -> Report fails Mistake { reports.report(state, now) }
