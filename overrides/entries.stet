@@ -1,4 +1,5 @@
 // What the control room logs, and the answers that an entry can get.
+import json { Json }
 import ./site { Label }
 
 pub data Entry { at: Moment, by: Label, event: Event }
@@ -14,6 +15,8 @@ pub type Event =
   | round(OnGroup)
   | end_patrol(OnGroup)
   | handover(Handover)
+
+pub Event is Json { tag = :member("event") }
 
 pub data Request { device: Label, until: Moment, role: Label, reason: Label }
 pub data Extension { device: Label, until: Moment, role: Label }
@@ -48,3 +51,14 @@ pub data Shortfall { group: Label, working: Size, minimum: Size }
 // An entry that can't be judged at all. It's a failure and not a refusal, since carrying on past a
 // fault with a misspelled device would overstate the protection.
 pub type Mistake = unknown_device(Text) | unknown_group(Text) | unknown_role(Text) | out_of_order
+
+pub Mistake is Shown {
+  fn text(self) -> Text {
+    match self {
+      :unknown_device(name) => "no group has a device named {name}"
+      :unknown_group(name) => "there's no group named {name}"
+      :unknown_role(name) => "there's no role named {name}"
+      :out_of_order => "that time is before the entry that was logged last"
+    }
+  }
+}

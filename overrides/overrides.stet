@@ -3,6 +3,7 @@
 pub module
 
 import ./entries
+import ./log_file
 import ./patrols
 import ./register
 import ./report as reports
@@ -18,6 +19,7 @@ pub type PatrolTerms = site.PatrolTerms
 pub type Authority = site.Authority
 pub type SiteError = site.SiteError
 pub type BadRules = site_file.BadRules
+pub type BadLine = log_file.BadLine
 
 pub type Entry = entries.Entry
 pub type Event = entries.Event
@@ -55,6 +57,11 @@ pub type Terms = reports.Terms
 
 // Reads the control room's rules from JSON.
 pub fn read_site(source: [u8]) -> Site fails BadRules { site_file.read_site(source) }
+
+// Replays a log of JSON lines: all of it, or up to and including `as_of`.
+pub fn replay(take rules: Site, log: [u8], as_of: Moment? = none) -> Register fails BadLine {
+  log_file.replay(rules, log, as_of)
+}
 
 // Returns the handover register as it stands at `now`, which can't be before the last entry.
 pub fn report(state: Register, now: Moment) -> Report fails Mistake { reports.report(state, now) }

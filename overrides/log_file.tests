@@ -1,0 +1,98 @@
+import ./fixtures {
+  after, at, end_patrol, extend, fault, handover, override, patrol, platform, remove, repair,
+  review, round,
+}
+
+fn line(clock: Str, fields: Str, by: Str = "Ann") -> Text {
+  `{"at":"1970-01-01T` + clock + `:00Z","by":"` + by + `",` + fields + "}\n"
+}
+
+fn fault_line(clock: Str, device: Str) -> Text {
+  line(clock, `"event":"fault","reason":"drift","device":"` + device + `"`)
+}
+
+fn every_kind() -> Text {
+  [
+    line(
+      "01:00",
+      `"event":"override","device":"G1","until":"1970-01-01T09:00:00+01:00","role":"operator","reason":"service"`,
+    ),
+    line(
+      "02:00",
+      `"event":"extend","device":"G1","until":"1970-01-01T09:00:00Z","role":"operator"`,
+    ),
+    line("03:00", `"event":"review","device":"G1","role":"manager"`),
+    fault_line("04:00", "F1"),
+    line("05:00", `"event":"patrol","group":"gas","until":"1970-01-01T20:00:00Z"`, "Pat"),
+    line("06:00", `"event":"round","group":"gas"`, "Pat"),
+    line("07:00", `"event":"handover","to":"Ben","acknowledged":["G1"]`),
+    line("08:00", `"event":"end_patrol","group":"gas"`, "Pat"),
+    line("09:00", `"event":"repair","device":"F1"`),
+    line("10:00", `"event":"remove","device":"G1"`),
+  ].join("")
+}
+
+fn complaint(log: Str, as_of: Moment? = none) -> Text {
+  site = platform()
+  _ = replay(site, log, as_of) catch e { return e.text() }
+  "it was read"
+}
+
+test "every kind of entry is read, and the log can be stopped at any of them" {
+  entries: List<Entry> = [
+    override(1h, "G1", 8h),
+    extend(2h, "G1", 9h),
+    review(3h, "G1", "manager"),
+    fault(4h, "F1"),
+    patrol(5h, 20h),
+    round(6h),
+    handover(7h, ["G1"]),
+    end_patrol(8h),
+    repair(9h, "F1"),
+    remove(10h, "G1"),
+  ]
+
+  expect replay(platform(), every_kind()) == after(entries)
+  hours = each(0..=10)
+  expect replay(platform(), every_kind(), at(1h * hours)) == after(entries[..hours])
+}
+
+test "blank lines and Windows line endings are accepted" {
+  log = "\n" + every_kind().replace("\n", "\r\n\r\n")
+  expect replay(platform(), log) == replay(platform(), every_kind())
+}
+
+test "a refusal doesn't stop the replay" {
+  log = line("01:00", `"event":"remove","device":"G1"`) + fault_line("02:00", "F1")
+  state = replay(platform(), log)
+  expect state.refused.map(refused => refused.refusal) == [:not_overridden]
+  expect state.faults.has("F1")
+}
+
+test "a mistake stops the replay, even after the time that's asked for" {
+  expect complaint("\n" + fault_line("01:00", "F9")) == "line 2: no group has a device named F9"
+  expect complaint(fault_line("05:00", "F1") + fault_line("01:00", "F2"), at(2h))
+    == "line 2: that time is before the entry that was logged last"
+}
+
+test "a line that can't be read stops the replay" {
+  expect complaint(
+    each(
+      line("01:00", `"event":"bypass","device":"G1"`),
+      line("01:00", `"event":"remove"`),
+      line("01:00", `"event":"remove","device":"G1","devise":"G2"`),
+      line("01:00", `"event":"remove","device":"G1","device":"G2"`),
+      line("01:00", `"event":"remove","device":"G1"`, `Ann\nOVERDUE: none`),
+      fault_line("01:00", "F1").replace("Z", ""),
+      fault_line("01:00", "F1").trim().trim_suffix("}"),
+    )
+  ).starts_with("line 1: ")
+}
+
+test "a damaged log is replayed or rejected, and never panics" (position: u16, new_byte: u8?) {
+  var log = copy every_kind().bytes
+  index = Int(position) % log.size
+  if new_byte is some(byte) { log[index] = byte } else { log.truncate(index) }
+  site = platform()
+  _ = replay(site, log) catch e { expect e.line_number >= 1 }
+}
