@@ -1,0 +1,74 @@
+// Puts times and the library's answers into words.
+import overrides { Event, Overdue, Permission, Protection, Refusal }
+import time
+
+// Shows a time in UTC, with its seconds only if it has any.
+pub fn moment(at: Moment) -> Text {
+  clock = time.time_of_day(at)
+  seconds = if clock.second == 0 { "" } else { ":{clock.second.zero_pad(2)}" }
+  "{time.date(at)} {clock.hour.zero_pad(2)}:{clock.minute.zero_pad(2)}{seconds}Z"
+}
+
+// Shows whole hours and minutes, since the limits on authority are usually given in hours.
+pub fn age(elapsed: Duration) -> Text {
+  minutes = elapsed / 1m
+  "{minutes / 60}h{(minutes % 60).zero_pad(2)}m"
+}
+
+pub fn refusal(reason: Refusal) -> Text {
+  match reason {
+    :already_overridden => "it's already overridden"
+    :not_overridden => "it isn't overridden"
+    :not_faulty => "it has no fault"
+    :ends_too_soon => "it would already have ended"
+    :not_longer => "that's no later than it already expires"
+    :needs_authority(role) => "at its age it needs {role}"
+    :below_minimum(short) => "{short.group} would have {short.working} working, needs {short.minimum}, and has no valid cover"
+    :below_patrol_minimum(short) => "{short.group} would have {short.working} working, and needs {short.minimum} even with a patrol"
+    :cover_ends_first(cover) => "the cover for {cover.group} ends first, at {moment(cover.until)}"
+    :patrols_not_accepted => "that group doesn't accept patrols"
+    :no_such_patrol => "they have no patrol booked there"
+  }
+}
+
+pub fn permission(answer: Permission) -> Text {
+  match answer {
+    :refused(reason) => "No: {refusal(reason)}"
+    :permitted(terms) => if terms.latest_expiry is some(latest) {
+      "Yes, by {terms.needs}, under patrol and to {moment(latest)} at the latest"
+    } else {
+      "Yes, by {terms.needs}"
+    }
+  }
+}
+
+pub fn event(logged: Event) -> Text {
+  match logged {
+    :override(request) => "override {request.device}"
+    :extend(extension) => "extend {extension.device}"
+    :review(review) => "review {review.device}"
+    :remove(removal) => "remove {removal.device}"
+    :fault(report) => "fault {report.device}"
+    :repair(repair) => "repair {repair.device}"
+    :patrol(booking) => "patrol {booking.group}"
+    :round(on) => "round {on.group}"
+    :end_patrol(on) => "end_patrol {on.group}"
+    :handover(handover) => "handover to {handover.to}"
+  }
+}
+
+pub table overdue(reason: Overdue) -> Str {
+  :expired            => "expired and not removed"
+  :escalated          => "outgrew its signature"
+  :missed_at_handover => "missed at handover"
+}
+
+pub table protection(state: Protection) -> Str {
+  :enough_devices => "protected"
+  :patrolled      => "covered by patrol"
+  :unprotected    => "UNPROTECTED"
+}
+
+expect moment(Moment.epoch() + 25h + 5m) == "1970-01-02 01:05Z"
+expect moment(Moment.epoch() + 7s) == "1970-01-01 00:00:07Z"
+expect age(73h + 5m + 59s) == "73h05m"
