@@ -1,10 +1,12 @@
-// Replays a log of overrides against the control room's rules, and prints the register.
+// Replays a log of overrides against the control room's rules, and prints the register or says
+// whether one more override is permissible.
 import cli
 import io
-import overrides { Register }
+import overrides { Entry, Label, Register, Request }
 import system
 import time
 import ./sheet { sheet }
+import ./wording
 
 // Replays a platform's log of sensor overrides against the control room's rules.
 data Options {
@@ -14,7 +16,17 @@ data Options {
 
 type Command =
   | show(rules: cli.File, log: cli.FileOrDash)  // print the handover register
+  // ask for one more override
+  | check(rules: cli.File, log: cli.FileOrDash, device: Label, Proposal)
 
+data Proposal {
+  length: Length,  // how long the override would last, such as 4h
+  role: Label,     // who would sign for it
+}
+
+type Length = Duration where it > 0s, "must be more than zero"
+
+Proposal is cli.Cli { length as "--for LENGTH", role as "--role ROLE" }
 Options is cli.Cli { at as "--at TIME", command as "COMMAND" }
 
 data BadInput { message: Text }
@@ -45,11 +57,38 @@ fn load(rules: cli.File, log: cli.FileOrDash, at: time.Timestamp?) -> (Register,
   (register, now)
 }
 
+fn check(register: Register, device: Label, proposal: Proposal, now: Moment) -> Answer {
+  request = Request {
+    device,
+    until: now + proposal.length,
+    role: proposal.role,
+    reason: "proposed",
+  }
+
+  if register.check(Entry { at: now, by: "proposer", event: :override(request) }) is some(refusal) {
+    return Answer { text: "Refused: {wording.refusal(refusal)}.\n", exit_code: 1 }
+  }
+
+  var text = "Permitted: {device} can be overridden until {wording.moment(request.until)}.\n"
+  refused = register.refused.count(each => each.entry.event is :override(_))
+  if refused > 0 {
+    text.add(
+      "This assumes that the log's {refused.with_noun("refused override was", "refused overrides were")} never applied.\n"
+    )
+  }
+
+  Answer { text }
+}
+
 fn run(options: Options) -> Answer {
   match options.command {
     :show(rules, log) => {
       (register, now) = load(rules, log, options.at)
       Answer { text: sheet(overrides.report(register, now)) }
+    }
+    :check(rules, log, device, proposal) => {
+      (register, now) = load(rules, log, options.at)
+      check(register, device, proposal, now)
     }
   }
 }

@@ -59,3 +59,46 @@ test "bad input gives no register" with scenarios {
       == complaint("rules: the minimum of wellhead-gas is more than its number of devices")
   })
 }
+
+fn ask(arguments: Str) -> CommandResult {
+  run_command("check rules log {arguments} --at 2027-01-06T06:00:00Z")
+}
+
+fn refused(reason: Str) -> CommandResult {
+  CommandResult { exit_code: 1, stdout: "Refused: {reason}.\n" }
+}
+
+test "check permits an override that the rules allow" with scenarios {
+  with_tool(() => {
+    expect ask("GD-103 --for 4h --role operator") == CommandResult {
+      stdout: "Permitted: GD-103 can be overridden until 2027-01-06 10:00Z.\n"
+        + "This assumes that the log's 2 refused overrides were never applied.\n",
+    }
+
+    expect run_command(
+      "check rules - SD-401 --for 90m --role OIM --at 2027-01-06T06:00:00Z",
+      input: "",
+    ) == CommandResult { stdout: "Permitted: SD-401 can be overridden until 2027-01-06 07:30Z.\n" }
+  })
+}
+
+test "check says why it refuses" with scenarios {
+  with_tool(() => {
+    expect ask("GD-103 --for 5h --role OIM")
+      == refused("the cover for wellhead-gas ends first, at 2027-01-06 10:00Z")
+    expect ask("FD-303 --for 1h --role OIM")
+      == refused("turbine-flame would have 0 working, needs 2, and has no valid cover")
+    expect ask("FD-301 --for 1h --role OIM") == refused("it's already overridden")
+    expect run_command("check rules log GD-101 --for 1h --role operator --at 2027-01-05T20:00:00Z")
+      == refused("at its age it needs supervisor")
+  })
+}
+
+test "check gives no answer to a question that makes no sense" with scenarios {
+  with_tool(() => {
+    expect ask("GD-999 --for 1h --role OIM") == complaint("no group has a device named GD-999")
+    expect ask("GD-103 --for 1h --role cook") == complaint("there's no role named cook")
+    expect ask("GD-103 --for 0s --role OIM").exit_code == 2
+    expect ask("GD-103 --role OIM").exit_code == 2
+  })
+}
