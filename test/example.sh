@@ -1,0 +1,26 @@
+#!/bin/sh
+# Runs the built program, $PROGRAM, on the example, and checks its output and exit codes.
+set -eu
+
+example=$(dirname "$0")/../example
+cp "$example/rules.json" "$example/log.jsonl" .
+
+expect_exit() {
+  expected=$1
+  shift
+  code=0
+  "$PROGRAM" "$@" --at 2027-01-06T06:00:00Z > out 2> err || code=$?
+  [ "$code" = "$expected" ] || { echo "$*: exited with $code, not $expected: $(cat err)"; exit 1; }
+}
+
+expect_exit 0 show rules.json log.jsonl
+diff "$example/register.txt" out
+
+expect_exit 0 check rules.json - GD-103 --for 4h --role operator < log.jsonl
+grep -q '^Permitted' out
+
+expect_exit 1 check rules.json log.jsonl GD-103 --for 5h --role operator
+grep -q '^Refused' out
+
+expect_exit 2 show rules.json missing
+[ ! -s out ]

@@ -1,0 +1,33 @@
+#!/bin/sh
+# Replays 336,000 entries, years' worth for a real platform, on 5,000 devices in 500 groups.
+set -eu
+
+awk 'BEGIN {
+  printf "{\"reapply_window\":\"8h\",\"authorities\":[{\"role\":\"OIM\"}],\"groups\":["
+  for (group = 0; group < 500; group++) {
+    printf "%s{\"name\":\"G%d\",\"area\":\"deck\",\"minimum\":9,\"devices\":[", group ? "," : "", group
+    for (n = 0; n < 10; n++) printf "%s\"D%d\"", n ? "," : "", group * 10 + n
+    printf "]}"
+  }
+  print "]}"
+}' > rules.json
+
+# At noon each day, one device of each group has its override removed and reapplied.
+awk 'BEGIN {
+  for (day = 0; day < 336; day++) {
+    at = sprintf("{\"at\":\"2026-%02d-%02dT12:00:00Z\",\"by\":\"Ann\",", day / 28 + 1, day % 28 + 1)
+    for (group = 0; group < 500; group++) {
+      device = "\"device\":\"D" group * 10 "\""
+      if (day == 0) print at "\"event\":\"repair\"," device "}"
+      else print at "\"event\":\"remove\"," device "}"
+      print at "\"event\":\"override\"," device ",\"until\":\"2027-01-01T00:00:00Z\",\"role\":\"OIM\",\"reason\":\"service\"}"
+    }
+  }
+}' > log.jsonl
+
+"$PROGRAM" show rules.json log.jsonl --at 2027-01-01T12:00:00Z > out
+
+# Each override is a full year old, and has expired. Each of the first day's repairs was refused.
+[ "$(grep -c '8760h00m .* expired and not removed' out)" = 500 ]
+[ "$(grep -c '^  No: G[0-9]* would have 8 working' out)" = 500 ]
+[ "$(grep -c 'it has no fault' out)" = 500 ]
