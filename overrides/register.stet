@@ -128,6 +128,20 @@ pub fn Register.record(edit self, entry: Entry) -> Refusal? fails Mistake {
     }
   }
 
+  // No other entry touches a signature, or anything else about an override that stays.
+  claim if entry.event is not :extend(_) | :review(_) {
+    every device, was in old @overrides {
+      removes(entry.event, device) or @overrides.get(device) == was
+    }
+  }
+
+  // **Handovers.** A handover marks exactly the overrides that it doesn't acknowledge.
+  claim if succeeds and entry.event is :handover(handover) {
+    every device: Label {
+      @missed.has(device) == (@overrides.has(device) and not handover.acknowledged.has(device))
+    }
+  }
+
   // **Faults.** A fault is never refused, and stays until it's repaired.
   claim if succeeds and entry.event is :fault(report) {
     result is none and @faults.has(report.device)

@@ -80,6 +80,18 @@ pub fn Site.new(
   take authorities: List<Authority>,
   reapply_window: Duration,
 ) -> Site fails SiteError {
+  claim if succeeds {
+    identical(result.groups, old groups)
+      and result.authorities == old authorities
+      and result.reapply_window == reapply_window
+  }
+
+  claim if succeeds {
+    every device: Label {
+      result.devices.has(device) == result.groups.any(group => group.devices.has(device))
+    }
+  }
+
   check_groups(groups)
   check_authorities(authorities)
   if not authorities.any(authority => authority.up_to is none) { fail :no_top_authority }
