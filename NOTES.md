@@ -16,3 +16,18 @@ The spec is a brief, so each of these is a decision that the owner should confir
 4. Nobody signs for an override that's older than their authority allows, and one that outgrows its signature is shown as overdue.
 5. A fault is never turned away, and its device counts as out until it's repaired.
 6. When the register says that one more override is permissible, it would be granted, and when it says not, it wouldn't.
+
+## Other rules
+- An override has expired at its `until`, and has escalated on reaching its signer's `up_to`. A gap of exactly `reapply_window` is quick, and a round that's exactly `round_every` old is still in time.
+- A senior's signature counts from the start, so an override that the top role signed never escalates. It still expires.
+- An extension replaces the signature, even with a more junior one, since the senior agreed only to the old expiry. A review keeps the more senior of the two.
+- An expired override can be extended. A review doesn't cure its expiry.
+- When cover is judged, devices that are out are taken to stay out, whatever their expiry.
+- A device that's both faulty and overridden is out once, and until both are cleared. Overriding it is refused like any other if its group is short.
+- A fault that's reported again keeps its first time, and takes the new reason.
+- Booking a patrol counts as its first round, and replaces that person's booking for the group. A late patrol is cover again from its next round. One patrol has to last until the expiry, and a second adds no more cover.
+- A lapsed patrol or a new fault removes no override. The group is shown as unprotected.
+- A handover is never refused, and ends no patrol. An override that it leaves out stays marked until it's reviewed, extended, removed or acknowledged at a later handover.
+- Names are matched exactly, including their case. Entries with the same time are taken in the log's order.
+- With `--at`, later entries are checked but not counted. Without it, an entry in the future is an error.
+- Times are shown in UTC.

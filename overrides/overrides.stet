@@ -1,4 +1,7 @@
 // A register of a platform's temporary sensor overrides.
+//
+// Make a Site with `Site.new` or `read_site`. Then give entries to a Register with `record`, or a
+// whole log to `replay`. `Register.check` tries an entry out, and `report` describes the register.
 
 pub module
 
@@ -10,40 +13,42 @@ import ./report as reports
 import ./site
 import ./site_file
 
-pub type Removal = register.Removal
-
-pub type Label = site.Label
+// The control room's rules.
 pub type Site = site.Site
 pub type Group = site.Group
 pub type PatrolTerms = site.PatrolTerms
 pub type Authority = site.Authority
+pub type Label = site.Label
 pub type SiteError = site.SiteError
 pub type BadRules = site_file.BadRules
-pub type BadLine = log_file.BadLine
 
+// Entries, and the answers that they can get.
 pub type Entry = entries.Entry
 pub type Event = entries.Event
 pub type Request = entries.Request
+pub type Extension = entries.Extension
+pub type Review = entries.Review
 pub type FaultReport = entries.FaultReport
 pub type OnDevice = entries.OnDevice
+pub type Booking = entries.Booking
+pub type OnGroup = entries.OnGroup
+pub type Handover = entries.Handover
 pub type Refusal = entries.Refusal
 pub type Shortfall = entries.Shortfall
 pub type Mistake = entries.Mistake
-pub type Booking = entries.Booking
-pub type OnGroup = entries.OnGroup
-pub type Extension = entries.Extension
-pub type Review = entries.Review
-pub type Handover = entries.Handover
+pub type BadLine = log_file.BadLine
 
+// The register, and what it holds.
 pub type Register = register.Register
 pub type Override = register.Override
-pub type Fault = register.Fault
-pub type Refused = register.Refused
 pub type Signature = register.Signature
+pub type Removal = register.Removal
+pub type Fault = register.Fault
 pub type Shift = register.Shift
-
+pub type Refused = register.Refused
 pub type Patrol = patrols.Patrol
 
+// The report.
 pub type Report = reports.Report
 pub type OverrideRow = reports.OverrideRow
 pub type Overdue = reports.Overdue
