@@ -1,0 +1,131 @@
+import overrides {
+  Authority, Label, Overdue, Override, Patrol, PatrolRow, Permission, Protection, Shortfall,
+  Signature, Terms,
+}
+import ./reading { answers, lines_under, rows_under }
+
+fn at(elapsed: Duration) -> Moment { Moment.epoch() + elapsed }
+
+fn empty_report() -> Report {
+  Report {
+    at: at(20h),
+    shift: none,
+    overrides: [],
+    faults: [],
+    patrols: [],
+    groups: [],
+    next_overrides: [],
+    refused: [],
+  }
+}
+
+fn override_row(device: Label, overdue: [Overdue]) -> OverrideRow {
+  override = Override {
+    since: at(7h),
+    until: at(if overdue.has(:expired) { 20h } else { 21h }),
+    reason: "service",
+    signature: Signature { by: "Ann", authority: Authority { role: "operator", up_to: 12h } },
+  }
+
+  OverrideRow { device, override, needs: "supervisor", overdue: copy overdue }
+}
+
+fn permitted(needs: Label, latest_expiry: Moment? = none) -> Permission {
+  :permitted(Terms { needs, latest_expiry })
+}
+
+test "any one reason puts an override under OVERDUE FOR REVIEW, and it's still listed as out" {
+  shown = sheet(Report {
+    ..empty_report(),
+    overrides: [
+      override_row("G1", [:expired]),
+      override_row("G2", []),
+      override_row("G3", [:escalated]),
+      override_row("G4", [:missed_at_handover]),
+      override_row("G5", [:escalated, :missed_at_handover]),
+    ],
+  })
+
+  expect rows_under(shown, "OVERDUE FOR REVIEW") == [
+    "G1 | 13h00m | supervisor | expired and not removed",
+    "G3 | 13h00m | supervisor | outgrew its signature",
+    "G4 | 13h00m | supervisor | missed at handover",
+    "G5 | 13h00m | supervisor | outgrew its signature, missed at handover",
+  ]
+
+  expect rows_under(shown, "OVERRIDES") == [
+    "G1 | 13h00m | 1970-01-01 20:00Z (EXPIRED) | Ann (operator) | service",
+    "G2 | 13h00m | 1970-01-01 21:00Z | Ann (operator) | service",
+    "G3 | 13h00m | 1970-01-01 21:00Z | Ann (operator) | service",
+    "G4 | 13h00m | 1970-01-01 21:00Z | Ann (operator) | service",
+    "G5 | 13h00m | 1970-01-01 21:00Z | Ann (operator) | service",
+  ]
+}
+
+test "ONE MORE OVERRIDE names the role that each device needs, with or without a patrol" {
+  next_overrides: List<NextOverride> = [
+    NextOverride { device: "G1", permission: permitted("operator") },
+    NextOverride { device: "G2", permission: permitted("supervisor") },
+    NextOverride { device: "G3", permission: permitted("OIM", at(22h)) },
+    NextOverride { device: "G4", permission: permitted("OIM", at(23h)) },
+    NextOverride { device: "G5", permission: permitted("operator") },
+  ]
+
+  expect lines_under(sheet(Report { ..empty_report(), next_overrides }), "ONE MORE OVERRIDE") == [
+    "  Yes, by operator",
+    "    G1, G5",
+    "  Yes, by supervisor",
+    "    G2",
+    "  Yes, by OIM, under patrol and to 1970-01-01 22:00Z at the latest",
+    "    G3",
+    "  Yes, by OIM, under patrol and to 1970-01-01 23:00Z at the latest",
+    "    G4",
+  ]
+}
+
+test "ONE MORE OVERRIDE lists every device once, however many share an answer" {
+  short = Shortfall { group: "gas", working: 1, minimum: 2 }
+  var report = empty_report(), expected = Map<Text, Text>()
+  for n in 0..each(0..=25) {
+    report.next_overrides.push(NextOverride { device: "F{n}", permission: permitted("OIM") })
+    report.next_overrides.push(NextOverride {
+      device: "G{n}",
+      permission: :refused(:below_minimum(short)),
+    })
+
+    expected["F{n}"] = "Yes, by OIM"
+    expected["G{n}"] = "No: gas would have 1 working, needs 2, and has no valid cover"
+  }
+
+  expect answers(sheet(report)) == expected
+}
+
+test "a late patrol is marked, beside one that's in time" {
+  pat = Patrol { group: "gas", by: "Pat", until: at(22h), last_round: at(18h) }
+  sam = Patrol { group: "fire", by: "Sam", until: at(23h), last_round: at(19h) }
+  patrols: List<PatrolRow> = [
+    PatrolRow { patrol: pat, is_round_late: true },
+    PatrolRow { patrol: sam, is_round_late: false },
+  ]
+
+  expect rows_under(sheet(Report { ..empty_report(), patrols }), "PATROLS") == [
+    "gas | Pat | 1970-01-01 22:00Z | 1970-01-01 18:00Z (LATE, so not cover)",
+    "fire | Sam | 1970-01-01 23:00Z | 1970-01-01 19:00Z",
+  ]
+}
+
+fn group_row(name: Label, working: Size, protection: Protection) -> GroupRow {
+  GroupRow { name, area: "deck", devices: 4, working, minimum: 3, protection }
+}
+
+test "every unprotected group is listed at the top, and no other" {
+  rows: List<GroupRow> = [
+    group_row("gas", 2, :unprotected),
+    group_row("fire", 2, :patrolled),
+    group_row("intake", 3, :enough_devices),
+    group_row("smoke", 0, :unprotected),
+  ]
+
+  expect rows_under(sheet(Report { ..empty_report(), groups: rows }), "UNPROTECTED GROUPS")
+    == ["gas | deck | 2 of 4 | 3 | UNPROTECTED", "smoke | deck | 0 of 4 | 3 | UNPROTECTED"]
+}
