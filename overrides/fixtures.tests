@@ -33,6 +33,13 @@ pub fn platform() -> Site {
   Site.new(groups, ladder(), 4h)
 }
 
+// The same, but the intake group accepts patrols too, on other terms. So G3 can need two at once.
+pub fn twice_patrolled_platform() -> Site {
+  var groups = copy platform().groups
+  groups[1].patrol = PatrolTerms { minimum: 0, round_every: 4h }
+  Site.new(groups, ladder(), 4h)
+}
+
 // Times are given as how long after the log began.
 pub fn at(elapsed: Duration) -> Moment { Moment.epoch() + elapsed }
 
@@ -83,12 +90,12 @@ pub fn patrol(
   entry(elapsed, :patrol(Booking { group: group_name, until: at(until) }), by)
 }
 
-pub fn round(elapsed: Duration, by: Label = "Pat") -> Entry {
-  entry(elapsed, :round(OnGroup { group: "gas" }), by)
+pub fn round(elapsed: Duration, by: Label = "Pat", group_name: Label = "gas") -> Entry {
+  entry(elapsed, :round(OnGroup { group: group_name }), by)
 }
 
-pub fn end_patrol(elapsed: Duration, by: Label = "Pat") -> Entry {
-  entry(elapsed, :end_patrol(OnGroup { group: "gas" }), by)
+pub fn end_patrol(elapsed: Duration, by: Label = "Pat", group_name: Label = "gas") -> Entry {
+  entry(elapsed, :end_patrol(OnGroup { group: group_name }), by)
 }
 
 pub fn handover(elapsed: Duration, take acknowledged: List<Label>) -> Entry {
@@ -96,8 +103,10 @@ pub fn handover(elapsed: Duration, take acknowledged: List<Label>) -> Entry {
 }
 
 // Returns the platform's register after entries that all have to be accepted.
-pub fn after(entries: [Entry]) -> Register {
-  var register = Register.new(platform())
+pub fn after(entries: [Entry]) -> Register { after_on(platform(), entries) }
+
+pub fn after_on(take site: Site, entries: [Entry]) -> Register {
+  var register = Register.new(site)
   for logged in entries { expect register.record(logged) is none }
   register
 }

@@ -1,14 +1,18 @@
 // Compares the library with a model that keeps no state but the accepted entries, and answers each
-// question by reading them again. It spells out the rules of the fixtures' platform for itself.
+// question by reading them again. It spells out the rules of the fixtures' twice patrolled platform
+// for itself.
 import random
 import ./fixtures {
-  at, end_patrol, extend, fault, handover, override, patrol, platform, remove, repair, review,
-  round,
+  at, end_patrol, entry, extend, handover, override, patrol, remove, repair, review, round,
+  twice_patrolled_platform,
 }
 
 const devices: List<Label> = ["G1", "G2", "G3", "G4", "F1", "F2"]
 const roles: List<Label> = ["operator", "supervisor", "manager"]
 const walkers: List<Label> = ["Pat", "Sam"]
+
+// The groups that patrol entries name, the commonest first. Fire doesn't accept patrols.
+const beats: List<Label> = ["gas", "gas", "gas", "intake", "intake", "fire"]
 
 // These land on the platform's limits, and on either side of them.
 const gaps: List<Duration> = [0s, 0s, 0s, 0s, 1us, 30m, 30m, 1h, 1h, 4h, 11h]
@@ -63,22 +67,48 @@ fn Model.story(self, device: Label, now: Moment) -> (Held?, Moment) {
   (if is_on { held } else { none }, if is_quick { held.since } else { now })
 }
 
-fn Model.is_faulty(self, device: Label) -> Bool {
-  for entry in reverse @accepted {
-    if entry.event is :fault(e) and e.device == device { return true }
-    if entry.event is :repair(e) and e.device == device { return false }
+fn Model.fault(self, device: Label) -> Fault? {
+  var found: Fault? = none
+  for entry in @accepted {
+    if entry.event is :fault(e) and e.device == device {
+      found = Fault { since: found?.since else entry.at, reason: e.reason }
+    }
+
+    if entry.event is :repair(e) and e.device == device { found = none }
   }
 
-  false
+  found
 }
 
-// Returns the end of the person's booking and the time of their last round, if they're booked.
-fn Model.booking(self, walker: Label, now: Moment) -> (Moment, Moment)? {
-  own = @accepted.filter(entry => entry.by == walker)
+fn Model.is_faulty(self, device: Label) -> Bool { @fault(device) is not none }
+
+fn beat_of(event: Event) -> Label? {
+  match event {
+    :patrol(e) => e.group
+    :round(e) | :end_patrol(e) => e.group
+    else => none
+  }
+}
+
+// Returns the person's patrol of that group, if they're booked.
+fn Model.booking(self, walker: Label, beat: Label, now: Moment) -> PatrolRow? {
+  own = @accepted.filter(entry => entry.by == walker and beat_of(entry.event) == beat)
   latest = try own.last()
   if latest.event is :end_patrol(_) { return none }
   :patrol(booked) = (try own.last_where(entry => entry.event is :patrol(_))).event else return none
-  if now < booked.until { (booked.until, latest.at) } else { none }
+  if now >= booked.until { return none }
+  PatrolRow {
+    patrol: Patrol { group: beat, by: walker, until: booked.until, last_round: latest.at },
+    is_round_late: now > latest.at + if beat == "gas" { 1h } else { 4h },
+  }
+}
+
+fn Model.is_patrolled(self, beat: Label, now: Moment, until: Moment) -> Bool {
+  walkers.any(
+    walker => @booking(walker, beat, now) is some(row)
+      and row.patrol.until >= until
+      and not row.is_round_late
+  )
 }
 
 fn Model.working(self, members: List<Label>, spared: Label?, now: Moment) -> Int {
@@ -90,12 +120,9 @@ fn Model.working(self, members: List<Label>, spared: Label?, now: Moment) -> Int
 // Says whether gas, intake and fire would each be protected without that device.
 fn Model.protected(self, spared: Label?, now: Moment, until: Moment) -> List<Bool> {
   gas = @working(["G1", "G2", "G3"], spared, now)
-  is_patrolled = walkers.any(
-    walker => @booking(walker, now) is some((ends, walked)) and ends >= until and now <= walked + 1h
-  )
   [
-    gas >= 2 or (gas == 1 and is_patrolled),
-    @working(["G3", "G4"], spared, now) >= 1,
+    gas >= 2 or (gas == 1 and @is_patrolled("gas", now, until)),
+    @working(["G3", "G4"], spared, now) >= 1 or @is_patrolled("intake", now, until),
     @working(["F1", "F2"], spared, now) >= 1,
   ]
 }
@@ -129,8 +156,8 @@ fn Model.accepts(self, entry: Entry) -> Bool {
       @story(e.device, now).0 is some(held) and rank_of(e.role) >= rank_for(now - held.since)
     :remove(e) => @story(e.device, now).0 is not none
     :repair(e) => @is_faulty(e.device)
-    :patrol(e) => e.until > now
-    :round(_) | :end_patrol(_) => @booking(entry.by, now) is not none
+    :patrol(e) => e.group != "fire" and e.until > now
+    :round(e) | :end_patrol(e) => @booking(entry.by, e.group, now) is not none
     :fault(_) | :handover(_) => true
   }
 }
@@ -150,6 +177,31 @@ fn Model.expect_override_row(self, shown: Report, device: Label) {
   expect row.overdue.has(:expired) == (now >= held.until)
   expect row.overdue.has(:escalated) == (held.rank < rank_for(now - held.since))
   expect row.overdue.has(:missed_at_handover) == held.is_missed
+}
+
+fn Model.expect_patrol_rows(self, shown: Report) {
+  var booked = List<PatrolRow>()
+  for beat in Set.of(beats) {
+    booked.append(walkers.filter_map(walker => @booking(walker, beat, shown.at)))
+  }
+
+  expect shown.patrols.size == booked.size and booked.all(row => shown.patrols.has(row))
+}
+
+fn Model.expect_group_rows(self, shown: Report) {
+  now = shown.at
+  protected = @protected(none, now, now)
+  expect shown.groups.map(row => (row.devices, row.minimum)) == [(3, 2), (2, 1), (2, 1)]
+  expect shown.groups.map(row => Int(row.working)) == [
+    @working(["G1", "G2", "G3"], none, now),
+    @working(["G3", "G4"], none, now),
+    @working(["F1", "F2"], none, now),
+  ]
+
+  for index, row in shown.groups {
+    expect (row.protection != :unprotected) == protected[index]
+    expect (row.protection == :enough_devices) == (row.working >= row.minimum)
+  }
 }
 
 // The report has to permit just the requests that the model accepts.
@@ -172,38 +224,40 @@ fn any_entry(edit rng: random.Rng, elapsed: Duration) -> Entry {
   device = pick(edit rng, devices)
   role = pick(edit rng, roles)
   walker = pick(edit rng, walkers)
+  beat = pick(edit rng, beats)
   until = elapsed + pick(edit rng, lengths)
-  match rng.below(20) {
+  match rng.below(24) {
     0..=4 => override(elapsed, device, until, role)
     5 | 6 => extend(elapsed, device, until, role)
     7 => review(elapsed, device, role)
     8..=10 => remove(elapsed, device)
-    11 => fault(elapsed, device)
+    11 => entry(elapsed, :fault(FaultReport { device, reason: "drift {rng.below(9)}" }))
     12..=14 => repair(elapsed, device)
-    15 | 16 => patrol(elapsed, until, walker)
-    17 => round(elapsed, walker)
-    18 => end_patrol(elapsed, walker)
+    15..=18 => patrol(elapsed, until, walker, beat)
+    19 | 20 => round(elapsed, walker, beat)
+    21 | 22 => end_patrol(elapsed, walker, beat)
     else => handover(elapsed, devices.filter(_ => rng.below(2) == 0))
   }
 }
 
 test "the register and its report agree with a model that rereads the log" (seed: u32) {
   set_time_limit(120s)
-  var rng = random.new(seed), state = Register.new(platform()), model = Model {}, elapsed = 0s
-  for _ in 0..80 {
+  var rng = random.new(seed), state = Register.new(twice_patrolled_platform())
+  var model = Model {}, turned_down = List<Entry>(), elapsed = 0s
+  for _ in 0..100 {
     entry = any_entry(edit rng, elapsed)
     is_accepted = state.record(entry) is none
     expect is_accepted == model.accepts(entry)
-    if is_accepted { model.accepted.push(entry) }
+    if is_accepted { model.accepted.push(entry) } else { turned_down.push(entry) }
 
     elapsed += pick(edit rng, gaps)
-    now = at(elapsed)
-    shown = report(state, now)
-    expect shown.groups.map(row => row.protection != :unprotected)
-      == model.protected(none, now, now)
+    shown = report(state, at(elapsed))
+    model.expect_group_rows(shown)
+    model.expect_patrol_rows(shown)
+    expect shown.refused.map(refused => refused.entry) == turned_down
     for device in devices {
       model.expect_override_row(shown, device)
-      expect shown.faults.any(row => row.device == device) == model.is_faulty(device)
+      expect shown.faults.first_where(row => row.device == device)?.fault == model.fault(device)
     }
 
     model.expect_permission(shown, pick(edit rng, devices), elapsed)

@@ -1,5 +1,7 @@
 import ./entries { Booking, Entry, Refusal, Shortfall }
-import ./fixtures { after, at, end_patrol, fault, override, patrol, round }
+import ./fixtures {
+  after, after_on, at, end_patrol, fault, override, patrol, round, twice_patrolled_platform,
+}
 
 // Asks for G2 while G1 is faulty, which the gas group can spare only with cover.
 fn ask(entries: [Entry], elapsed: Duration, until: Duration) -> Refusal? {
@@ -36,6 +38,19 @@ test "each person's patrol stands by itself" {
 
 test "a new booking replaces that person's old one" {
   expect ask([patrol(0h, 8h), patrol(0h, 2h)], 0h, 8h) is :cover_ends_first(_)
+}
+
+test "what a person logs for one group leaves their patrol of another alone" {
+  booked = [patrol(0h, 8h), patrol(0h, 6h, group_name: "intake")]
+  next = each(
+    patrol(1h, 2h, group_name: "intake"),
+    round(1h, group_name: "intake"),
+    end_patrol(1h, group_name: "intake"),
+  )
+
+  register = after_on(twice_patrolled_platform(), booked + [next])
+  expect register.patrols.filter(kept => kept.group == "gas")
+    == [Patrol { group: "gas", by: "Pat", until: at(8h), last_round: at(0h) }]
 }
 
 test "a patrol can't stand in for more than its terms allow" {

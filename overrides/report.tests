@@ -1,5 +1,7 @@
 import ./entries { Entry, Shortfall }
-import ./fixtures { after, at, fault, handover, override, patrol, remove, review }
+import ./fixtures {
+  after, after_on, at, fault, handover, override, patrol, remove, review, twice_patrolled_platform,
+}
 
 fn report_after(entries: [Entry], elapsed: Duration) -> Report {
   report(after(entries), at(elapsed))
@@ -36,6 +38,29 @@ test "a group is shown as unprotected as soon as its patrol lapses" {
   expect report_after(entries, 2h).patrols[0].is_round_late
   expect report_after(entries, 8h).patrols == []
   expect report_after(entries + [fault(0h, "G3")], 1h).groups[0].protection == :unprotected
+}
+
+test "each patrol is late or in time by its own rounds, and its own group's terms" {
+  register = after_on(twice_patrolled_platform(), [
+    patrol(0h, 8h),
+    patrol(0h, 8h, group_name: "intake"),
+    patrol(1h, 8h, "Sam"),
+  ])
+
+  expect report(register, at(2h)).patrols.map(row => row.is_round_late) == [true, false, false]
+}
+
+test "a device that needs two patrols can be overridden until the first of them ends" {
+  (gas_ends, intake_ends) = each((6h, 8h), (8h, 6h))
+  register = after_on(twice_patrolled_platform(), [
+    fault(0h, "G1"),
+    fault(0h, "G4"),
+    patrol(0h, gas_ends),
+    patrol(0h, intake_ends, group_name: "intake"),
+  ])
+
+  expect report(register, at(1h)).permission_for("G3")
+    == :permitted(Terms { needs: "operator", latest_expiry: at(6h) })
 }
 
 test "one more override is judged for each device" {
