@@ -2,7 +2,9 @@
 import ./entries { Booking, Entry, Event, Extension, Mistake, Refusal, Request, Review, Shortfall }
 import ./patrols { Patrol, cover_until }
 import ./site { Authority, Group, Label, Site }
-import ./terms { can_spare, is_allowed_at, is_protected, is_signed_as, removes, repairs }
+import ./terms {
+  can_spare, is_allowed_at, is_own_entry, is_protected, is_signed_as, removes, repairs,
+}
 
 pub data Override {
   since: Moment,  // when it was first applied, before any quick removals
@@ -156,14 +158,37 @@ pub fn Register.record(edit self, entry: Entry) -> Refusal? fails Mistake {
         :patrol(booking) => patrol.group == booking.group and patrol.until == booking.until
         :round(on) => patrol.group == on.group
           and (old @patrols).any(
-            was => was.is_booked(on.group, entry.by, entry.at) and was.until == patrol.until
+            was => is_own_entry(entry, was) and entry.at < was.until and was.until == patrol.until
           )
         else => false
       })
   }
 
-  claim if succeeds and entry.event is :end_patrol(on) {
-    not @patrols.any(patrol => patrol.is_booked(on.group, entry.by, entry.at))
+  claim if succeeds and entry.event is :end_patrol(_) {
+    not @patrols.any(patrol => entry.at < patrol.until and is_own_entry(entry, patrol))
+  }
+
+  // A patrol that's still booked is left alone by other people's entries, and by its own person's
+  // entries for other groups.
+  claim every was in old @patrols {
+    if entry.at < was.until and not is_own_entry(entry, was) { @patrols.has(was) }
+  }
+
+  // A booking takes the place of that person's old one, and a round is logged on it.
+  claim if succeeds and result is none and entry.event is :patrol(booking) {
+    @patrols.any(patrol => is_own_entry(entry, patrol)) and every patrol in @patrols {
+      if is_own_entry(entry, patrol) {
+        patrol.until == booking.until and patrol.last_round == entry.at
+      }
+    }
+  }
+
+  claim if succeeds and entry.event is :round(_) {
+    every was in old @patrols {
+      if entry.at < was.until and is_own_entry(entry, was) {
+        @patrols.has(Patrol { ..was, last_round: entry.at })
+      }
+    }
   }
 
   verdict = @check(entry)

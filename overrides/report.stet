@@ -3,7 +3,7 @@ import ./entries { Mistake, Refusal }
 import ./patrols { Patrol, cover_until }
 import ./register { Fault, Override, Refused, Register, Shift }
 import ./site { Group, Label }
-import ./terms { can_spare, is_allowed_at, is_protected }
+import ./terms { can_spare, is_allowed_at, is_in_time, is_protected }
 
 pub data Report {
   at: Moment,
@@ -71,6 +71,17 @@ pub fn report(register: Register, now: Moment) -> Report fails Mistake {
         and row.overdue.has(:escalated)
           == not is_allowed_at(row.override.signature.authority, now - row.override.since)
         and row.overdue.has(:missed_at_handover) == register.missed.has(row.device)
+    }
+  }
+
+  // The patrols that are shown are those still booked, and each is late by its own rounds alone.
+  claim if succeeds {
+    result.patrols.map(row => row.patrol) == register.patrols.filter(patrol => now < patrol.until)
+  }
+
+  claim if succeeds {
+    every row in result.patrols {
+      row.is_round_late == not is_in_time(register, row.patrol, now)
     }
   }
 

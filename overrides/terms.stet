@@ -1,6 +1,7 @@
 // The words that the claims use. They restate the spec, and call nothing of the code that they
 // judge.
-import ./entries { Event }
+import ./entries { Entry, Event }
+import ./patrols { Patrol }
 import ./register { Override, Register }
 import ./site { Authority, Group, Label }
 
@@ -54,4 +55,22 @@ pub spec fn removes(event: Event, device: Label) -> Bool {
 
 pub spec fn repairs(event: Event, device: Label) -> Bool {
   event is :repair(repair) and repair.device == device
+}
+
+// The entry is by the person who walks the patrol, and is about the patrol's group.
+pub spec fn is_own_entry(entry: Entry, patrol: Patrol) -> Bool {
+  entry.by == patrol.by and match entry.event {
+    :patrol(booking) => booking.group == patrol.group
+    :round(on) | :end_patrol(on) => on.group == patrol.group
+    else => false
+  }
+}
+
+// The patrol's group accepts patrols, and its last round is as recent as that group asks.
+pub spec fn is_in_time(state: Register, patrol: Patrol, now: Moment) -> Bool {
+  any group in state.site.groups {
+    group.name == patrol.group
+      and group.patrol is some(terms)
+      and now - patrol.last_round <= terms.round_every
+  }
 }
