@@ -3,7 +3,8 @@ import ./entries { Booking, Entry, Event, Extension, Mistake, Refusal, Request, 
 import ./patrols { Patrol, cover_until }
 import ./site { Authority, Group, Label, Site }
 import ./terms {
-  can_spare, is_allowed_at, is_own_entry, is_protected, is_signed_as, removes, repairs,
+  attends_to, can_spare, has_known_names, may_sign_as, is_allowed_at, is_own_entry, is_protected,
+  is_signed_as, removes, repairs,
 }
 
 pub data Override {
@@ -50,7 +51,16 @@ pub fn Register.new(take site: Site) -> Register { Register { site } }
 pub fn Register.record(edit self, entry: Entry) -> Refusal? fails Mistake {
   claim if fails { identical(self, old self) }
   claim identical(@site, old @site)
-  claim if succeeds { result == (old self).check(entry) }
+  claim succeeds == ((old self).check(entry) succeeds)
+  claim if succeeds { result == (old self).check(entry) and @latest == entry.at }
+
+  // A refused entry is listed, and changes nothing else. An accepted one isn't listed.
+  claim if succeeds and result is some(refusal) {
+    @refused == old @refused + [Refused { entry, refusal }]
+      and identical(self, Register { ..old self, latest: @latest, refused: @refused })
+  }
+
+  claim if succeeds and result is none { @refused == old @refused }
 
   // **Protection.** Once an override is granted or extended, each group of its device is protected.
   claim if succeeds and result is none and entry.event is :override(request) {
@@ -130,6 +140,37 @@ pub fn Register.record(edit self, entry: Entry) -> Refusal? fails Mistake {
     }
   }
 
+  // What's granted is what was asked for, under the name of whoever signed.
+  claim if succeeds and result is none and entry.event is :override(request) {
+    granted = @overrides[request.device]
+    granted.until == request.until
+      and granted.reason == request.reason
+      and granted.signature.by == entry.by
+  }
+
+  claim if succeeds and result is none and entry.event is :extend(extension) {
+    extended = @overrides[extension.device]
+    extended.until == extension.until
+      and extended.signature.by == entry.by
+      and extended.reason == (old @overrides)[extension.device].reason
+  }
+
+  claim if entry.event is :extend(extension) {
+    every device, was in old @overrides {
+      device == extension.device or @overrides.get(device) == was
+    }
+  }
+
+  // After a review, the signature is good for as long as the old one or the reviewer's would be.
+  claim if succeeds and result is none and entry.event is :review(review) {
+    was = (old @overrides)[review.device]
+    reviewed = @overrides[review.device]
+    reviewed.reason == was.reason and every age: Duration {
+      is_allowed_at(reviewed.signature.authority, age)
+        == (is_allowed_at(was.signature.authority, age) or may_sign_as(@site, review.role, age))
+    }
+  }
+
   // No other entry touches a signature, or anything else about an override that stays.
   claim if entry.event is not :extend(_) | :review(_) {
     every device, was in old @overrides {
@@ -144,12 +185,37 @@ pub fn Register.record(edit self, entry: Entry) -> Refusal? fails Mistake {
     }
   }
 
+  claim if succeeds and entry.event is :handover(handover) {
+    @shift == Shift { since: entry.at, from: entry.by, lead: handover.to }
+  }
+
+  // The shift and the marks then stay, until an override's own review, extension or removal.
+  claim if succeeds and result is none and entry.event is not :handover(_) {
+    @shift == old @shift and every device: Label {
+      @missed.has(device) == ((old @missed).has(device) and not attends_to(entry.event, device))
+    }
+  }
+
   // **Faults.** A fault is never refused, and stays until it's repaired.
   claim if succeeds and entry.event is :fault(report) {
     result is none and @faults.has(report.device)
   }
 
   claim every device, _ in old @faults { repairs(entry.event, device) or @faults.has(device) }
+
+  // A repair clears a fault, and only a fault's own entry makes or changes one.
+  claim if succeeds {
+    every device: Label {
+      @faults.get(device)
+        == if entry.event is :fault(report) and report.device == device {
+          Fault { since: (old @faults).get(device)?.since else entry.at, reason: report.reason }
+        } else if repairs(entry.event, device) {
+          none
+        } else {
+          (old @faults).get(device)
+        }
+    }
+  }
 
   // **Patrols.** Only a patrol's own entries can book it or log its round.
   claim every patrol in @patrols {
@@ -200,13 +266,10 @@ pub fn Register.record(edit self, entry: Entry) -> Refusal? fails Mistake {
 
 // Returns what `record` would, and changes nothing.
 pub fn Register.check(self, entry: Entry) -> Refusal? fails Mistake {
-  // A fault or a request fails only for a name that the site doesn't have, or for being out of
-  // order.
+  // An entry fails only for a name that the site doesn't have, or for being out of order.
   spec is_in_order = not (@latest is some(latest) and entry.at < latest)
 
-  claim if entry.event is :fault(report) {
-    succeeds == (is_in_order and @site.devices.has(report.device))
-  }
+  claim succeeds == (is_in_order and has_known_names(@site, entry.event))
 
   // A request is granted exactly when the rules allow it.
   claim if entry.event is :override(request) and @site.authority(request.role) is some(authority) {
@@ -218,6 +281,36 @@ pub fn Register.check(self, entry: Entry) -> Refusal? fails Mistake {
             and can_spare(self, request.device, entry.at, request.until)
             and is_allowed_at(authority, entry.at - @age_starts(request.device, entry.at)))
       }
+  }
+
+  // And so is every other kind of entry.
+  claim if succeeds and entry.event is :extend(extension) {
+    (result is none)
+      == (@overrides.get(extension.device) is some(current)
+        and extension.until > entry.at
+        and extension.until > current.until
+        and can_spare(self, extension.device, entry.at, extension.until)
+        and may_sign_as(@site, extension.role, entry.at - current.since))
+  }
+
+  claim if succeeds and entry.event is :review(review) {
+    (result is none)
+      == (@overrides.get(review.device) is some(current)
+        and may_sign_as(@site, review.role, entry.at - current.since))
+  }
+
+  claim if succeeds {
+    match entry.event {
+      :remove(removal) => (result is none) == @overrides.has(removal.device)
+      :repair(repair) => (result is none) == @faults.has(repair.device)
+      :patrol(booking) => (result is none)
+        == (booking.until > entry.at
+          and @site.groups.any(group => group.name == booking.group and group.patrol is not none))
+      :round(_) | :end_patrol(_) => (result is none)
+        == @patrols.any(patrol => is_own_entry(entry, patrol) and entry.at < patrol.until)
+      :fault(_) | :handover(_) => result is none
+      :override(_) | :extend(_) | :review(_) => true
+    }
   }
 
   @check_time(entry.at)

@@ -43,11 +43,18 @@ pub type Site {
   // However old an override gets, there's someone to escalate it to.
   claim @authorities.any(authority => authority.up_to is none)
   claim has_distinct_roles(@authorities)
+  claim has_distinct_names(@groups)
   claim @reapply_window > 0s
 
 spec fn has_distinct_roles(authorities: [Authority]) -> Bool {
   every later in 0..authorities.size {
     every earlier in 0..later { authorities[earlier].role != authorities[later].role }
+  }
+}
+
+spec fn has_distinct_names(groups: [Group]) -> Bool {
+  every later in 0..groups.size {
+    every earlier in 0..later { groups[earlier].name != groups[later].name }
   }
 }
 
@@ -103,8 +110,13 @@ pub fn Site.new(
 }
 
 fn check_groups(groups: [Group]) fails SiteError {
+  claim if succeeds { has_distinct_names(groups) }
+
   var names = Set<Label>()
-  for group in groups {
+  for index, group in groups {
+    invariant has_distinct_names(groups[..index])
+    invariant groups[..index].all(earlier => names.has(earlier.name))
+
     if not names.add(group.name) { fail :repeated_group(group.name) }
     if group.minimum > group.devices.size { fail :minimum_above_size(group.name) }
     if group.patrol is some(terms) {

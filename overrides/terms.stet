@@ -3,7 +3,7 @@
 import ./entries { Entry, Event }
 import ./patrols { Patrol }
 import ./register { Override, Register }
-import ./site { Authority, Group, Label }
+import ./site { Authority, Group, Label, Site }
 
 // The group's devices that are neither overridden nor faulty, apart from one that's to be spared.
 pub spec fn left_working(state: Register, group: Group, spared: Label?) -> Int {
@@ -72,5 +72,38 @@ pub spec fn is_in_time(state: Register, patrol: Patrol, now: Moment) -> Bool {
     group.name == patrol.group
       and group.patrol is some(terms)
       and now - patrol.last_round <= terms.round_every
+  }
+}
+
+// The entry names only devices, groups and roles that the site has.
+pub spec fn has_known_names(site: Site, event: Event) -> Bool {
+  match event {
+    :override(request) => site.devices.has(request.device) and has_role(site, request.role)
+    :extend(extension) => site.devices.has(extension.device) and has_role(site, extension.role)
+    :review(review) => site.devices.has(review.device) and has_role(site, review.role)
+    :remove(on) | :repair(on) => site.devices.has(on.device)
+    :fault(report) => site.devices.has(report.device)
+    :patrol(booking) => site.groups.any(group => group.name == booking.group)
+    :round(on) | :end_patrol(on) => site.groups.any(group => group.name == on.group)
+    :handover(handover) => handover.acknowledged.all(device => site.devices.has(device))
+  }
+}
+
+spec fn has_role(site: Site, role: Label) -> Bool {
+  site.authorities.any(authority => authority.role == role)
+}
+
+// The site has that role, and lets it sign for an override of this age.
+pub spec fn may_sign_as(site: Site, role: Label, age: Duration) -> Bool {
+  site.authorities.any(authority => authority.role == role and is_allowed_at(authority, age))
+}
+
+// The entry deals with the device's override, as whoever makes it has to know of it.
+pub spec fn attends_to(event: Event, device: Label) -> Bool {
+  match event {
+    :extend(extension) => extension.device == device
+    :review(review) => review.device == device
+    :remove(removal) => removal.device == device
+    else => false
   }
 }
