@@ -30,15 +30,17 @@ pub fn reapplying_keeps_age(
 }
 
 // Returns false if a request is within the terms that the report gives and yet is refused, or is
-// granted although the report rules it out.
+// outside them and yet is granted.
 pub fn report_agrees_with_check(state: Register, by: Label, now: Moment, request: Request) -> Bool
     fails Mistake {
   claim if succeeds { result }
 
   next = report(state, now).next_overrides.first_where(each => each.device == request.device)
-    else return true
   is_granted = state.check(Entry { at: now, by, event: :override(request) }) is none
-  :permitted(terms) = next.permission else return not is_granted
+  :permitted(terms) = (next else return not is_granted).permission else return not is_granted
   if terms.latest_expiry is some(latest) and request.until > latest { return not is_granted }
-  is_granted or request.role != terms.needs or request.until <= now
+  ladder = state.site.authorities
+  asked = ladder.find_where(authority => authority.role == request.role) else return false
+  needed = ladder.find_where(authority => authority.role == terms.needs) else return false
+  is_granted == (request.until > now and asked >= needed)
 }

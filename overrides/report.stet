@@ -3,7 +3,9 @@ import ./entries { Mistake, Refusal }
 import ./patrols { Patrol, cover_until }
 import ./register { Fault, Override, Refused, Register, Shift }
 import ./site { Group, Label }
-import ./terms { can_spare, is_allowed_at, is_in_time, is_protected }
+import ./terms {
+  can_spare, is_allowed_at, is_first_to_sign, is_in_time, is_protected, left_working,
+}
 
 pub data Report {
   at: Moment,
@@ -61,7 +63,23 @@ pub fn report(register: Register, now: Moment) -> Report fails Mistake {
   }
 
   claim if succeeds {
-    every device, _ in register.faults { result.faults.any(row => row.device == device) }
+    every device, fault in register.faults { result.faults.has(FaultRow { device, fault }) }
+  }
+
+  // Nothing else is shown as out, and nothing twice.
+  claim if succeeds {
+    result.overrides.size == register.overrides.size and result.faults.size == register.faults.size
+  }
+
+  claim if succeeds {
+    result.at == now and result.shift == register.shift and result.refused == register.refused
+  }
+
+  // Each override names the most junior role that could sign for it now.
+  claim if succeeds {
+    every row in result.overrides {
+      is_first_to_sign(register.site, row.needs, now - row.override.since)
+    }
   }
 
   // An override is marked as overdue exactly when it is.
@@ -91,6 +109,22 @@ pub fn report(register: Register, now: Moment) -> Report fails Mistake {
       result.groups[index].name == group.name
         and (result.groups[index].protection != :unprotected)
           == is_protected(register, group, none, now, now)
+    }
+  }
+
+  claim if succeeds {
+    every index, group in register.site.groups {
+      row = result.groups[index]
+      row.working == left_working(register, group, none)
+        and row.minimum == group.minimum
+        and (row.protection == :enough_devices) == (row.working >= row.minimum)
+    }
+  }
+
+  // Every device that isn't overridden gets an answer.
+  claim if succeeds {
+    every device in register.site.devices {
+      register.overrides.has(device) or result.next_overrides.any(next => next.device == device)
     }
   }
 

@@ -43,12 +43,23 @@ pub type Site {
   // However old an override gets, there's someone to escalate it to.
   claim @authorities.any(authority => authority.up_to is none)
   claim has_distinct_roles(@authorities)
+  claim is_junior_to_senior(@authorities)
   claim has_distinct_names(@groups)
   claim @reapply_window > 0s
 
 spec fn has_distinct_roles(authorities: [Authority]) -> Bool {
   every later in 0..authorities.size {
     every earlier in 0..later { authorities[earlier].role != authorities[later].role }
+  }
+}
+
+spec fn is_junior_to_senior(authorities: [Authority]) -> Bool {
+  every later in 0..authorities.size {
+    every earlier in 0..later {
+      if authorities[later].up_to is some(limit) {
+        authorities[earlier].up_to is some(lower) and lower <= limit
+      }
+    }
   }
 }
 
@@ -127,10 +138,13 @@ fn check_groups(groups: [Group]) fails SiteError {
 }
 
 fn check_authorities(authorities: [Authority]) fails SiteError {
-  claim if succeeds { has_distinct_roles(authorities) }
+  claim if succeeds {
+    has_distinct_roles(authorities) and is_junior_to_senior(authorities)
+  }
 
   for index, authority in authorities {
     invariant has_distinct_roles(authorities[..index])
+    invariant is_junior_to_senior(authorities[..index])
 
     earlier = authorities[..index]
     role = authority.role

@@ -98,6 +98,16 @@ pub spec fn may_sign_as(site: Site, role: Label, age: Duration) -> Bool {
   site.authorities.any(authority => authority.role == role and is_allowed_at(authority, age))
 }
 
+// No role before this one on the site's list may sign at that age, and this one and all after it
+// may.
+pub spec fn is_first_to_sign(site: Site, role: Label, age: Duration) -> Bool {
+  any first, needed in site.authorities {
+    needed.role == role and every rank, authority in site.authorities {
+      is_allowed_at(authority, age) == (rank >= first)
+    }
+  }
+}
+
 // The entry deals with the device's override, as whoever makes it has to know of it.
 pub spec fn attends_to(event: Event, device: Label) -> Bool {
   match event {
