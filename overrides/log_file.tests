@@ -57,6 +57,14 @@ test "every kind of entry is read, and the log can be stopped at any of them" {
   expect replay(platform(), every_kind(), at(1h * hours)) == after(entries[..hours])
 }
 
+test "a cut takes every entry of that very time, and no later refusal" {
+  log = fault_line("01:00", "F1")
+    + fault_line("01:00", "F2")
+    + line("01:01", `"event":"remove","device":"G1"`)
+  expect replay(platform(), log, at(1h)) == after([fault(1h, "F1"), fault(1h, "F2")])
+  expect replay(platform(), log, at(1h - 1us)) == after([])
+}
+
 test "blank lines and Windows line endings are accepted" {
   log = "\n" + every_kind().replace("\n", "\r\n\r\n")
   expect replay(platform(), log) == replay(platform(), every_kind())

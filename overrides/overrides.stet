@@ -65,8 +65,16 @@ pub fn read_site(source: [u8]) -> Site fails BadRules { site_file.read_site(sour
 
 // Replays a log of JSON lines: all of it, or up to and including `as_of`.
 pub fn replay(take rules: Site, log: [u8], as_of: Moment? = none) -> Register fails BadLine {
+  claim succeeds == (log_file.replay(old rules, log, as_of) succeeds)
+  claim if succeeds { identical(result, log_file.replay(old rules, log, as_of)) }
+
   log_file.replay(rules, log, as_of)
 }
 
 // Returns the handover register as it stands at `now`, which can't be before the last entry.
-pub fn report(state: Register, now: Moment) -> Report fails Mistake { reports.report(state, now) }
+pub fn report(state: Register, now: Moment) -> Report fails Mistake {
+  claim succeeds == (reports.report(state, now) succeeds)
+  claim if succeeds { identical(result, reports.report(state, now)) }
+
+  reports.report(state, now)
+}
