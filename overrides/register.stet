@@ -45,7 +45,13 @@ pub type Register {
   pub readonly refused: List<Refused> = [],
 }
 
-pub fn Register.new(take site: Site) -> Register { Register { site } }
+pub fn Register.new(take site: Site) -> Register {
+  claim identical(result.site, old site) and result.latest is none and result.shift is none
+  claim result.overrides.is_empty() and result.removals.is_empty() and result.faults.is_empty()
+  claim result.patrols.is_empty() and result.missed.is_empty() and result.refused.is_empty()
+
+  Register { site }
+}
 
 // Applies an entry and returns none, or else adds it to `refused` and returns why.
 pub fn Register.record(edit self, entry: Entry) -> Refusal? fails Mistake {
