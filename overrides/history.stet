@@ -1,8 +1,11 @@
 // What holds of a register after any number of entries. `replay` is proved to return such a one.
 import ./entries { Entry }
 import ./register { Register }
-import ./site { Label, Site }
-import ./terms { removes, repairs }
+import ./site { Group, Label, Site }
+import ./terms {
+  can_spare, has_no_new_override, is_own_entry, is_protected, left_working, may_sign_as, removes,
+  repairs,
+}
 
 // A new register that has been given each entry in turn, or none if any of them is a mistake.
 pub spec fn register_after(site: Site, entries: [Entry]) -> Register? {
@@ -100,4 +103,97 @@ proof fn age_is_kept_or_remembered(site: Site, entries: [Entry], partway: Size, 
   if partway < last and entries[last - 1].at <= entries[last].at {
     age_is_kept_or_remembered(site, entries[..last], partway, device)
   }
+}
+
+// Every override on the register was asked for in the log, with the expiry that it has. At that
+// point its groups could spare the device until then, and the role could sign for it at its age.
+pub proof fn every_override_was_allowed(site: Site, entries: [Entry], device: Label) {
+  claim if register_after(site, entries) is some(state)
+      and state.overrides.get(device) is some(override) {
+    any index, entry in entries {
+      register_after(site, entries[..index]) is some(before)
+        and allows(before, entry, device, override.since, override.until)
+    }
+  }
+
+  if not entries.is_empty() {
+    every_override_was_allowed(site, entries[..entries.size - 1], device)
+  }
+}
+
+spec fn allows(
+  before: Register,
+  entry: Entry,
+  device: Label,
+  since: Moment,
+  until: Moment,
+) -> Bool {
+  role = match entry.event {
+    :override(asked) if asked.device == device and asked.until == until => asked.role
+    :extend(asked) if asked.device == device and asked.until == until => asked.role
+    else => return false
+  }
+
+  can_spare(before, device, entry.at, until) and may_sign_as(before.site, role, entry.at - since)
+}
+
+// Every patrol on the register was booked in the log by its own person, who also logged
+// the round that it shows.
+pub proof fn every_patrol_was_logged(site: Site, entries: [Entry]) {
+  claim if register_after(site, entries) is some(state) {
+    every patrol in state.patrols {
+      entries.any(
+        entry => is_own_entry(entry, patrol)
+          and entry.event is :patrol(booking)
+          and booking.until == patrol.until
+      )
+        and entries.any(
+          entry => is_own_entry(entry, patrol)
+            and entry.at == patrol.last_round
+            and entry.event is not :end_patrol(_)
+        )
+    }
+  }
+
+  if not entries.is_empty() { every_patrol_was_logged(site, entries[..entries.size - 1]) }
+}
+
+// The harm that must never happen: however overrides are combined, they never leave a group fewer
+// devices than its minimum, unless someone has come to patrol it. Even then they leave as many as a
+// patrol needs.
+pub proof fn overrides_never_strip_a_group(site: Site, entries: [Entry], group_index: Size) {
+  require group_index < site.groups.size
+
+  spec group = site.groups[group_index]
+
+  claim if register_after(site, entries) is some(state) {
+    left = not_overridden(state, group)
+    left >= group.minimum
+      or (group.patrol is some(terms)
+        and left >= terms.minimum
+        and entries.any(entry => entry.event is :patrol(booking) and booking.group == group.name))
+  }
+
+  if entries.last() is some(last) {
+    earlier = entries[..entries.size - 1]
+    overrides_never_strip_a_group(site, earlier, group_index)
+    every_patrol_was_logged(site, entries)
+    if register_after(site, earlier) is some(before) and recorded(before, last) is some(state) {
+      prove is_protected(state, group, none, last.at, last.at)
+        or has_no_new_override(before, state, group)
+      if has_no_new_override(before, state, group) { leaves_as_many(before, state, group) }
+    }
+  }
+}
+
+proof fn leaves_as_many(before: Register, state: Register, group: Group) {
+  require has_no_new_override(before, state, group)
+
+  claim not_overridden(state, group) >= not_overridden(before, group)
+}
+
+spec fn not_overridden(state: Register, group: Group) -> Int {
+  claim result >= left_working(state, group, none)
+
+  group.devices.count(device => not state.overrides.has(device))
 }

@@ -3,8 +3,8 @@ import ./entries { Booking, Entry, Event, Extension, Mistake, Refusal, Request, 
 import ./patrols { Patrol, cover_until }
 import ./site { Authority, Group, Label, Site }
 import ./terms {
-  attends_to, can_spare, has_known_names, may_sign_as, is_allowed_at, is_own_entry, is_protected,
-  is_signed_as, removes, repairs,
+  attends_to, can_spare, has_known_names, has_no_new_override, may_sign_as, is_allowed_at,
+  is_own_entry, is_protected, is_signed_as, removes, repairs,
 }
 
 pub data Override {
@@ -92,6 +92,12 @@ pub fn Register.record(edit self, entry: Entry) -> Refusal? fails Mistake {
         is_protected(self, group, none, entry.at, entry.at)
       }
     }
+  }
+
+  // No entry of any kind puts a new override on a group that's then unprotected.
+  claim every group in @site.groups {
+    is_protected(self, group, none, entry.at, entry.at)
+      or has_no_new_override(old self, self, group)
   }
 
   // **Age.** An override stays, with the same starting time, until its removal is recorded.

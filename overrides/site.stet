@@ -45,6 +45,7 @@ pub type Site {
   claim has_distinct_roles(@authorities)
   claim is_junior_to_senior(@authorities)
   claim has_distinct_names(@groups)
+  claim @groups.all(group => group.minimum <= group.devices.size)
   claim @reapply_window > 0s
 
 spec fn has_distinct_roles(authorities: [Authority]) -> Bool {
@@ -122,6 +123,7 @@ pub fn Site.new(
 
 fn check_groups(groups: [Group]) fails SiteError {
   claim if succeeds { has_distinct_names(groups) }
+  claim if succeeds { groups.all(group => group.minimum <= group.devices.size) }
 
   var names = Set<Label>()
   for index, group in groups {

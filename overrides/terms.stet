@@ -37,6 +37,12 @@ pub spec fn can_spare(state: Register, device: Label, now: Moment, until: Moment
   }
 }
 
+pub spec fn has_no_new_override(before: Register, state: Register, group: Group) -> Bool {
+  every device in group.devices {
+    if state.overrides.has(device) { before.overrides.has(device) }
+  }
+}
+
 pub spec fn is_allowed_at(authority: Authority, age: Duration) -> Bool {
   authority.up_to is none or (authority.up_to is some(limit) and age < limit)
 }
