@@ -137,8 +137,8 @@ spec fn allows(
   can_spare(before, device, entry.at, until) and may_sign_as(before.site, role, entry.at - since)
 }
 
-// Every patrol on the register was booked in the log by its own person, who also logged
-// the round that it shows.
+// Every patrol on the register was booked in the log by its own person, who also logged the round
+// that it shows.
 pub proof fn every_patrol_was_logged(site: Site, entries: [Entry]) {
   claim if register_after(site, entries) is some(state) {
     every patrol in state.patrols {

@@ -35,6 +35,15 @@ type Answer { text: Text, exit_code: u8 = 0 }
 
 // Returns the register, and the time to answer for.
 fn load(rules: cli.File, log: cli.FileOrDash, at: time.Timestamp?) -> (Register, Moment) {
+  // The register is the replay's own, cut at the very time that's answered for.
+  claim if succeeds {
+    last overrides.replay(_, _, cut) returned replayed
+      and identical(result.0, replayed)
+      and cut == if at is none { none } else { result.1 }
+  }
+
+  claim if succeeds and at is some(asked) { result.1 == asked.moment() }
+
   rules_source = io.read(rules.path())
   site = overrides.read_site(rules_source) catch e {
     fail BadInput { message: "{rules}: {e.text()}" }
@@ -58,6 +67,19 @@ fn load(rules: cli.File, log: cli.FileOrDash, at: time.Timestamp?) -> (Register,
 }
 
 fn check(register: Register, device: Label, proposal: Proposal, now: Moment) -> Answer {
+  // It exits with 0 exactly when the register would grant that request.
+  claim if succeeds {
+    asked = Request {
+      device,
+      until: now + proposal.length,
+      role: proposal.role,
+      reason: "proposed",
+    }
+
+    verdict = register.check(Entry { at: now, by: "proposer", event: :override(asked) })
+    result.exit_code == if verdict is none { 0 } else { 1 }
+  }
+
   request = Request {
     device,
     until: now + proposal.length,

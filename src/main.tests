@@ -1,5 +1,7 @@
 // These tests run the real main on a simulated machine.
+import random
 import server/scenarios { CommandResult, run_command }
+import ./reading { answers, rows_under }
 
 const rules: Str = embed "../example/rules.json"
 const log: Str = embed "../example/log.jsonl"
@@ -100,5 +102,100 @@ test "check gives no answer to a question that makes no sense" with scenarios {
     expect ask("GD-103 --for 1h --role cook") == complaint("there's no role named cook")
     expect ask("GD-103 --for 0s --role OIM").exit_code == 2
     expect ask("GD-103 --role OIM").exit_code == 2
+  })
+}
+
+// Two groups share D3 and both accept patrols. The smoke group's devices fill more than a line.
+const busy_rules = """
+  \{
+    "reapply_window": "4h",
+    "authorities": [
+      \{"role": "operator", "up_to": "2h"}, \{"role": "supervisor", "up_to": "6h"}, \{"role": "OIM"}
+    ],
+    "groups": [
+      \{"name": "gas", "area": "deck", "devices": ["D1", "D2", "D3"], "minimum": 2,
+        "patrol": \{"minimum": 1, "round_every": "2h"}},
+      \{"name": "intake", "area": "deck", "devices": ["D3", "D4"], "minimum": 1,
+        "patrol": \{"minimum": 0, "round_every": "4h"}},
+      \{"name": "smoke", "area": "galley", "minimum": 9,
+        "devices": ["D5", "D6", "D7", "D8", "D9", "D10", "D11", "D12", "D13", "D14"]}
+    ]
+  }
+  """
+
+const roles: List<Str> = ["operator", "supervisor", "OIM"]
+
+fn any_line(edit rng: random.Rng, at: Moment) -> Text {
+  device = "\"device\":\"D{1 + rng.below(5)}\""
+  role = "\"role\":\"{roles[rng.below(3)]}\""
+  group = "\"group\":\"{["gas", "intake"][rng.below(2)]}\""
+  until = "\"until\":\"{at + 1h * (1 + rng.below(6))}\""
+  (event, fields) = match rng.below(16) {
+    0..=3 => ("override", "{device},{until},{role},\"reason\":\"service\"")
+    4 => ("extend", "{device},{until},{role}")
+    5 => ("review", "{device},{role}")
+    6..=8 => ("remove", device)
+    9 => ("fault", "{device},\"reason\":\"drift\"")
+    10 => ("repair", device)
+    11 | 12 => ("patrol", "{group},{until}")
+    13 => ("round", group)
+    14 => ("end_patrol", group)
+    else => ("handover", "\"to\":\"Ben\",\"acknowledged\":[\"D1\",\"D3\"]")
+  }
+
+  "\{\"at\":\"{at}\",\"by\":\"Ann\",\"event\":\"{event}\",{fields}}\n"
+}
+
+// Says whether a reader would take the sheet's answer as leave for that role and that expiry.
+fn gives_leave(answer: Str, rank: Int, until: Moment) -> Bool {
+  terms = answer.strip_prefix("Yes, by ") else return false
+  (needs, patrolled) = terms.cut_text(", under patrol and to ")
+  is_in_time = if patrolled is some(latest) {
+    wording.moment(until)[..] <= latest.trim_suffix(" at the latest")
+  } else {
+    true
+  }
+
+  is_in_time and roles[..rank + 1].has(needs)
+}
+
+fn devices_under(shown: Str, title: Str) -> List<Text> {
+  rows_under(shown, title).map(row => "{row.cut(' ').0}")
+}
+
+test "on any log, the sheet at a time ignores what came later, and check keeps its word" (seed: u32)
+    with scenarios {
+  set_time_limit(120s)
+  var rng = random.new(seed), now = Moment.epoch(), whole = "", so_far = ""
+  cut = now + 30m * (8 + rng.below(32))
+  for _ in 0..50 {
+    now += 30m * rng.below(3)
+    line = any_line(edit rng, now)
+    whole.add(line)
+    if now <= cut { so_far.add(line) }
+  }
+
+  scenarios.run(main, autostart: false, files: [("rules", busy_rules), ("log", whole[..])], () => {
+    shown = run_command("show rules log --at {cut}").stdout
+    expect run_command("show rules - --at {cut}", input: so_far) == CommandResult { stdout: shown }
+
+    report = overrides.report(overrides.replay(overrides.read_site(busy_rules), so_far), cut)
+    overridden = devices_under(shown, "OVERRIDES")
+    expect overridden == report.overrides.map(row => "{row.device}")
+    expect devices_under(shown, "FAULTS") == report.faults.map(row => "{row.device}")
+    expect devices_under(shown, "OVERDUE FOR REVIEW")
+      == report.overrides.filter(row => row.overdue != []).map(row => "{row.device}")
+    expect rows_under(shown, "PATROLS").map(row => row.contains("LATE"))
+      == report.patrols.map(row => row.is_round_late)
+    expect rows_under(shown, "REFUSED ENTRIES").size == report.refused.size
+
+    offered = answers(shown)
+    expect offered.size + overridden.size == 14
+    for number in 1..=6 {
+      (device, rank, length) = ("D{number}", rng.below(3), 30m * (1 + rng.below(8)))
+      asked = run_command("check rules log {device} --for {length} --role {roles[rank]} --at {cut}")
+      has_leave = offered.get(device) is some(answer) and gives_leave(answer, rank, cut + length)
+      expect asked.exit_code == if has_leave { 0 } else { 1 }
+    }
   })
 }
