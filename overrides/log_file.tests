@@ -57,6 +57,12 @@ test "every kind of entry is read, and the log can be stopped at any of them" {
   expect replay(platform(), every_kind(), at(1h * hours)) == after(entries[..hours])
 }
 
+// The test above pins the names of the fields, and this one that no value is lost or swapped.
+test "any entry is read as it was written" (entry: Entry) {
+  written = json.encode(Line { at: entry.at, by: entry.by, event: format.Flat(entry.event) })
+  expect read_entry(written) == entry
+}
+
 test "a cut takes every entry of that very time, and no later refusal" {
   log = fault_line("01:00", "F1")
     + fault_line("01:00", "F2")
@@ -79,7 +85,8 @@ test "a refusal doesn't stop the replay" {
 
 test "a mistake stops the replay, even after the time that's asked for" {
   expect complaint("\n" + fault_line("01:00", "F9")) == "line 2: no group has a device named F9"
-  expect complaint(fault_line("05:00", "F1") + fault_line("01:00", "F2"), at(2h))
+  refused = line("05:00", `"event":"remove","device":"G1"`)
+  expect complaint(each(fault_line("05:00", "F1"), refused) + fault_line("01:00", "F2"), at(2h))
     == "line 2: that time is before the entry that was logged last"
 }
 

@@ -16,10 +16,10 @@ test "groups that make no sense are rejected" {
   expect Site.new([gas, gas], ladder(), 4h) fails :repeated_group("gas")
   expect Site.new([Group { ..gas, minimum: 3 }], ladder(), 4h) fails :minimum_above_size("gas")
 
-  useless = Group { ..gas, patrol: PatrolTerms { minimum: 2, round_every: 1h } }
+  useless = Group { ..gas, patrol: PatrolTerms { minimum: each(2, 3), round_every: 1h } }
   expect Site.new([useless], ladder(), 4h) fails :patrol_minimum_too_high("gas")
 
-  restless = Group { ..gas, patrol: PatrolTerms { minimum: 1, round_every: 0s } }
+  restless = Group { ..gas, patrol: PatrolTerms { minimum: 1, round_every: each(0s, -1h) } }
   expect Site.new([restless], ladder(), 4h) fails :not_positive("round_every of gas")
 }
 

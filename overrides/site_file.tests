@@ -24,6 +24,43 @@ fn complaint(good: Str, bad: Str) -> Text {
 
 test "a rules file gives the site that it describes" { expect read_site(rules) == platform() }
 
+// Every number is drawn, so that none can be right by being the same as the fixture's.
+test "each limit in a rules file is the one that the site has" (
+  window: u32,
+  round: u32,
+  junior: u32,
+  gap: u32,
+  floor: u8,
+  margin: u8,
+) {
+  (window_minutes, round_seconds) = (Int(window) + 1, Int(round) + 1)
+  (junior_seconds, senior_seconds) = (Int(junior) + 1, Int(junior) + 1 + gap)
+  minimum = Int(floor) + margin + 1
+  devices: List<Label> = List.filled_by(minimum + 1, n => "D{n}")
+  source = """
+    \{
+      "reapply_window": "{window_minutes}m",
+      "authorities": [
+        \{"role": "junior", "up_to": "{junior_seconds}s"},
+        \{"role": "senior", "up_to": "{senior_seconds}s"},
+        \{"role": "top"}
+      ],
+      "groups": [
+        \{"name": "gas", "area": "hall", "devices": {json.encode(devices)}, "minimum": {minimum},
+          "patrol": \{"minimum": {floor}, "round_every": "{round_seconds}s"}}
+      ]
+    }
+    """
+
+  site = read_site(source)
+  patrol = PatrolTerms { minimum: floor, round_every: 1s * round_seconds }
+  expect site.groups
+    == [Group { name: "gas", area: "hall", devices: Set.of(devices), minimum, patrol }]
+  expect site.authorities.map(authority => authority.up_to)
+    == [1s * junior_seconds, 1s * senior_seconds, none]
+  expect site.reapply_window == 1m * window_minutes
+}
+
 test "a bad rules file is rejected with the place and the reason" {
   expect complaint(`"up_to": "12h"`, `"upto": "12h"`)
     == `"authorities[0]": line 4: upto isn't allowed here. Did you mean up_to?`
