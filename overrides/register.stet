@@ -4,7 +4,7 @@ import ./patrols { Patrol, cover_until }
 import ./site { Authority, Group, Label, Site }
 import ./terms {
   attends_to, can_spare, has_known_names, has_no_new_override, may_sign_as, is_allowed_at,
-  is_own_entry, is_protected, is_signed_as, removes, repairs,
+  is_first_to_sign, is_own_entry, is_protected, is_signed_as, removes, repairs,
 }
 
 pub data Override {
@@ -413,6 +413,11 @@ fn Register.extension_refusal(
 }
 
 fn Register.authority_refusal(self, authority: Authority, age: Duration) -> Refusal? {
+  // A refusal sends the request to the most junior role that could grant it.
+  claim if result is some(refusal) {
+    refusal is :needs_authority(role) and is_first_to_sign(@site, role, age)
+  }
+
   if authority.may_sign(age) { none } else { :needs_authority(@site.authority_needed(age).role) }
 }
 

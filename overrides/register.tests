@@ -85,6 +85,8 @@ test "an override escalates at each limit, until that authority signs" {
   expect register.record(review(13h, "G1", "supervisor")) is none
   expect not register.overrides["G1"].is_escalated(at(71h))
   expect register.overrides["G1"].is_escalated(at(72h))
+  expect register.check(review(72h, "G1", each("operator", "supervisor")))
+    == :needs_authority("manager")
 }
 
 test "reapplying takes the authority for the age that's kept" {
