@@ -1,7 +1,7 @@
 // These tests run the real main on a simulated machine.
 import random
 import server/scenarios { CommandResult, run_command }
-import ./reading { answers, rows_under }
+import ./reading { answers, first_cells, rows_under }
 
 const rules: Str = embed "../example/rules.json"
 const log: Str = embed "../example/log.jsonl"
@@ -45,8 +45,19 @@ test "a patrol whose round is late leaves its group unprotected" with scenarios 
 test "without --at it answers for now, and won't skip an entry from the future" with scenarios {
   with_tool(() => {
     expect run_command("show rules -", input: fault_line(Clock.now() - 1h)).stdout.contains("dust")
-    expect run_command("show rules -", input: fault_line(Clock.now() + 1h))
+    expect run_command("show rules -", input: fault_line(Clock.now())).stdout.contains("dust")
+    expect run_command("show rules -", input: fault_line(Clock.now() + each(1s, 1h)))
       == complaint("-: it has entries in the future, so choose a time with --at")
+  })
+}
+
+test "without --at, time runs on after the log's last entry" with scenarios {
+  with_tool(() => {
+    shown = run_command("show rules log").stdout
+    expect shown.starts_with("SAFETY OVERRIDE REGISTER at {wording.moment(Clock.now())}\n")
+    expect first_cells(shown, "OVERDUE FOR REVIEW") == ["GD-101", "FD-301", "GD-102"]
+    expect run_command("check rules log GD-103 --for 1h --role OIM")
+      == refused("wellhead-gas would have 1 working, needs 3, and has no valid cover")
   })
 }
 
@@ -81,6 +92,18 @@ test "check permits an override that the rules allow" with scenarios {
       "check rules - SD-401 --for 90m --role OIM --at 2027-01-06T06:00:00Z",
       input: "",
     ) == CommandResult { stdout: "Permitted: SD-401 can be overridden until 2027-01-06 07:30Z.\n" }
+  })
+}
+
+test "check warns of even one refused override, and of no other kind of refusal" with scenarios {
+  with_tool(() => {
+    stray = `{"at":"2027-01-05T07:00:00Z","by":"Ann","event":"remove","device":"SD-401"}`
+    asked = run_command(
+      "check rules - SD-401 --for 1h --role OIM --at 2027-01-05T22:00:00Z",
+      input: "{stray}\n{log}",
+    )
+    expect asked.stdout.lines()[1]
+      == "This assumes that the log's 1 refused override was never applied."
   })
 }
 
@@ -159,10 +182,6 @@ fn gives_leave(answer: Str, rank: Int, until: Moment) -> Bool {
   is_in_time and roles[..rank + 1].has(needs)
 }
 
-fn devices_under(shown: Str, title: Str) -> List<Text> {
-  rows_under(shown, title).map(row => "{row.cut(' ').0}")
-}
-
 test "on any log, the sheet at a time ignores what came later, and check keeps its word" (seed: u32)
     with scenarios {
   set_time_limit(120s)
@@ -180,10 +199,10 @@ test "on any log, the sheet at a time ignores what came later, and check keeps i
     expect run_command("show rules - --at {cut}", input: so_far) == CommandResult { stdout: shown }
 
     report = overrides.report(overrides.replay(overrides.read_site(busy_rules), so_far), cut)
-    overridden = devices_under(shown, "OVERRIDES")
+    overridden = first_cells(shown, "OVERRIDES")
     expect overridden == report.overrides.map(row => "{row.device}")
-    expect devices_under(shown, "FAULTS") == report.faults.map(row => "{row.device}")
-    expect devices_under(shown, "OVERDUE FOR REVIEW")
+    expect first_cells(shown, "FAULTS") == report.faults.map(row => "{row.device}")
+    expect first_cells(shown, "OVERDUE FOR REVIEW")
       == report.overrides.filter(row => row.overdue != []).map(row => "{row.device}")
     expect rows_under(shown, "PATROLS").map(row => row.contains("LATE"))
       == report.patrols.map(row => row.is_round_late)

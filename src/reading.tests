@@ -16,6 +16,11 @@ pub fn rows_under(sheet: Str, title: Str) -> List<Text> {
   lines[1..].map(line => cells(line).join(" | "))
 }
 
+// Returns the device or the group that each row of a table is about.
+pub fn first_cells(sheet: Str, title: Str) -> List<Text> {
+  rows_under(sheet, title).map(row => "{row.cut_text(" | ").0}")
+}
+
 fn cells(line: Str) -> List<Text> {
   line.split_text("  ").filter(cell => not cell.is_blank()).map(cell => "{cell.trim()}")
 }

@@ -1,8 +1,8 @@
 import overrides {
-  Authority, Label, Overdue, Override, Patrol, PatrolRow, Permission, Protection, Shortfall,
-  Signature, Terms,
+  Authority, Entry, Fault, FaultRow, OnDevice, Refused, Shift, Label, Overdue, Override, Patrol,
+  PatrolRow, Permission, Protection, Shortfall, Signature, Terms,
 }
-import ./reading { answers, lines_under, rows_under }
+import ./reading { answers, first_cells, lines_under, rows_under }
 
 fn at(elapsed: Duration) -> Moment { Moment.epoch() + elapsed }
 
@@ -128,4 +128,36 @@ test "every unprotected group is listed at the top, and no other" {
 
   expect rows_under(sheet(Report { ..empty_report(), groups: rows }), "UNPROTECTED GROUPS")
     == ["gas | deck | 2 of 4 | 3 | UNPROTECTED", "smoke | deck | 0 of 4 | 3 | UNPROTECTED"]
+}
+
+test "no table is cut short" {
+  var report = empty_report()
+  names: List<Label> = List.filled_by(600, n => "N{n}")
+  for name in names {
+    patrol = Patrol { group: name, by: "Pat", until: at(22h), last_round: at(19h) }
+    entry = Entry { at: at(1h), by: "Ann", event: :remove(OnDevice { device: name }) }
+    report.overrides.push(override_row(name, [:escalated]))
+    report.faults.push(FaultRow { device: name, fault: Fault { since: at(1h), reason: "drift" } })
+    report.patrols.push(PatrolRow { patrol, is_round_late: false })
+    report.groups.push(group_row(name, 2, :unprotected))
+    report.refused.push(Refused { entry, refusal: :not_overridden })
+  }
+
+  shown = sheet(report)
+  for title in [
+    "UNPROTECTED GROUPS", "OVERDUE FOR REVIEW", "OVERRIDES", "FAULTS", "PATROLS", "ALL GROUPS",
+  ] {
+    expect first_cells(shown, title) == names.map(name => "{name}")
+  }
+
+  expect rows_under(shown, "REFUSED ENTRIES")
+    == names.map(name => "1970-01-01 01:00Z | Ann | remove {name} | it isn't overridden")
+}
+
+test "the heading gives the time of the sheet, and that of the last handover" {
+  shift = Shift { since: at(18h), from: "Ann", lead: "Ben" }
+  expect sheet(Report { ..empty_report(), shift }).lines()[..2] == [
+    "SAFETY OVERRIDE REGISTER at 1970-01-01 20:00Z",
+    "Ben took over from Ann at 1970-01-01 18:00Z.",
+  ]
 }

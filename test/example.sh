@@ -24,3 +24,11 @@ grep -q '^Refused' out
 
 expect_exit 2 show rules.json missing
 [ ! -s out ]
+
+# A permission that nobody could read mustn't look like one that was given.
+if [ -w /dev/full ]; then
+  code=0
+  "$PROGRAM" check rules.json log.jsonl SD-401 --for 1h --role operator \
+    --at 2027-01-06T06:00:00Z > /dev/full 2> err || code=$?
+  [ "$code" = 3 ] || { echo "with its output lost, it exited with $code: $(cat err)"; exit 1; }
+fi
