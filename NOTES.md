@@ -8,6 +8,7 @@ The spec is a brief, so each of these is a decision that the owner should confir
 3. **What is "valid substitute cover"?** A patrol of that group which has kept to its rounds, and is booked until the override expires. The control room says which groups accept patrols, and how many devices must work even with one.
 4. **What if a refused override was applied anyway?** The log is taken as requests, so its device counts as working. The refusal stays on the register, and `check` points to it. If the device really is out, log a fault.
 5. **Who holds which authority?** Each entry states its signer's role, and is believed. There's no list of people.
+6. **Can one person cover several groups at once?** Yes, even in different areas, so long as they log each group's rounds in time. Their entries for one group don't touch their patrol of another.
 
 ## Rules that must always hold
 1. No override is granted or extended if that leaves one of the device's groups below its minimum without valid cover.
@@ -30,4 +31,4 @@ The spec is a brief, so each of these is a decision that the owner should confir
 - A handover is never refused, and ends no patrol. An override that it leaves out stays marked until it's reviewed, extended, removed or acknowledged at a later handover.
 - Names are matched exactly, including their case. Entries with the same time are taken in the log's order.
 - With `--at`, later entries are checked but not counted. Without it, an entry in the future is an error.
-- Times are shown in UTC.
+- Times are shown in UTC, without fractions of a second. One after the year 9999 is shown as that year's last second.

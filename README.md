@@ -44,16 +44,37 @@ An override is overdue for review if it has expired, has outgrown the authority 
 `import overrides`. It uses no files and no clock. [example/library.stet](example/library.stet) is a short program to start from, and [overrides/overrides.stet](overrides/overrides.stet) lists all that's public.
 
 ## What's proved
-For any site and any entries given to the library:
+The proofs hold for any site and any entries. They're about calls that return, so they don't rule out a crash.
+
+**For one entry** ([register.stet](overrides/register.stet), [proved.stet](overrides/proved.stet)):
 - An override or an extension is granted only if each group of its device then has its minimum, or a patrol that has kept to its rounds and is booked until the expiry. No request for an override turns a protected group into an unprotected one.
-- An override stays, with the same age, until its removal is recorded. Reapplying it within the window keeps that age.
-- An override is granted, extended or signed for only by a role that may sign at its age.
-- A fault on a known device, in time order, is never refused, and stays until it's repaired.
-- A request for an override that meets these rules is granted, and `Register.check` gives the answer that `Register.record` would.
-- The report lists every override and fault. It marks an override as expired or escalated, and a group as unprotected, exactly when it is.
-- If the report says that a device can be overridden, a request on the terms that it gives is granted. If it says that it can't, or not for that long, the request is refused.
+- An override is granted, extended or signed for only by a role that may sign at its age. A review keeps the more senior signature.
+- An entry of any kind that meets the rules is accepted and takes effect. A fault or a handover is never refused. A refused entry is listed and changes nothing else, and `Register.check` gives the answer that `Register.record` would.
+- A booked patrol is changed or ended only by its own person's entries for its own group.
+- A handover marks exactly the overrides that it leaves out. A mark stays until that override is reviewed, extended or removed, or until the next handover.
+
+**For a whole log** ([log_file.stet](overrides/log_file.stet), [history.stet](overrides/history.stet)):
+- `replay` records each entry up to and including the time that's asked for, once and in order, and none after it. It fails exactly when some line, before or after that time, can't be read, is out of order or has an unknown name.
+- Overrides never leave a group with fewer devices than its minimum unless the log books a patrol for it, and even then they leave as many as a patrol needs.
+- Every override on the register was asked for in the log with the expiry that it has, when its groups could spare it, by a role that could sign. Every patrol's booking and last round were logged by its own person.
+- An override stays, with the same age, until its removal is recorded. Reapplying it within the window keeps that age, whatever is logged in between.
+- A device is faulty exactly when the log has a fault for it, and no repair after that.
+
+**For the report** ([report.stet](overrides/report.stet), [proved.stet](overrides/proved.stet)):
+- It lists each override and fault once, every group, and the patrols that are still booked. It marks an override as expired, escalated or missed at handover, a patrol as late, and a group as unprotected, exactly when it is.
+- It counts each group's working devices correctly, and names the most junior role that could sign for each override.
+- It has an answer for every device that isn't overridden. A request is granted exactly when that answer is yes, the role is the one named or one listed after it, and the expiry is in the future and no later than the answer allows.
+
+**In the command** ([main.stet](src/main.stet)): the register that it loads is the replay's, cut at `--at`, and `check` chooses the exit code 0 exactly when that register would grant the request.
 
 ## What's only tested
-- That fair extensions, reviews, repairs and patrol entries are accepted and take effect, when a "missed at handover" mark is cleared, and that the report has an answer for every free device. These and the rules above are compared with an independent model on random logs.
-- Reading the two files, `--at`, the printed sheet and the exit codes.
-- Size: 336,000 entries on 5,000 devices take about 1.3 seconds and 40 MB.
+- Reading the rules file, and turning one line of the log into an entry. The proofs start from the site and the entries that those give.
+- The printed sheet and all other wording. The proofs stop at the `Report`. Tests read the sheet back, and on random logs they check that `check` does what the sheet said it would.
+- The reason that a refusal gives, and the order of the report's rows.
+- The rest of the command: its arguments, the time that it uses without `--at`, and passing the answer on to the output and the exit code.
+- Size: 336,000 entries on 5,000 devices take about a second and 40 MB.
+
+The register and its report are also compared with an independent model on random logs.
+
+## What's checked at run time
+That each name and remark is one printable line, and that `--for` is more than zero. The command reports either as bad input.
