@@ -76,6 +76,11 @@ test "blank lines and Windows line endings are accepted" {
   expect replay(platform(), log) == replay(platform(), every_kind())
 }
 
+test "a fault is recorded although its reason ends in a space" {
+  log = line("01:00", `"event":"fault","device":"F1","reason":"no signal "`)
+  expect replay(platform(), log).faults["F1"].reason == "no signal "
+}
+
 test "a refusal doesn't stop the replay" {
   log = line("01:00", `"event":"remove","device":"G1"`) + fault_line("02:00", "F1")
   state = replay(platform(), log)
