@@ -81,6 +81,24 @@ test "a fault is recorded although its reason ends in a space" {
   expect replay(platform(), log).faults["F1"].reason == "no signal "
 }
 
+// The text is drawn freely, since a drawn Entry holds only what its own type lets through.
+test "a reason is kept as it was typed, unless it's blank or isn't one printable line" (
+  typed: Text,
+) {
+  reason = each("", " ", "\u{a0}") + typed + each("", "  ", "\u{a0}")
+  fields = `"device":"G1","reason":` + json.encode(reason)
+  failed = line("01:00", `"event":"fault",` + fields)
+  asked =
+    line("01:00", `"event":"override","until":"1970-01-02T00:00:00Z","role":"manager",` + fields)
+  if reason.is_blank() or reason.chars.any(c => c.is_unsafe_to_print()) {
+    expect complaint(each(failed, asked)).starts_with(`line 1: "reason": `)
+    return
+  }
+
+  state = replay(platform(), failed + asked)
+  expect state.faults["G1"].reason == reason and state.overrides["G1"].reason == reason
+}
+
 test "a refusal doesn't stop the replay" {
   log = line("01:00", `"event":"remove","device":"G1"`) + fault_line("02:00", "F1")
   state = replay(platform(), log)
