@@ -77,4 +77,4 @@ The proofs hold for any site and any entries. They're about calls that return, s
 The register and its report are also compared with an independent model on random logs.
 
 ## What's checked at run time
-That each name and remark is one printable line, and that `--for` is more than zero. The command reports either as bad input.
+That each name and reason is one printable line and isn't blank, that a name has no space at either end, and that `--for` is more than zero. The command reports each as bad input.

@@ -1,6 +1,6 @@
 // What the control room logs, and the answers that an entry can get.
 import json { Json }
-import ./site { Label }
+import ./site { Label, Remark }
 
 pub data Entry { at: Moment, by: Label, event: Event }
 
@@ -18,10 +18,10 @@ pub type Event =
 
 pub Event is Json { tag = :member("event") }
 
-pub data Request { device: Label, until: Moment, role: Label, reason: Label }
+pub data Request { device: Label, until: Moment, role: Label, reason: Remark }
 pub data Extension { device: Label, until: Moment, role: Label }
 pub data Review { device: Label, role: Label }
-pub data FaultReport { device: Label, reason: Label }
+pub data FaultReport { device: Label, reason: Remark }
 pub data OnDevice { device: Label }
 
 // The person who makes a patrol's entries is the one who walks it.

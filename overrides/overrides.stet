@@ -19,6 +19,7 @@ pub type Group = site.Group
 pub type PatrolTerms = site.PatrolTerms
 pub type Authority = site.Authority
 pub type Label = site.Label
+pub type Remark = site.Remark
 pub type SiteError = site.SiteError
 pub type BadRules = site_file.BadRules
 

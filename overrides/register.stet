@@ -1,7 +1,7 @@
 // The state of a platform's overrides, and the rules for changing it.
 import ./entries { Booking, Entry, Event, Extension, Mistake, Refusal, Request, Review, Shortfall }
 import ./patrols { Patrol, cover_until }
-import ./site { Authority, Group, Label, Site }
+import ./site { Authority, Group, Label, Remark, Site }
 import ./terms {
   attends_to, can_spare, has_known_names, has_no_new_override, may_sign_as, is_allowed_at,
   is_first_to_sign, is_own_entry, is_protected, is_signed_as, removes, repairs,
@@ -10,7 +10,7 @@ import ./terms {
 pub data Override {
   since: Moment,  // when it was first applied, before any quick removals
   until: Moment,  // when it expires
-  reason: Label,
+  reason: Remark,
   signature: Signature,
 }
 
@@ -28,7 +28,7 @@ pub fn Override.is_escalated(self, now: Moment) -> Bool {
 // The last removal of an override from a device, and the `since` that the override had.
 pub data Removal { at: Moment, since: Moment }
 
-pub data Fault { since: Moment, reason: Label }
+pub data Fault { since: Moment, reason: Remark }
 pub data Shift { since: Moment, from: Label, lead: Label }
 pub data Refused { entry: Entry, refusal: Refusal }
 

@@ -1,12 +1,18 @@
 // The rules that the control room supplies: protection groups, and who may sign for an override as
 // it ages.
 
-// A name or a remark. It's one printable line, so that it can't forge a line of the register.
+// Free text, such as a reason. It's one printable line, so that it can't forge a line of the
+// register.
+pub type Remark = Text where is_remark(it), "must be one line of text, and not blank"
+
+fn is_remark(text: Str) -> Bool {
+  not text.is_blank() and not text.chars.any(c => c.is_unsafe_to_print())
+}
+
+// A name. Names are matched exactly, so a space at either end would make it another name.
 pub type Label = Text where is_label(it), "must be one line of text, with no space at either end"
 
-fn is_label(text: Str) -> Bool {
-  not text.is_empty() and text.trim() == text and not text.chars.any(c => c.is_unsafe_to_print())
-}
+fn is_label(text: Str) -> Bool { is_remark(text) and text.trim() == text }
 
 // Devices that protect an area together. A device may be in several groups.
 pub data Group {
