@@ -99,6 +99,12 @@ test "a reason is kept as it was typed, unless it's blank or isn't one printable
   expect state.faults["G1"].reason == reason and state.overrides["G1"].reason == reason
 }
 
+test "a no-break space after a name doesn't make it another person's" {
+  log = line("01:00", `"event":"patrol","group":"gas","until":"1970-01-01T20:00:00Z"`, "Pat")
+    + line("01:10", `"event":"end_patrol","group":"gas"`, "Pat\u{a0}")
+  expect complaint(log) == `line 2: "by": must be one line of text, with no space at either end`
+}
+
 test "a refusal doesn't stop the replay" {
   log = line("01:00", `"event":"remove","device":"G1"`) + fault_line("02:00", "F1")
   state = replay(platform(), log)

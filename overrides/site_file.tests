@@ -73,3 +73,8 @@ test "a bad rules file is rejected with the place and the reason" {
     == "the minimum of gas is more than its number of devices"
   expect complaint(`"reapply_window": "4h",`, "") == `"reapply_window": is needed`
 }
+
+test "a no-break space after a name doesn't make it another device's" {
+  expect complaint(`["G3", "G4"]`, "[\"G3\u{a0}\", \"G4\"]")
+    == `"groups[1].devices[0]": must be one line of text, with no space at either end`
+}
