@@ -1,5 +1,6 @@
 // The rules that the control room supplies: protection groups, and who may sign for an override as
 // it ages.
+import unicode
 
 // Free text, such as a reason. It's one printable line, so that it can't forge a line of the
 // register.
@@ -12,7 +13,7 @@ fn is_remark(text: Str) -> Bool {
 // A name. Names are matched exactly, so a space at either end would make it another name.
 pub type Label = Text where is_label(it), "must be one line of text, with no space at either end"
 
-fn is_label(text: Str) -> Bool { is_remark(text) and text.trim() == text }
+fn is_label(text: Str) -> Bool { is_remark(text) and unicode.trim(text) == text }
 
 // Devices that protect an area together. A device may be in several groups.
 pub data Group {
