@@ -78,3 +78,9 @@ test "a no-break space after a name doesn't make it another device's" {
   expect complaint(`["G3", "G4"]`, "[\"G3\u{a0}\", \"G4\"]")
     == `"groups[1].devices[0]": must be one line of text, with no space at either end`
 }
+
+// With G4 faulty, overriding G3 would leave intake with nothing, and yet it would be permitted.
+test "a device that's in two groups isn't taken for two by a character that can't be seen" {
+  expect complaint(`["G3", "G4"]`, "[\"G3\u{200b}\", \"G4\"]")
+    == "G3\u{200b} in intake looks like the device G3, but isn't spelled the same"
+}
