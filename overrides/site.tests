@@ -1,3 +1,4 @@
+import random
 import ./fixtures { group, ladder, platform }
 
 test "the authority that's needed rises at each limit" {
@@ -47,4 +48,42 @@ test "the rule about reapplying can't be turned off" {
 test "a label is one printable line" {
   expect is_label("Bjørn's deck")
   expect not is_label(each("", " ", "G1 ", "G1\nG2", "G1\tG2"))
+}
+
+// The parts of the name "Å GD-1", in ways that a reader would take as the same.
+const rings: List<Str> = ["Å", "å", "A\u{30a}", "\u{212b}"]
+const spaces: List<Str> = [" ", "  ", "\u{a0}", "\u{202f}", " \u{200b} "]
+const tags: List<Str> = ["GD", "gd", "Gd", "\u{ff27}\u{ff24}"]
+const dashes: List<Str> = ["-", "\u{2010}", "\u{2011}", "\u{2013}", "\u{2212}"]
+const unseen: List<Str> = ["", "", "\u{200b}", "\u{ad}", "\u{feff}", "\u{2060}", "\u{fe0f}"]
+
+// These all differ to a reader, though some differ only in where their dashes are.
+const numbers: List<Str> = ["1", "11", "1-11", "11-1", "1 11", "111", "1A", "1Å"]
+
+fn any_spelling(edit rng: random.Rng, number: Str) -> Label {
+  var name = ""
+  for choices in [unseen, rings, unseen, spaces, tags, dashes, unseen] {
+    name.add(choices[rng.below(choices.size)])
+  }
+
+  name + number + unseen[rng.below(unseen.size)]
+}
+
+fn is_accepted(take groups: List<Group>) -> Bool {
+  _ = Site.new(groups, ladder(), 4h) catch _ { return false }
+  true
+}
+
+test "a site is refused exactly when it spells one device in two ways" (seed: u32) {
+  var rng = random.new(seed)
+  number = numbers[rng.below(numbers.size)]
+  other_number = each(number, numbers[rng.below(numbers.size)])
+  name = any_spelling(edit rng, number)
+  other = any_spelling(edit rng, other_number)
+  is_ambiguous = number == other_number and name != other
+
+  (gas, fire) = (group("gas", [name], 1), group("fire", ["F1"], 1))
+  expect is_accepted([gas, fire, group("intake", [name], 1)])
+  expect is_accepted([gas, fire, group("intake", ["G4", other], 1)]) == not is_ambiguous
+  expect is_accepted([group("gas", [name, "G2", other], 1)]) == not is_ambiguous
 }
