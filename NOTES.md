@@ -29,6 +29,7 @@ The spec is a brief, so each of these is a decision that the owner should confir
 - Booking a patrol counts as its first round, and replaces that person's booking for the group. A late patrol is cover again from its next round. One patrol has to last until the expiry, and a second adds no more cover.
 - A lapsed patrol or a new fault removes no override. The group is shown as unprotected.
 - A handover is never refused, and ends no patrol. An override that it leaves out stays marked until it's reviewed, extended, removed or acknowledged at a later handover.
-- Names are matched exactly, including their case. Entries with the same time are taken in the log's order.
+- Names are matched exactly, including their case. So the rules are refused if two devices' names differ only in case, in characters that can't be seen, or in how a letter, a space or a dash is encoded. Other slips, such as O for 0, make a second device.
+- Entries with the same time are taken in the log's order.
 - With `--at`, later entries are checked but not counted. Without it, an entry in the future is an error.
 - Times are shown in UTC, without fractions of a second. One after the year 9999 is shown as that year's last second.

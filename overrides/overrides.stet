@@ -21,6 +21,7 @@ pub type Authority = site.Authority
 pub type Label = site.Label
 pub type Remark = site.Remark
 pub type SiteError = site.SiteError
+pub type Lookalike = site.Lookalike
 pub type BadRules = site_file.BadRules
 
 // Entries, and the answers that they can get.

@@ -81,10 +81,14 @@ pub type SiteError =
   | repeated_group(Label)
   | minimum_above_size(Label)
   | patrol_minimum_too_high(Label)
+  | lookalike_device(Lookalike)
   | repeated_role(Label)
   | roles_out_of_order(Label)
   | no_top_authority
   | not_positive(Text)
+
+// A group's device, and the name earlier in the rules that it could be taken for.
+pub data Lookalike { group: Label, device: Label, earlier: Label }
 
 pub SiteError is Shown {
   fn text(self) -> Text {
@@ -92,6 +96,7 @@ pub SiteError is Shown {
       :repeated_group(name) => "there are two groups named {name}"
       :minimum_above_size(name) => "the minimum of {name} is more than its number of devices"
       :patrol_minimum_too_high(name) => "the patrol minimum of {name} must be below its minimum"
+      :lookalike_device(found) => "{found.device} in {found.group} looks like the device {found.earlier}, but isn't spelled the same"
       :repeated_role(role) => "the role {role} is listed twice"
       :roles_out_of_order(role) => "{role} is listed after a more senior role"
       :no_top_authority => "one role must have no up_to, to sign for the oldest overrides"
@@ -119,6 +124,7 @@ pub fn Site.new(
   }
 
   check_groups(groups)
+  check_spellings(groups)
   check_authorities(authorities)
   if not authorities.any(authority => authority.up_to is none) { fail :no_top_authority }
   if reapply_window <= 0s { fail :not_positive("reapply_window") }
@@ -145,6 +151,36 @@ fn check_groups(groups: [Group]) fails SiteError {
     }
   }
 }
+
+// Two spellings of a device would count as two devices, and one would seem to work while the other
+// was out.
+fn check_spellings(groups: [Group]) fails SiteError {
+  var spellings = Map<Text, Label>()
+  for group in groups {
+    for device in group.devices {
+      earlier = spellings.get_or_insert(likeness(device), device)
+      if earlier != device {
+        fail :lookalike_device(Lookalike { group: group.name, device, earlier })
+      }
+    }
+  }
+}
+
+// Returns the same text for names that differ only in case, in characters that can't be seen, or in
+// how a letter, a space or a dash is encoded.
+fn likeness(name: Str) -> Text {
+  var seen = ""
+  for c in unicode.nfkd(name).chars {
+    if unicode.is_default_ignorable(c) { continue }
+    seen.push_char(if is_dash(c) { '-' } else { c })
+  }
+
+  unicode.name_key(unicode.words(seen).join(" "))
+}
+
+fn is_dash(c: Char) -> Bool { c == minus_sign or unicode.category(c) == :dash_punctuation }
+
+const minus_sign: Char = '\u{2212}'
 
 fn check_authorities(authorities: [Authority]) fails SiteError {
   claim if succeeds {
