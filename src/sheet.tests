@@ -100,6 +100,22 @@ test "ONE MORE OVERRIDE lists every device once, however many share an answer" {
   expect answers(sheet(report)) == expected
 }
 
+test "a name with a comma doesn't read as leave for another device" {
+  short = Shortfall { group: "gas", working: 0, minimum: 1 }
+  next_overrides: List<NextOverride> = [
+    NextOverride { device: "Intake, north", permission: permitted("OIM") },
+    NextOverride { device: "G1", permission: permitted("OIM") },
+    NextOverride { device: "Intake", permission: :refused(:below_minimum(short)) },
+  ]
+
+  expect lines_under(sheet(Report { ..empty_report(), next_overrides }), "ONE MORE OVERRIDE") == [
+    "  Yes, by OIM",
+    `    "Intake, north", G1`,
+    "  No: gas would have 0 working, needs 1, and has no valid cover",
+    "    Intake",
+  ]
+}
+
 test "a late patrol is marked, beside one that's in time" {
   pat = Patrol { group: "gas", by: "Pat", until: at(22h), last_round: at(18h) }
   sam = Patrol { group: "fire", by: "Sam", until: at(23h), last_round: at(19h) }
