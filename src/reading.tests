@@ -34,11 +34,30 @@ pub fn answers(sheet: Str) -> Map<Text, Text> {
       continue
     }
 
-    for device in devices.split_text(", ") {
+    for device in names_in(devices) {
       expect not found.has(device)
       found[device] = answer
     }
   }
 
   found
+}
+
+// A comma ends a name, except between quotes. There, two quotes stand for one.
+fn names_in(list: Str) -> List<Text> {
+  var names = List<Text>(), name = "", is_quoted = false, previous: Char = ' '
+  for c in list.chars {
+    if c == '"' {
+      if previous == '"' and not is_quoted { name.push_char(c) }
+      is_quoted = not is_quoted
+    } else if c == ',' and not is_quoted {
+      names.push(replace(edit name, ""))
+    } else {
+      name.push_char(c)
+    }
+
+    previous = c
+  }
+
+  (names + [name]).map(found => "{found.trim()}")
 }

@@ -116,6 +116,33 @@ test "a name with a comma doesn't read as leave for another device" {
   ]
 }
 
+type NamePart = word | comma | quote | spaces | other(Label)
+
+test "whatever the devices are named, each is read back with its own answer" (
+  drawn: List<(List<NamePart>, Bool)>,
+) {
+  var report = empty_report(), expected = Map<Text, Text>()
+  for (parts, is_junior) in drawn {
+    name = parts
+      .map(part => match part {
+        :word => "G1"
+        :comma => ","
+        :quote => `"`
+        :spaces => "  "
+        :other(text) => "{text}"
+      })
+      .join("")
+
+    device = Label.of(name) else continue
+    if expected.has(device) { continue }
+    needs: Label = if is_junior { "operator" } else { "OIM" }
+    report.next_overrides.push(NextOverride { device, permission: permitted(needs) })
+    expected[device] = "Yes, by {needs}"
+  }
+
+  expect answers(sheet(report)) == expected
+}
+
 test "a late patrol is marked, beside one that's in time" {
   pat = Patrol { group: "gas", by: "Pat", until: at(22h), last_round: at(18h) }
   sam = Patrol { group: "fire", by: "Sam", until: at(23h), last_round: at(19h) }
