@@ -32,4 +32,5 @@ The spec is a brief, so each of these is a decision that the owner should confir
 - Names are matched exactly, including their case. So the rules are refused if two devices' names differ only in case, in characters that can't be seen, or in how a letter, a space or a dash is encoded. Other slips, such as O for 0, make a second device.
 - Entries with the same time are taken in the log's order.
 - With `--at`, later entries are checked but not counted. Without it, an entry in the future is an error.
+- Under ONE MORE OVERRIDE, a name that has a comma or a quote is put in quotes, with its own quotes doubled.
 - Times are shown in UTC, without fractions of a second. One after the year 9999 is shown as that year's last second.

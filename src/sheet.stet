@@ -92,7 +92,7 @@ fn next_overrides(answers: [NextOverride]) -> Text {
   for answer, alike in answers.group_by(next => wording.permission(next.permission)) {
     text.add("  {answer}\n")
     for line in alike.chunks(devices_per_line) {
-      text.add("    {line.map(next => next.device).join(", ")}\n")
+      text.add("    {line.map(next => wording.listed(next.device)).join(", ")}\n")
     }
   }
 

@@ -15,6 +15,11 @@ pub fn age(elapsed: Duration) -> Text {
   "{minutes / 60}h{(minutes % 60).zero_pad(2)}m"
 }
 
+// Shows a name in a list that's separated by commas, so that no part of it reads as another name.
+pub fn listed(name: Str) -> Text {
+  if name.has(',') or name.has('"') { `"` + name.replace(`"`, `""`) + `"` } else { name }
+}
+
 pub fn refusal(reason: Refusal) -> Text {
   match reason {
     :already_overridden => "it's already overridden"
