@@ -133,6 +133,11 @@ test "a line that can't be read stops the replay" {
   ).starts_with("line 1: ")
 }
 
+test "a misspelled field is blamed on its own line, and not on the first" {
+  log = fault_line("01:00", "F1") + fault_line("02:00", "F2").replace("reason", "reasons")
+  expect complaint(log) == "line 2: reasons isn't allowed here. Did you mean reason?"
+}
+
 test "a damaged log is replayed or rejected, and never panics" (position: u16, new_byte: u8?) {
   var log = copy every_kind().bytes
   index = Int(position) % log.size
