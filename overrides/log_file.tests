@@ -138,6 +138,19 @@ test "a misspelled field is blamed on its own line, and not on the first" {
   expect complaint(log) == "line 2: reasons isn't allowed here. Did you mean reason?"
 }
 
+test "a complaint names the damaged line, and no other" (position: u16) {
+  var log = copy every_kind().bytes
+  index = Int(position) % log.size
+  log[index] = each('x', '"', '?')
+  site = platform()
+  _ = replay(site, log) catch e {
+    numbered = e.text().split_text("line ").filter(rest => rest.get(0) is some('0'..='9'))
+    expect numbered.map(rest => rest.cut(':').0.to_int())
+      == [1 + log[..index].count(b => b == '\n')]
+    return
+  }
+}
+
 test "a damaged log is replayed or rejected, and never panics" (position: u16, new_byte: u8?) {
   var log = copy every_kind().bytes
   index = Int(position) % log.size
