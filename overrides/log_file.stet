@@ -20,6 +20,9 @@ fn read_entry(text: [u8]) -> Entry fails json.Error {
   Entry { at: line.at, by: line.by, event: line.event.value }
 }
 
+// The decoder is given one line at a time, so any line number of its own is 1.
+fn problem(error: json.Error) -> Text { "{error}".trim_prefix("line 1: ") }
+
 // Returns the register after the whole log, or after its entries up to and including `as_of`. The
 // rest is still checked, since an entry that's out of order there may belong before that time.
 pub fn replay(take site: Site, log: [u8], as_of: Moment? = none) -> Register fails BadLine {
@@ -53,7 +56,7 @@ pub fn replay(take site: Site, log: [u8], as_of: Moment? = none) -> Register fai
 
     line_number += 1
     if text.trim().is_empty() { continue }
-    entry = read_entry(text) catch e { fail BadLine { line_number, message: "{e}" } }
+    entry = read_entry(text) catch e { fail BadLine { line_number, message: problem(e) } }
     if snapshot is none and as_of is some(cutoff) and entry.at > cutoff { snapshot = state }
 
     // The register keeps a list of the refusals.
