@@ -141,3 +141,7 @@ test "an override that a handover left out is noted until someone deals with it"
   expect after(missed + [remedy]).missed.is_empty()
   expect after(missed + [fault(2h, "G1")]).missed.has("G1")
 }
+
+test "a device that the site doesn't have isn't said to be working" {
+  expect not after([fault(0h, "F1")]).is_working("f1")
+}
