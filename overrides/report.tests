@@ -87,3 +87,11 @@ test "one more override is judged for each device" {
 test "a report can't be from before the last entry" {
   expect report_after([fault(2h, "G1")], 1h) fails :out_of_order
 }
+
+test "a name is said to be working exactly when the report has it, and not as out" (drawn: Text) {
+  register = after([override(0h, "G1", 1h), fault(0h, "F1")])
+  shown = report(register, at(2h))
+  name = each(drawn, "G1", "G2", "F1", "F2") + each("", drawn)
+  expect register.is_working(name)
+    == (shown.permission_for(name) is not none and not shown.faults.any(row => row.device == name))
+}
