@@ -526,20 +526,23 @@ fn Register.end_patrol(edit self, group: Str, by: Str, now: Moment) {
 }
 
 // Returns the time from which a new override of the device would count its age.
-pub fn Register.age_starts(self, device: Str, now: Moment) -> Moment {
+internal fn Register.age_starts(self, device: Str, now: Moment) -> Moment {
   removal = @removals.get(device) else return now
   if now - removal.at <= @site.reapply_window { removal.since } else { now }
 }
 
-// An override that has expired is still on the device, so the time doesn't come into this.
+// False for a name that the site doesn't have, so that a misspelling can't hide a fault.
 pub fn Register.is_working(self, device: Str) -> Bool {
-  not @overrides.has(device) and not @faults.has(device)
+  @site.devices.has(device) and not @is_out(device)
 }
 
-pub fn Register.working(self, group: Group) -> Size {
-  group.devices.count(device => @is_working(device))
+// An override that has expired is still on the device, so the time doesn't come into this.
+fn Register.is_out(self, device: Str) -> Bool { @overrides.has(device) or @faults.has(device) }
+
+internal fn Register.working(self, group: Group) -> Size {
+  group.devices.count(device => not @is_out(device))
 }
 
 internal fn Register.working_without(self, group: Group, spared: Label) -> Size {
-  group.devices.count(device => device != spared and @is_working(device))
+  group.devices.count(device => device != spared and not @is_out(device))
 }
