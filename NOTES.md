@@ -21,7 +21,7 @@ The spec is a brief, so each of these is a decision that the owner should confir
 ## Other rules
 - An override has expired at its `until`, and has escalated on reaching its signer's `up_to`. A gap of exactly `reapply_window` is quick, and a round that's exactly `round_every` old is still in time.
 - A senior's signature counts from the start, so an override that the top role signed never escalates. It still expires.
-- An extension replaces the signature, even with a more junior one, since the senior agreed only to the old expiry. A review keeps the more senior of the two.
+- An extension replaces the signature, even with a more junior one, since the senior agreed only to the old expiry. A review keeps the more senior of the two, and the reviewer's if they're equal.
 - An expired override can be extended. A review doesn't cure its expiry.
 - When cover is judged, devices that are out are taken to stay out, whatever their expiry.
 - A device that's both faulty and overridden is out once, and until both are cleared. Overriding it is refused like any other if its group is short.

@@ -48,7 +48,7 @@ The proofs hold for any site and any entries. They're about calls that return, s
 
 **For one entry** ([register.stet](overrides/register.stet), [proved.stet](overrides/proved.stet)):
 - An override or an extension is granted only if each group of its device then has its minimum, or a patrol that has kept to its rounds and is booked until the expiry. No request for an override turns a protected group into an unprotected one.
-- An override is granted, extended or signed for only by a role that may sign at its age. A review keeps the more senior signature.
+- An override is granted, extended or signed for only by a role that may sign at its age. A review keeps the more senior signature, under the name of whoever gave it.
 - An entry of any kind that meets the rules is accepted and takes effect. A fault or a handover is never refused. A refused entry is listed and changes nothing else, and `Register.check` gives the answer that `Register.record` would.
 - A booked patrol is changed or ended only by its own person's entries for its own group.
 - A handover marks exactly the overrides that it leaves out. A mark stays until that override is reviewed, extended or removed, or until the next handover.

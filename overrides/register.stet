@@ -183,6 +183,21 @@ pub fn Register.record(edit self, entry: Entry) -> Refusal? fails Mistake {
     }
   }
 
+  // It's in the reviewer's name and role, unless the old one was good for longer and stays whole.
+  claim if succeeds and result is none and entry.event is :review(review) {
+    was = (old @overrides)[review.device].signature
+    signed = @overrides[review.device].signature
+    was_more_senior = any age: Duration {
+      is_allowed_at(was.authority, age) and not may_sign_as(@site, review.role, age)
+    }
+
+    if was_more_senior {
+      signed == was
+    } else {
+      signed.by == entry.by and signed.authority.role == review.role
+    }
+  }
+
   // No other entry touches a signature, or anything else about an override that stays.
   claim if entry.event is not :extend(_) | :review(_) {
     every device, was in old @overrides {

@@ -118,6 +118,13 @@ test "a junior's review keeps a senior's signature, but a junior's extension doe
   expect after(signed + [extend(1h, "G1", 900h)]).overrides["G1"].is_escalated(at(12h))
 }
 
+test "a reviewer's name goes on the override, unless a senior's is there" {
+  (role, signer) = each(("operator", "Ann"), ("supervisor", "Ben"), ("manager", "Ben"))
+  reviewed = Entry { ..review(1h, "G1", role), by: "Ben" }
+  register = after([override(0h, "G1", 20h, "supervisor"), reviewed])
+  expect register.overrides["G1"].signature.by == signer
+}
+
 test "extensions and reviews that don't fit are turned down" {
   register = after([override(0h, "G1", 8h)])
   expect register.check(each(extend(1h, "G2", 9h), review(1h, "G2"))) == :not_overridden
