@@ -44,7 +44,7 @@ An override is overdue for review if it has expired, has outgrown the authority 
 `import overrides`. It uses no files and no clock. [example/library.stet](example/library.stet) is a short program to start from, and [overrides/overrides.stet](overrides/overrides.stet) lists all that's public.
 
 ## What's proved
-The proofs hold for any site and any entries. They're about calls that return, so they don't rule out a crash.
+The proofs hold for any site and any entries. No input makes the command crash, short of using up its memory.
 
 **For one entry** ([register.stet](overrides/register.stet), [proved.stet](overrides/proved.stet)):
 - An override or an extension is granted only if each group of its device then has its minimum, or a patrol that has kept to its rounds and is booked until the expiry. No request for an override turns a protected group into an unprotected one.

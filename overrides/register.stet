@@ -476,6 +476,11 @@ fn Register.group_refusal(
 }
 
 fn Register.apply(edit self, entry: Entry) {
+  proved require has_known_names(@site, entry.event)
+  proved require every device: Label {
+    if attends_to(entry.event, device) { @overrides.has(device) }
+  }
+
   now = entry.at
   match entry.event {
     :override(request) => @overrides[request.device] = Override {
@@ -532,6 +537,8 @@ fn Register.apply(edit self, entry: Entry) {
 }
 
 fn Register.signature(self, by: Label, role: Label) -> Signature {
+  proved require @site.authority(role) is not none
+
   Signature { by, authority: @site.authority(role) else panic("the role was checked") }
 }
 

@@ -1,5 +1,9 @@
 // Replays a log of overrides against the control room's rules, and prints the register or says
 // whether one more override is permissible.
+
+// This covers the library too. A crash would leave a handover with no register.
+must not panic
+
 import cli
 import io
 import overrides { Entry, Label, Register, Request }
