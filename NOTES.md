@@ -6,9 +6,15 @@ The spec is a brief, so each of these is a decision that the owner should confir
 1. **Does a shortfall in one group block overrides everywhere?** "Any group" is taken to mean any group that the device belongs to. A fault in the galley doesn't stop work on the wellheads.
 2. **What is "quickly"?** The control room says, with `reapply_window`, which has no default. The gap counts toward the age.
 3. **What is "valid substitute cover"?** A patrol of that group which has kept to its rounds, and is booked until the override expires. The control room says which groups accept patrols, and how many devices must work even with one.
-4. **What if a refused override was applied anyway?** The log is taken as requests, so its device counts as working. The refusal stays on the register, and `check` points to it. If the device really is out, log a fault.
+4. **What if a refused override was applied anyway?** The log is taken as requests, so its device counts as working. The refusal stays on the register, and `check` points to it. If the device really is out, log a fault. Until then its neighbor can be permitted, even if a handover has acknowledged the refused override. The alternative is to count such a device as out until its removal is logged.
 5. **Who holds which authority?** Each entry states its signer's role, and is believed. There's no list of people.
 6. **Can one person cover several groups at once?** Yes, even in different areas, so long as they log each group's rounds in time. Their entries for one group don't touch their patrol of another.
+7. **Should a change to the rules, or an entry that's added late, rejudge the past?** It does, since every run replays the whole log under today's rules. If a minimum is raised, or an earlier fault is inserted, an override that was granted and is still on can become a refused one, and its device then counts as working (question 4). The alternative is for the log to record what was granted, or for the rules to have dates.
+8. **Who may end a patrol?** Only its own person, spelled as in the booking. An `end_patrol` by a supervisor, or by "pat" for "Pat", is refused and listed. The patrol then counts as cover until its round is late, and `check` gives no warning. The alternative is for the entry to name the walker.
+9. **Should cover that's cut short be flagged ahead of time?** It isn't. If a patrol is rebooked to end before an override that relies on it, nothing is marked until the group is unprotected.
+10. **Should authority limit an override's expiry?** It limits only the age at signing. An operator can be granted a year, and the override becomes overdue at the operator's `up_to`. One that the top role signs for ten years doesn't come up for review, so long as handovers acknowledge it. The alternative is a longest length for each role.
+11. **Should a bad reason stop the replay?** A reason that's blank or has a tab or a line break does, even on a fault, until the log is mended. The alternative is to accept it and print it cleaned up.
+12. **How would anyone know that a log is incomplete?** They wouldn't. One that's empty, or cut at the end of a line, is taken as whole, so `check` permits on an empty pipe. The alternative is to require a recent handover.
 
 ## Rules that must always hold
 1. No override is granted or extended if that leaves one of the device's groups below its minimum without valid cover.

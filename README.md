@@ -16,7 +16,7 @@ See [example/rules.json](example/rules.json). Lengths of time are written as `30
 
 | Field | Meaning |
 |-|-|
-| `groups` | Each has a `name`, an `area`, its `devices`, and the `minimum` that must work. A device may be in several. |
+| `groups` | Each has a `name`, an `area`, its `devices`, and the `minimum` that must work. A device may be in several, spelled the same in each. |
 | a group's `patrol` | Optional. While a patrol logs a round at least every `round_every`, this lower `minimum` applies. Without it, patrols don't count for the group. |
 | `authorities` | Roles from junior to senior. Each may sign for an override until it's `up_to` old. The most senior has no `up_to`. |
 | `reapply_window` | An override that's reapplied within this long of its removal keeps its age. |
@@ -44,7 +44,7 @@ An override is overdue for review if it has expired, has outgrown the authority 
 `import overrides`. It uses no files and no clock. [example/library.stet](example/library.stet) is a short program to start from, and [overrides/overrides.stet](overrides/overrides.stet) lists all that's public.
 
 ## What's proved
-The proofs hold for any site and any entries. No input makes the command crash, short of using up its memory.
+The proofs hold for any site and any entries. They're about the register, which takes a refused override as never applied, and judges the whole log by the rules that it's given now ([NOTES.md](NOTES.md), questions 4 and 7).
 
 **For one entry** ([register.stet](overrides/register.stet), [proved.stet](overrides/proved.stet)):
 - An override or an extension is granted only if each group of its device then has its minimum, or a patrol that has kept to its rounds and is booked until the expiry. No request for an override turns a protected group into an unprotected one.
@@ -65,10 +65,11 @@ The proofs hold for any site and any entries. No input makes the command crash, 
 - It counts each group's working devices correctly, and names the most junior role that could sign for each override.
 - It has an answer for every device that isn't overridden. A request is granted exactly when that answer is yes, the role is the one named or one listed after it, and the expiry is in the future and no later than the answer allows.
 
-**In the command** ([main.stet](src/main.stet)): the register that it loads is the replay's, cut at `--at`, and `check` chooses the exit code 0 exactly when that register would grant the request.
+**In the command** ([main.stet](src/main.stet)): the register that it loads is the replay's, cut at `--at`, and `check` chooses the exit code 0 exactly when that register would grant the request. No input makes it crash, short of using up its memory.
 
 ## What's only tested
 - Reading the rules file, and turning one line of the log into an entry. The proofs start from the site and the entries that those give.
+- That rules are refused if two devices' names look alike, and that good rules are accepted.
 - The printed sheet and all other wording. The proofs stop at the `Report`. Tests read the sheet back, and on random logs they check that `check` does what the sheet said it would.
 - The reason that a refusal gives, and the order of the report's rows.
 - The rest of the command: its arguments, the time that it uses without `--at`, and passing the answer on to the output and the exit code.
