@@ -1,6 +1,7 @@
 // These tests run the real main on a simulated machine.
 import random
 import server/scenarios { CommandResult, run_command }
+import ./deck
 import ./reading { answers, first_cells, rows_under }
 
 const rules: Str = embed "../example/rules.json"
@@ -217,4 +218,145 @@ test "on any log, the sheet at a time ignores what came later, and check keeps i
       expect asked.exit_code == if has_leave { 0 } else { 1 }
     }
   })
+}
+
+// Runs a command on the deck's rules, with those lines as its log.
+fn on_deck(command: Str, clock: Str, lines: [Text], gas_minimum: Int = 2) -> CommandResult {
+  var outcome = CommandResult {}
+  site = deck.rules(gas_minimum)
+  scenarios.run(main, autostart: false, files: [("rules", site[..])], () => {
+    outcome = run_command("{command} --at {deck.at(clock)}", input: lines.join(""))
+  })
+
+  outcome
+}
+
+fn printed(text: Str) -> CommandResult { CommandResult { stdout: "{text}\n" } }
+
+test "an override that's still on stays on the sheet when its group's minimum is raised"
+    with scenarios {
+  lines = [deck.override("08:00", "Ann", "G1", "12:00")]
+  expected = """
+    SAFETY OVERRIDE REGISTER at 2026-03-01 13:00Z
+    No handover has been logged.
+
+    UNPROTECTED GROUPS
+      Group  Area           Working  Minimum  State
+      gas    Wellhead deck  2 of 3   3        UNPROTECTED
+
+    OVERDUE FOR REVIEW: none
+
+    OVERRIDES: none
+
+    REFUSED AND NOT REMOVED
+      Device  Age    Asked by  Reason
+      G1      5h00m  Ann       service
+
+    FAULTS: none
+
+    PATROLS: none
+
+    ALL GROUPS
+      Group  Area           Working  Minimum  State
+      gas    Wellhead deck  2 of 3   3        UNPROTECTED
+      flame  Wellhead deck  2 of 2   2        protected
+      smoke  Galley         2 of 2   2        protected
+
+    ONE MORE OVERRIDE
+      No: gas would have 2 working, needs 3, and has no valid cover
+        G1
+      No: gas would have 1 working, needs 3, and has no valid cover
+        G2, G3
+      No: flame would have 1 working, needs 2, and has no valid cover
+        F1, F2
+      No: smoke would have 1 working, needs 2, and has no valid cover
+        S1, S2
+
+    REFUSED ENTRIES
+      At                 By   Entry        Why
+      2026-03-01 08:00Z  Ann  override G1  gas would have 2 working, needs 3, and has no valid cover
+    """
+
+  expect on_deck("show rules -", "13:00", lines, gas_minimum: 3) == printed(expected)
+}
+
+test "an override that an earlier fault makes refused is out until it's removed" with scenarios {
+  lines = [
+    deck.fault("07:50", "G2", "no signal"),
+    deck.override("08:00", "Ann", "G1", "12:00"),
+    deck.line("08:30", "Ann", "repair", `"device":"G2"`),
+  ]
+
+  asking = "check rules - G3 --for 1h --role operator"
+  expect on_deck(asking, "09:00", lines)
+    == refused("gas would have 1 working, needs 2, and has no valid cover")
+  expect on_deck(asking, "09:00", lines + [deck.line("08:45", "Ann", "remove", `"device":"G1"`)])
+    == printed("Permitted: G3 can be overridden until 2026-03-01 10:00Z.")
+}
+
+test "a refused override's age lasts through refusals, a removal and a grant" with scenarios {
+  lines = [
+    deck.override("01:00", "Ann", "F1", "04:00"),
+    deck.override("01:30", "Ann", "S2", "04:00"),
+    deck.line("02:00", "Ann", "review", `"device":"S2","role":"OIM"`),
+    deck.line("06:00", "Ann", "remove", `"device":"F1"`),
+    deck.line("06:00", "Ann", "handover", `"to":"Ben","acknowledged":["S2"]`),
+    deck.override("07:00", "Ben", "S2", "09:00", reason: "fryer cleaning"),
+    deck.patrol("12:50", "Pat", "flame", "18:00"),
+    deck.override("13:00", "Ben", "F1", "16:00"),
+    deck.override("13:10", "Olga", "F1", "16:00", "OIM"),
+    deck.override("13:20", "Ben", "F1", "17:00"),
+  ]
+
+  expected = """
+    SAFETY OVERRIDE REGISTER at 2026-03-01 13:30Z
+    Ben took over from Ann at 2026-03-01 06:00Z.
+
+    UNPROTECTED GROUPS
+      Group  Area    Working  Minimum  State
+      smoke  Galley  1 of 2   2        UNPROTECTED
+
+    OVERDUE FOR REVIEW: none
+
+    OVERRIDES
+      Device  Age     Expires            Signed by   Reason
+      F1      12h30m  2026-03-01 16:00Z  Olga (OIM)  service
+
+    REFUSED AND NOT REMOVED
+      Device  Age     Asked by  Reason
+      S2      12h00m  Ben       fryer cleaning
+
+    FAULTS: none
+
+    PATROLS
+      Group  By   Until              Last round
+      flame  Pat  2026-03-01 18:00Z  2026-03-01 12:50Z
+
+    ALL GROUPS
+      Group  Area           Working  Minimum  State
+      gas    Wellhead deck  3 of 3   2        protected
+      flame  Wellhead deck  1 of 2   2        covered by patrol
+      smoke  Galley         1 of 2   2        UNPROTECTED
+
+    ONE MORE OVERRIDE
+      Yes, by operator
+        G1, G2, G3
+      No: flame would have 0 working, and needs 1 even with a patrol
+        F2
+      No: smoke would have 0 working, and needs 1 even with a patrol
+        S1
+      No: smoke would have 1 working, needs 2, and has no valid cover
+        S2
+
+    REFUSED ENTRIES
+      At                 By   Entry        Why
+      2026-03-01 01:00Z  Ann  override F1  flame would have 1 working, needs 2, and has no valid cover
+      2026-03-01 01:30Z  Ann  override S2  smoke would have 1 working, needs 2, and has no valid cover
+      2026-03-01 02:00Z  Ann  review S2    it isn't overridden
+      2026-03-01 07:00Z  Ben  override S2  smoke would have 1 working, needs 2, and has no valid cover
+      2026-03-01 13:00Z  Ben  override F1  at its age it needs OIM
+      2026-03-01 13:20Z  Ben  override F1  it's already overridden
+    """
+
+  expect on_deck("show rules -", "13:30", lines) == printed(expected)
 }

@@ -1,0 +1,47 @@
+// A small platform, and lines for one day's log of it. Times are given as "08:00".
+
+// The gas and flame groups are in one area, and the smoke group in another. All accept patrols.
+pub fn rules(gas_minimum: Int) -> Text {
+  """
+    \{
+      "reapply_window": "480m",
+      "authorities": [\{"role": "operator", "up_to": "720m"}, \{"role": "OIM"}],
+      "groups": [
+        \{"name": "gas", "area": "Wellhead deck", "devices": ["G1", "G2", "G3"],
+          "minimum": {gas_minimum}, "patrol": \{"minimum": 1, "round_every": "60m"}},
+        \{"name": "flame", "area": "Wellhead deck", "devices": ["F1", "F2"],
+          "minimum": 2, "patrol": \{"minimum": 1, "round_every": "60m"}},
+        \{"name": "smoke", "area": "Galley", "devices": ["S1", "S2"],
+          "minimum": 2, "patrol": \{"minimum": 1, "round_every": "60m"}}
+      ]
+    }
+    """
+}
+
+pub fn at(clock: Str) -> Text { "2026-03-01T{clock}:00Z" }
+
+// The fields are JSON, without the braces.
+pub fn line(clock: Str, by: Str, event: Str, fields: Str) -> Text {
+  "\{\"at\":\"{at(clock)}\",\"by\":\"{by}\",\"event\":\"{event}\",{fields}}\n"
+}
+
+// Here and in `fault`, the reason may have JSON's escapes.
+pub fn override(
+  clock: Str,
+  by: Str,
+  device: Str,
+  until: Str,
+  role: Str = "operator",
+  reason: Str = "service",
+) -> Text {
+  terms = "\"until\":\"{at(until)}\",\"role\":\"{role}\",\"reason\":\"{reason}\""
+  line(clock, by, "override", "\"device\":\"{device}\",{terms}")
+}
+
+pub fn fault(clock: Str, device: Str, reason: Str) -> Text {
+  line(clock, "Ann", "fault", "\"device\":\"{device}\",\"reason\":\"{reason}\"")
+}
+
+pub fn patrol(clock: Str, by: Str, group: Str, until: Str) -> Text {
+  line(clock, by, "patrol", "\"group\":\"{group}\",\"until\":\"{at(until)}\"")
+}
