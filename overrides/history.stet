@@ -39,6 +39,30 @@ pub proof fn faults_stay_until_repaired(site: Site, entries: [Entry], device: La
   }
 }
 
+// The log has an override of the device, and no removal after that.
+spec fn is_left_on(entries: [Entry], device: Label) -> Bool {
+  any index, entry in entries {
+    entry.event is :override(request)
+      and request.device == device
+      and every later in index + 1..entries.size { not removes(entries[later].event, device) }
+  }
+}
+
+// The log can't say whether an override was applied. So whatever the rules make of one, its device
+// is out until its removal is logged. Only that or a fault takes a device out.
+pub proof fn logged_overrides_are_out(site: Site, entries: [Entry], device: Label) {
+  claim if register_after(site, entries) is some(state) {
+    state.is_working(device)
+      == (site.devices.has(device)
+        and not is_left_on(entries, device)
+        and not state.faults.has(device))
+  }
+
+  if not entries.is_empty() {
+    logged_overrides_are_out(site, entries[..entries.size - 1], device)
+  }
+}
+
 // An override that's on the register partway through a log is still there at the end, with the same
 // age, unless its removal is among the rest. No passing of time takes it off.
 pub proof fn overrides_stay_until_removed(
