@@ -6,10 +6,8 @@ The spec is a brief, so each of these is a decision that the owner should confir
 1. **Does a shortfall in one group block overrides everywhere?** "Any group" is taken to mean any group that the device belongs to. A fault in the galley doesn't stop work on the wellheads.
 2. **What is "quickly"?** The control room says, with `reapply_window`, which has no default. The gap counts toward the age.
 3. **What is "valid substitute cover"?** A patrol of that group which has kept to its rounds, and is booked until the override expires. The control room says which groups accept patrols, and how many devices must work even with one.
-4. **What if a refused override was applied anyway?** The log is taken as requests, so its device counts as working. The refusal stays on the register, and `check` points to it. If the device really is out, log a fault. Until then its neighbor can be permitted, even if a handover has acknowledged the refused override. The alternative is to count such a device as out until its removal is logged.
 5. **Who holds which authority?** Each entry states its signer's role, and is believed. There's no list of people.
 6. **Can one person cover several groups at once?** Yes, even in different areas, so long as they log each group's rounds in time. Their entries for one group don't touch their patrol of another.
-7. **Should a change to the rules, or an entry that's added late, rejudge the past?** It does, since every run replays the whole log under today's rules. If a minimum is raised, or an earlier fault is inserted, an override that was granted and is still on can become a refused one, and its device then counts as working (question 4). The alternative is for the log to record what was granted, or for the rules to have dates.
 8. **Who may end a patrol?** Only its own person, spelled as in the booking. An `end_patrol` by a supervisor, or by "pat" for "Pat", is refused and listed. The patrol then counts as cover until its round is late, and `check` gives no warning. The alternative is for the entry to name the walker.
 9. **Should cover that's cut short be flagged ahead of time?** It isn't. If a patrol is rebooked to end before an override that relies on it, nothing is marked until the group is unprotected.
 10. **Should authority limit an override's expiry?** It limits only the age at signing. An operator can be granted a year, and the override becomes overdue at the operator's `up_to`. One that the top role signs for ten years doesn't come up for review, so long as handovers acknowledge it. The alternative is a longest length for each role.
@@ -23,6 +21,7 @@ The spec is a brief, so each of these is a decision that the owner should confir
 4. Nobody signs for an override that's older than their authority allows, and one that outgrows its signature is shown as overdue.
 5. A fault is never turned away, and its device counts as out until it's repaired.
 6. When the register says that one more override is permissible, it would be granted, and when it says not, it wouldn't.
+7. Whatever the rules say, a device with an `override` in the log, and no `remove` after it, is on the register and never counts as working.
 
 ## Other rules
 - An override has expired at its `until`, and has escalated on reaching its signer's `up_to`. A gap of exactly `reapply_window` is quick, and a round that's exactly `round_every` old is still in time.
@@ -30,6 +29,8 @@ The spec is a brief, so each of these is a decision that the owner should confir
 - An extension replaces the signature, even with a more junior one, since the senior agreed only to the old expiry. A review keeps the more senior of the two, and the reviewer's if they're equal.
 - An expired override can be extended. A review doesn't cure its expiry.
 - When cover is judged, devices that are out are taken to stay out, whatever their expiry.
+- A refused override's age starts as a granted one's would have, and is kept through further refusals, a grant, and a removal with a quick reapplication. It can't be extended or reviewed, is never overdue, and a handover neither marks nor clears it.
+- REFUSED AND NOT REMOVED is ordered as OVERRIDES is, oldest first and then by name, and shows the latest refused request's person and reason. Its devices keep their answers under ONE MORE OVERRIDE.
 - A device that's both faulty and overridden is out once, and until both are cleared. Overriding it is refused like any other if its group is short.
 - A fault that's reported again keeps its first time, and takes the new reason.
 - Booking a patrol counts as its first round, and replaces that person's booking for the group. A late patrol is cover again from its next round. One patrol has to last until the expiry, and a second adds no more cover.

@@ -36,7 +36,11 @@ One JSON object on each line, in time order, as in [example/log.jsonl](example/l
 | `round`, `end_patrol` | `group` | `by` has walked a round, or has stopped. |
 | `handover` | `to`, `acknowledged` | `by` hands over, and lists the overridden devices that `to` was told of. |
 
-An entry that the rules refuse changes nothing, and is listed on the register. A line that can't be read, is out of order, or names an unknown device, group or role stops the replay, since no answer could then be trusted.
+An entry that the rules refuse is listed on the register, and changes nothing except as below. A line that can't be read, is out of order, or names an unknown device, group or role stops the replay, since no answer could then be trusted.
+
+**A refused override is assumed to be on,** since the log can't say whether it was applied. Its device counts as out, and is shown under REFUSED AND NOT REMOVED, until a `remove` is logged for it or an override of it is granted. **If you never applied a refused override, log a `remove` for it.**
+
+**The past is judged by today's rules.** Every run replays the whole log. So raising a minimum, or adding an earlier fault, can turn an override that was granted into a refused one. Its device stays out.
 
 An override is overdue for review if it has expired, has outgrown the authority that signed for it, or was left out of the last handover.
 
@@ -44,26 +48,27 @@ An override is overdue for review if it has expired, has outgrown the authority 
 `import overrides`. It uses no files and no clock. [example/library.stet](example/library.stet) is a short program to start from, and [overrides/overrides.stet](overrides/overrides.stet) lists all that's public.
 
 ## What's proved
-The proofs hold for any site and any entries. They're about the register, which takes a refused override as never applied, and judges the whole log by the rules that it's given now ([NOTES.md](NOTES.md), questions 4 and 7).
+The proofs hold for any site and any entries. They're about the register, which judges the whole log by the rules that it's given now.
 
 **For one entry** ([register.stet](overrides/register.stet), [proved.stet](overrides/proved.stet)):
-- An override or an extension is granted only if each group of its device then has its minimum, or a patrol that has kept to its rounds and is booked until the expiry. No request for an override turns a protected group into an unprotected one.
+- An override or an extension is granted only if each group of its device then has its minimum, or a patrol that has kept to its rounds and is booked until the expiry. No override that's granted turns a protected group into an unprotected one.
 - An override is granted, extended or signed for only by a role that may sign at its age. A review keeps the more senior signature, under the name of whoever gave it.
-- An entry of any kind that meets the rules is accepted and takes effect. A fault or a handover is never refused. A refused entry is listed and changes nothing else, and `Register.check` gives the answer that `Register.record` would.
+- An entry of any kind that meets the rules is accepted and takes effect. A fault or a handover is never refused. A refused entry is listed, and changes nothing else but to take a refused override's device out. `Register.check` gives the answer that `Register.record` would.
 - A booked patrol is changed or ended only by its own person's entries for its own group.
 - A handover marks exactly the overrides that it leaves out. A mark stays until that override is reviewed, extended or removed, or until the next handover.
 
 **For a whole log** ([log_file.stet](overrides/log_file.stet), [history.stet](overrides/history.stet)):
 - `replay` records each entry up to and including the time that's asked for, once and in order, and none after it. It fails exactly when some line, before or after that time, can't be read, is out of order or has an unknown name.
-- Overrides never leave a group with fewer devices than its minimum unless the log books a patrol for it, and even then they leave as many as a patrol needs.
-- Every override on the register was asked for in the log with the expiry that it has, when its groups could spare it, by a role that could sign. Every patrol's booking and last round were logged by its own person.
+- Granted overrides never leave a group with fewer devices than its minimum unless the log books a patrol for it, and even then they leave as many as a patrol needs.
+- Every granted override on the register was asked for in the log with the expiry that it has, when its groups could spare it, by a role that could sign. Every patrol's booking and last round were logged by its own person.
 - An override stays, with the same age, until its removal is recorded. Reapplying it within the window keeps that age, whatever is logged in between.
+- A device counts as working exactly when it isn't faulty, and every override of it in the log has a `remove` after it.
 - A device is faulty exactly when the log has a fault for it, and no repair after that.
 
 **For the report** ([report.stet](overrides/report.stet), [proved.stet](overrides/proved.stet)):
-- It lists each override and fault once, every group, and the patrols that are still booked. It marks an override as expired, escalated or missed at handover, a patrol as late, and a group as unprotected, exactly when it is.
+- It lists each override, granted or refused, and each fault once, every group, and the patrols that are still booked. It marks an override as expired, escalated or missed at handover, a patrol as late, and a group as unprotected, exactly when it is.
 - It counts each group's working devices correctly, and names the most junior role that could sign for each override.
-- It has an answer for every device that isn't overridden. A request is granted exactly when that answer is yes, the role is the one named or one listed after it, and the expiry is in the future and no later than the answer allows.
+- It has an answer for every device that has no granted override. A request is granted exactly when that answer is yes, the role is the one named or one listed after it, and the expiry is in the future and no later than the answer allows.
 
 **In the command** ([main.stet](src/main.stet)): the register that it loads is the replay's, cut at `--at`, and `check` chooses the exit code 0 exactly when that register would grant the request. No input makes it crash, short of using up its memory.
 

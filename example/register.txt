@@ -13,7 +13,9 @@ OVERRIDES
   Device  Age     Expires                      Signed by            Reason
   GD-101  22h00m  2027-01-06 18:00Z            Sigrid (supervisor)  new head drifts
   FD-301  21h00m  2027-01-05 13:00Z (EXPIRED)  Ann (operator)       clean optics
-  GD-102  1h05m   2027-01-06 09:00Z            Ben (operator)       calibration
+  GD-102  1h20m   2027-01-06 09:00Z            Ben (operator)       calibration
+
+REFUSED AND NOT REMOVED: none
 
 FAULTS
   Device  Since              Reason

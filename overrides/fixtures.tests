@@ -105,6 +105,13 @@ pub fn handover(elapsed: Duration, take acknowledged: List<Label>) -> Entry {
 // Returns the platform's register after entries that all have to be accepted.
 pub fn after(entries: [Entry]) -> Register { after_on(platform(), entries) }
 
+// Returns the platform's register after entries that may be refused.
+pub fn after_trying(entries: [Entry]) -> Register {
+  var register = Register.new(platform())
+  for logged in entries { _ = register.record(logged) }
+  register
+}
+
 pub fn after_on(take site: Site, entries: [Entry]) -> Register {
   var register = Register.new(site)
   for logged in entries { expect register.record(logged) is none }

@@ -182,9 +182,9 @@ pub proof fn every_patrol_was_logged(site: Site, entries: [Entry]) {
   if not entries.is_empty() { every_patrol_was_logged(site, entries[..entries.size - 1]) }
 }
 
-// The harm that must never happen: however overrides are combined, they never leave a group fewer
-// devices than its minimum, unless someone has come to patrol it. Even then they leave as many as a
-// patrol needs.
+// The harm that must never happen: however granted overrides are combined, they never leave a group
+// fewer devices than its minimum, unless someone has come to patrol it. Even then they leave as
+// many as a patrol needs.
 pub proof fn overrides_never_strip_a_group(site: Site, entries: [Entry], group_index: Size) {
   require group_index < site.groups.size
 

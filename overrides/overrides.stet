@@ -44,6 +44,7 @@ pub type BadLine = log_file.BadLine
 pub type Register = register.Register
 pub type Override = register.Override
 pub type Signature = register.Signature
+pub type Assumed = register.Assumed
 pub type Removal = register.Removal
 pub type Fault = register.Fault
 pub type Shift = register.Shift
@@ -54,6 +55,7 @@ pub type Patrol = patrols.Patrol
 pub type Report = reports.Report
 pub type OverrideRow = reports.OverrideRow
 pub type Overdue = reports.Overdue
+pub type AssumedRow = reports.AssumedRow
 pub type FaultRow = reports.FaultRow
 pub type PatrolRow = reports.PatrolRow
 pub type GroupRow = reports.GroupRow

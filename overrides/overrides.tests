@@ -1,6 +1,6 @@
-// Compares the library with a model that keeps no state but the accepted entries, and answers each
-// question by reading them again. It spells out the rules of the fixtures' twice patrolled platform
-// for itself.
+// Compares the library with a model that keeps no state but the entries and which were accepted,
+// and answers each question by reading them again. It spells out the rules of the fixtures' twice
+// patrolled platform for itself.
 import random
 import ./fixtures {
   at, end_patrol, entry, extend, handover, override, patrol, remove, repair, review, round,
@@ -18,9 +18,9 @@ const beats: List<Label> = ["gas", "gas", "gas", "intake", "intake", "fire"]
 const gaps: List<Duration> = [0s, 0s, 0s, 0s, 1us, 30m, 30m, 1h, 1h, 4h, 11h]
 const lengths: List<Duration> = [0s, 1h, 4h, 8h, 100h]
 
-type Model { accepted: List<Entry> = [] }
+type Model { log: List<Entry> = [], accepted: List<Entry> = [] }
 
-type Held { since: Moment, until: Moment, rank: Int, is_missed: Bool = false }
+type Held { until: Moment, rank: Int, is_missed: Bool = false }
 
 fn rank_of(role: Label) -> Int { roles.find(role) else panic("tests use known roles") }
 
@@ -28,43 +28,63 @@ fn rank_for(age: Duration) -> Int {
   if age < 12h { 0 } else if age < 72h { 1 } else { 2 }
 }
 
-// Returns the device's override, if it has one, and when a new one would count its age from.
-fn Model.story(self, device: Label, now: Moment) -> (Held?, Moment) {
-  var held = Held { since: now, until: now, rank: 0 }, is_on = false
-  var removed_at: Moment? = none
+// Returns the last request to override the device if no removal follows it, and when that override
+// or else a new one counts its age from. It makes no difference what was accepted.
+fn Model.story(self, device: Label, now: Moment) -> (Entry?, Moment) {
+  var request: Entry? = none, removed_at: Moment? = none, since = now
+  for entry in @log {
+    if entry.event is :override(e) and e.device == device {
+      is_quick = removed_at is some(then) and entry.at <= then + 4h
+      if request is none and not is_quick { since = entry.at }
+      request = entry
+    }
+
+    if entry.event is :remove(e) and e.device == device and request is not none {
+      request = none
+      removed_at = entry.at
+    }
+  }
+
+  is_quick = removed_at is some(then) and now <= then + 4h
+  (request, if request is not none or is_quick { since } else { now })
+}
+
+// Returns the device's granted override, if it has one.
+fn Model.held(self, device: Label) -> Held? {
+  var held = Held { until: at(0s), rank: 0 }, is_on = false
   for entry in @accepted {
     match entry.event {
       :override(e) if e.device == device => {
-        is_quick = removed_at is some(then) and entry.at <= then + 4h
-        held = Held {
-          since: if is_quick { held.since } else { entry.at },
-          until: e.until,
-          rank: rank_of(e.role),
-        }
-
+        held = Held { until: e.until, rank: rank_of(e.role) }
         is_on = true
       }
-      :extend(e) if e.device == device => held = Held {
-        since: held.since,
-        until: e.until,
-        rank: rank_of(e.role),
-      }
+      :extend(e) if e.device == device => held = Held { until: e.until, rank: rank_of(e.role) }
       :review(e) if e.device == device => held = Held {
         ..held,
         rank: max(held.rank, rank_of(e.role)),
         is_missed: false,
       }
       :handover(e) => held.is_missed = not e.acknowledged.has(device)
-      :remove(e) if e.device == device => {
-        is_on = false
-        removed_at = entry.at
-      }
+      :remove(e) if e.device == device => is_on = false
       else => {}
     }
   }
 
-  is_quick = removed_at is some(then) and now <= then + 4h
-  (if is_on { held } else { none }, if is_quick { held.since } else { now })
+  if is_on { held } else { none }
+}
+
+fn Model.rank_needed(self, device: Label, now: Moment) -> Int {
+  rank_for(now - @story(device, now).1)
+}
+
+fn Model.assumed(self, device: Label, now: Moment) -> Assumed? {
+  (some(request), since) = @story(device, now) else return none
+  :override(e) = request.event else panic("a story ends with a request")
+  if @held(device) is none {
+    Assumed { since, asked_by: request.by, reason: e.reason }
+  } else {
+    none
+  }
 }
 
 fn Model.fault(self, device: Label) -> Fault? {
@@ -140,20 +160,16 @@ fn Model.can_spare(self, device: Label, now: Moment, until: Moment) -> Bool {
 fn Model.accepts(self, entry: Entry) -> Bool {
   now = entry.at
   match entry.event {
-    :override(e) => {
-      (held, since) = @story(e.device, now)
-      held is none
-        and @can_spare(e.device, now, e.until)
-        and rank_of(e.role) >= rank_for(now - since)
-    }
+    :override(e) => @held(e.device) is none
+      and @can_spare(e.device, now, e.until)
+      and rank_of(e.role) >= @rank_needed(e.device, now)
     :extend(e) => {
-      held = @story(e.device, now).0 else return false
+      held = @held(e.device) else return false
       e.until > held.until
         and @can_spare(e.device, now, e.until)
-        and rank_of(e.role) >= rank_for(now - held.since)
+        and rank_of(e.role) >= @rank_needed(e.device, now)
     }
-    :review(e) =>
-      @story(e.device, now).0 is some(held) and rank_of(e.role) >= rank_for(now - held.since)
+    :review(e) => @held(e.device) is not none and rank_of(e.role) >= @rank_needed(e.device, now)
     :remove(e) => @story(e.device, now).0 is not none
     :repair(e) => @is_faulty(e.device)
     :patrol(e) => e.group != "fire" and e.until > now
@@ -165,17 +181,17 @@ fn Model.accepts(self, entry: Entry) -> Bool {
 fn Model.expect_override_row(self, shown: Report, device: Label) {
   now = shown.at
   rows = shown.overrides.filter(row => row.device == device)
-  held = @story(device, now).0 else {
+  held = @held(device) else {
     expect rows == []
     return
   }
 
   expect rows.size == 1
   row = rows[0]
-  expect row.override.since == held.since and row.override.until == held.until
-  expect row.needs == roles[rank_for(now - held.since)]
+  expect row.override.since == @story(device, now).1 and row.override.until == held.until
+  expect row.needs == roles[@rank_needed(device, now)]
   expect row.overdue.has(:expired) == (now >= held.until)
-  expect row.overdue.has(:escalated) == (held.rank < rank_for(now - held.since))
+  expect row.overdue.has(:escalated) == (held.rank < @rank_needed(device, now))
   expect row.overdue.has(:missed_at_handover) == held.is_missed
 }
 
@@ -227,7 +243,10 @@ fn any_entry(edit rng: random.Rng, elapsed: Duration) -> Entry {
   beat = pick(edit rng, beats)
   until = elapsed + pick(edit rng, lengths)
   match rng.below(24) {
-    0..=4 => override(elapsed, device, until, role)
+    0..=4 => {
+      request = Request { device, until: at(until), role, reason: "service {rng.below(9)}" }
+      entry(elapsed, :override(request), by: walker)
+    }
     5 | 6 => extend(elapsed, device, until, role)
     7 => review(elapsed, device, role)
     8..=10 => remove(elapsed, device)
@@ -248,6 +267,7 @@ test "the register and its report agree with a model that rereads the log" (seed
     entry = any_entry(edit rng, elapsed)
     is_accepted = state.record(entry) is none
     expect is_accepted == model.accepts(entry)
+    model.log.push(entry)
     if is_accepted { model.accepted.push(entry) } else { turned_down.push(entry) }
 
     elapsed += pick(edit rng, gaps)
@@ -257,6 +277,8 @@ test "the register and its report agree with a model that rereads the log" (seed
     expect shown.refused.map(refused => refused.entry) == turned_down
     for device in devices {
       model.expect_override_row(shown, device)
+      expect shown.assumed.first_where(row => row.device == device)?.assumed
+        == model.assumed(device, shown.at)
       expect shown.faults.first_where(row => row.device == device)?.fault == model.fault(device)
     }
 

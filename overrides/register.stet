@@ -4,7 +4,7 @@ import ./patrols { Patrol, cover_until }
 import ./site { Authority, Group, Label, Remark, Site }
 import ./terms {
   attends_to, can_spare, has_known_names, has_no_new_override, may_sign_as, is_allowed_at,
-  is_first_to_sign, is_own_entry, is_protected, is_signed_as, removes, repairs,
+  is_first_to_sign, is_own_entry, is_protected, is_signed_as, on_since, removes, repairs,
 }
 
 pub data Override {
@@ -25,6 +25,10 @@ pub fn Override.is_escalated(self, now: Moment) -> Bool {
   not @signature.authority.may_sign(@age(now))
 }
 
+// An override that was refused. The log can't say whether it was applied anyway, so it's assumed to
+// be on. The person and the reason are those of the latest request.
+pub data Assumed { since: Moment, asked_by: Label, reason: Remark }
+
 // The last removal of an override from a device, and the `since` that the override had.
 pub data Removal { at: Moment, since: Moment }
 
@@ -34,8 +38,9 @@ pub data Refused { entry: Entry, refusal: Refusal }
 
 pub type Register {
   pub readonly site: Site,
-  pub readonly latest: Moment? = none,  // the time of the last entry
-  pub readonly overrides: Map<Label, Override> = Map(),
+  pub readonly latest: Moment? = none,                   // the time of the last entry
+  pub readonly overrides: Map<Label, Override> = Map(),  // those that were granted
+  pub readonly assumed: Map<Label, Assumed> = Map(),
   pub readonly removals: Map<Label, Removal> = Map(),
   pub readonly faults: Map<Label, Fault> = Map(),
   pub readonly patrols: List<Patrol> = [],
@@ -44,10 +49,12 @@ pub type Register {
   pub readonly missed: Set<Label> = Set(),
   pub readonly refused: List<Refused> = [],
 }
+  claim every device, _ in @assumed { not @overrides.has(device) }
 
 pub fn Register.new(take site: Site) -> Register {
   claim identical(result.site, old site) and result.latest is none and result.shift is none
-  claim result.overrides.is_empty() and result.removals.is_empty() and result.faults.is_empty()
+  claim result.overrides.is_empty() and result.assumed.is_empty()
+  claim result.removals.is_empty() and result.faults.is_empty()
   claim result.patrols.is_empty() and result.missed.is_empty() and result.refused.is_empty()
 
   Register { site }
@@ -60,13 +67,32 @@ pub fn Register.record(edit self, entry: Entry) -> Refusal? fails Mistake {
   claim succeeds == ((old self).check(entry) succeeds)
   claim if succeeds { result == (old self).check(entry) and @latest == entry.at }
 
-  // A refused entry is listed, and changes nothing else. An accepted one isn't listed.
+  // A refused entry is listed, and changes nothing else but what's assumed. An accepted one isn't
+  // listed.
   claim if succeeds and result is some(refusal) {
-    @refused == old @refused + [Refused { entry, refusal }]
-      and identical(self, Register { ..old self, latest: @latest, refused: @refused })
+    @refused == old @refused + [Refused { entry, refusal }] and identical(self, Register {
+      ..old self,
+      latest: @latest,
+      refused: @refused,
+      assumed: @assumed,
+    })
   }
 
   claim if succeeds and result is none { @refused == old @refused }
+
+  // **Refused overrides.** One is assumed to be on, unless the device has a granted one. Only a
+  // grant or a removal ends that, and no other entry touches it.
+  claim if succeeds and entry.event is :override(request) and not @overrides.has(request.device) {
+    @assumed.get(request.device) is some(assumed)
+      and assumed.asked_by == entry.by
+      and assumed.reason == request.reason
+  }
+
+  claim every device: Label {
+    (entry.event is :override(request) and request.device == device)
+      or removes(entry.event, device)
+      or @assumed.get(device) == (old @assumed).get(device)
+  }
 
   // **Protection.** Once an override is granted or extended, each group of its device is protected.
   claim if succeeds and result is none and entry.event is :override(request) {
@@ -85,8 +111,8 @@ pub fn Register.record(edit self, entry: Entry) -> Refusal? fails Mistake {
     }
   }
 
-  // No request for an override, granted or not, takes protection away from any group on the site.
-  claim if entry.event is :override(_) {
+  // No override that's granted takes protection away from any group on the site.
+  claim if succeeds and result is none and entry.event is :override(_) {
     every group in @site.groups {
       if is_protected(old self, group, none, entry.at, entry.at) {
         is_protected(self, group, none, entry.at, entry.at)
@@ -106,22 +132,29 @@ pub fn Register.record(edit self, entry: Entry) -> Refusal? fails Mistake {
       or (@overrides.get(device) is some(kept) and kept.since == was.since)
   }
 
+  // A refused one keeps its time too, through further refusals and a grant.
+  claim every device, was in old @assumed {
+    removes(entry.event, device) or on_since(self, device) == was.since
+  }
+
   // Its removal remembers that time, and nothing but the next removal disturbs the memory.
   claim if succeeds
       and entry.event is :remove(removal)
-      and (old @overrides).get(removal.device) is some(was) {
-    not @overrides.has(removal.device)
-      and @removals.get(removal.device) == Removal { at: entry.at, since: was.since }
+      and on_since(old self, removal.device) is some(since) {
+    on_since(self, removal.device) is none
+      and @removals.get(removal.device) == Removal { at: entry.at, since }
   }
 
   claim every device: Label {
-    (removes(entry.event, device) and (old @overrides).has(device))
+    (removes(entry.event, device) and on_since(old self, device) is not none)
       or @removals.get(device) == (old @removals).get(device)
   }
 
-  // An override that's applied soon after a removal starts from that time.
-  claim if succeeds and result is none and entry.event is :override(request) {
-    @overrides[request.device].since
+  // An override that's applied soon after a removal starts from that time, granted or not.
+  claim if succeeds
+      and entry.event is :override(request)
+      and on_since(old self, request.device) is none {
+    on_since(self, request.device)
       == if @removals.get(request.device) is some(last)
           and entry.at - last.at <= @site.reapply_window {
             last.since
@@ -286,7 +319,7 @@ pub fn Register.record(edit self, entry: Entry) -> Refusal? fails Mistake {
 
   verdict = @check(entry)
   @latest = entry.at
-  if verdict is some(refusal) { @refused.push(Refused { entry, refusal }) } else { @apply(entry) }
+  if verdict is some(refusal) { @refuse(entry, refusal) } else { @apply(entry) }
 
   verdict
 }
@@ -328,7 +361,7 @@ pub fn Register.check(self, entry: Entry) -> Refusal? fails Mistake {
 
   claim if succeeds {
     match entry.event {
-      :remove(removal) => (result is none) == @overrides.has(removal.device)
+      :remove(removal) => (result is none) == (on_since(self, removal.device) is not none)
       :repair(repair) => (result is none) == @faults.has(repair.device)
       :patrol(booking) => (result is none)
         == (booking.until > entry.at
@@ -358,7 +391,7 @@ pub fn Register.check(self, entry: Entry) -> Refusal? fails Mistake {
     }
     :remove(removal) => {
       @check_device(removal.device)
-      if @overrides.has(removal.device) { none } else { :not_overridden }
+      if @has_override_on(removal.device) { none } else { :not_overridden }
     }
     :fault(report) => {
       @check_device(report.device)
@@ -475,19 +508,38 @@ fn Register.group_refusal(
   :cover_ends_first(Booking { group: group.name, until: cover_ends })
 }
 
+// Lists the entry, and stops counting on any protection that it may have taken away.
+fn Register.refuse(edit self, entry: Entry, refusal: Refusal) {
+  @refused.push(Refused { entry, refusal })
+  if entry.event is :override(request) and not @overrides.has(request.device) {
+    @assumed[request.device] = Assumed {
+      since: @age_starts(request.device, entry.at),
+      asked_by: entry.by,
+      reason: request.reason,
+    }
+  }
+}
+
 fn Register.apply(edit self, entry: Entry) {
   proved require has_known_names(@site, entry.event)
   proved require every device: Label {
-    if attends_to(entry.event, device) { @overrides.has(device) }
+    if attends_to(entry.event, device) {
+      @overrides.has(device) or (removes(entry.event, device) and @assumed.has(device))
+    }
   }
 
   now = entry.at
   match entry.event {
-    :override(request) => @overrides[request.device] = Override {
-      since: @age_starts(request.device, now),
-      until: request.until,
-      reason: request.reason,
-      signature: @signature(entry.by, request.role),
+    :override(request) => {
+      granted = Override {
+        since: @age_starts(request.device, now),
+        until: request.until,
+        reason: request.reason,
+        signature: @signature(entry.by, request.role),
+      }
+
+      @assumed.swap_remove(request.device)
+      @overrides[request.device] = granted
     }
     :extend(extension) => {
       // A senior's signature was for the old expiry, so it doesn't carry over to the new one.
@@ -507,8 +559,10 @@ fn Register.apply(edit self, entry: Entry) {
       @missed.swap_remove(review.device)
     }
     :remove(removal) => {
-      removed = @overrides.swap_remove(removal.device) else panic("the removal was checked")
-      @removals[removal.device] = Removal { at: now, since: removed.since }
+      since = @overrides.swap_remove(removal.device)?.since
+        else @assumed.swap_remove(removal.device)?.since
+        else panic("the removal was checked")
+      @removals[removal.device] = Removal { at: now, since }
       @missed.swap_remove(removal.device)
     }
     :fault(report) => {
@@ -549,6 +603,7 @@ fn Register.end_patrol(edit self, group: Str, by: Str, now: Moment) {
 
 // Returns the time from which a new override of the device would count its age.
 internal fn Register.age_starts(self, device: Str, now: Moment) -> Moment {
+  if @assumed.get(device) is some(assumed) { return assumed.since }
   removal = @removals.get(device) else return now
   if now - removal.at <= @site.reapply_window { removal.since } else { now }
 }
@@ -558,8 +613,12 @@ pub fn Register.is_working(self, device: Str) -> Bool {
   @site.devices.has(device) and not @is_out(device)
 }
 
+fn Register.is_out(self, device: Str) -> Bool { @has_override_on(device) or @faults.has(device) }
+
 // An override that has expired is still on the device, so the time doesn't come into this.
-fn Register.is_out(self, device: Str) -> Bool { @overrides.has(device) or @faults.has(device) }
+fn Register.has_override_on(self, device: Str) -> Bool {
+  @overrides.has(device) or @assumed.has(device)
+}
 
 internal fn Register.working(self, group: Group) -> Size {
   group.devices.count(device => not @is_out(device))

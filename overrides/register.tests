@@ -1,4 +1,6 @@
-import ./fixtures { after, at, extend, fault, handover, override, patrol, remove, repair, review }
+import ./fixtures {
+  after, after_trying, at, extend, fault, handover, override, patrol, remove, repair, review,
+}
 
 fn short(group: Label, working: Size, minimum: Size) -> Refusal {
   :below_minimum(Shortfall { group, working, minimum })
@@ -151,4 +153,31 @@ test "an override that a handover left out is noted until someone deals with it"
 
 test "a device that the site doesn't have isn't said to be working" {
   expect not after([fault(0h, "F1")]).is_working("f1")
+}
+
+test "a refused override takes its device out of all its groups, whatever the cause" {
+  (until, faulty) = each((0h, "F1"), (8h, "G4"))
+  register = after_trying([fault(0h, faulty), override(1h, "G3", until), repair(2h, faulty)])
+  expect register.refused.size == 1 and not register.is_working("G3")
+  expect register.check(override(3h, "G1", 8h)) == short("gas", 1, 2)
+  expect register.check(override(3h, "G4", 8h)) == short("intake", 0, 1)
+}
+
+test "a refused override can't be extended or reviewed, and a handover leaves it alone" {
+  register = after_trying([override(1h, "G1", 0h), handover(2h, each([], ["G1"]))])
+  expect register.check(each(extend(3h, "G1", 9h), review(3h, "G1"))) == :not_overridden
+  expect register.missed.is_empty() and not register.is_working("G1")
+}
+
+test "a refused request for a device that's overridden adds nothing to remove" {
+  register = after_trying([override(0h, "G1", 8h), override(1h, "G1", 9h), remove(2h, "G1")])
+  expect register.is_working("G1") and register.check(remove(3h, "G1")) == :not_overridden
+}
+
+test "a refused override keeps its age once the window has passed, until it's removed" {
+  refused = [override(0h, "G1", 8h), remove(1h, "G1"), override(5h, "G1", 0h)]
+  expect after_trying(refused).check(override(20h, "G1", 30h)) == :needs_authority("supervisor")
+  removed = after_trying(refused + [remove(20h, "G1")])
+  expect removed.check(override(24h, "G1", 30h)) == :needs_authority("supervisor")
+  expect removed.check(override(24h + 1us, "G1", 30h)) is none
 }

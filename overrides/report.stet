@@ -1,7 +1,7 @@
 // The handover register: what's out, what's overdue for review, and what else could be overridden.
 import ./entries { Mistake, Refusal }
 import ./patrols { Patrol, cover_until }
-import ./register { Fault, Override, Refused, Register, Shift }
+import ./register { Assumed, Fault, Override, Refused, Register, Shift }
 import ./site { Group, Label }
 import ./terms {
   can_spare, is_allowed_at, is_first_to_sign, is_in_time, is_protected, left_working,
@@ -11,10 +11,11 @@ pub data Report {
   at: Moment,
   shift: Shift?,
   overrides: List<OverrideRow>,  // oldest first
+  assumed: List<AssumedRow>,     // those refused and not removed, oldest first
   faults: List<FaultRow>,        // oldest first
   patrols: List<PatrolRow>,      // those that are still booked
   groups: List<GroupRow>,
-  next_overrides: List<NextOverride>,  // one for each device that isn't overridden
+  next_overrides: List<NextOverride>,  // one for each device that has no granted override
   refused: List<Refused>,
 }
 
@@ -27,6 +28,7 @@ pub data OverrideRow {
 
 pub type Overdue = expired | escalated | missed_at_handover
 
+pub data AssumedRow { device: Label, assumed: Assumed }
 pub data FaultRow { device: Label, fault: Fault }
 pub data PatrolRow { patrol: Patrol, is_round_late: Bool }
 
@@ -63,12 +65,18 @@ pub fn report(register: Register, now: Moment) -> Report fails Mistake {
   }
 
   claim if succeeds {
+    every device, assumed in register.assumed { result.assumed.has(AssumedRow { device, assumed }) }
+  }
+
+  claim if succeeds {
     every device, fault in register.faults { result.faults.has(FaultRow { device, fault }) }
   }
 
   // Nothing else is shown as out, and nothing twice.
   claim if succeeds {
-    result.overrides.size == register.overrides.size and result.faults.size == register.faults.size
+    result.overrides.size == register.overrides.size
+      and result.assumed.size == register.assumed.size
+      and result.faults.size == register.faults.size
   }
 
   claim if succeeds {
@@ -121,7 +129,7 @@ pub fn report(register: Register, now: Moment) -> Report fails Mistake {
     }
   }
 
-  // Every device that isn't overridden gets an answer.
+  // Every device that has no granted override gets an answer.
   claim if succeeds {
     every device in register.site.devices {
       register.overrides.has(device) or result.next_overrides.any(next => next.device == device)
@@ -142,6 +150,7 @@ pub fn report(register: Register, now: Moment) -> Report fails Mistake {
     at: now,
     shift: register.shift,
     overrides: override_rows(register, now),
+    assumed: assumed_rows(register),
     faults: fault_rows(register),
     patrols: patrol_rows(register, now),
     groups: register.site.groups.map(group => group_row(register, group, now)),
@@ -184,6 +193,12 @@ fn overdue(override: Override, was_missed: Bool, now: Moment) -> List<Overdue> {
   if override.is_escalated(now) { reasons.push(:escalated) }
   if was_missed { reasons.push(:missed_at_handover) }
   reasons
+}
+
+fn assumed_rows(register: Register) -> List<AssumedRow> {
+  var rows = register.assumed.map((device, assumed) => AssumedRow { device, assumed })
+  rows.sort_by(row => (row.assumed.since, row.device[..]))
+  rows
 }
 
 fn fault_rows(register: Register) -> List<FaultRow> {

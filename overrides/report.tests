@@ -1,6 +1,7 @@
 import ./entries { Entry, Shortfall }
 import ./fixtures {
-  after, after_on, at, fault, handover, override, patrol, remove, review, twice_patrolled_platform,
+  after, after_on, after_trying, at, fault, handover, override, patrol, remove, review,
+  twice_patrolled_platform,
 }
 
 fn report_after(entries: [Entry], elapsed: Duration) -> Report {
@@ -16,6 +17,12 @@ test "overrides and faults are listed oldest first" {
   shown = report_after(entries + [remove(4h, "G1"), override(5h, "G1", 8h)], 6h)
   expect shown.overrides.map(row => row.device) == ["G1", "F1"]
   expect shown.faults.map(row => row.device) == ["G4", "F1"]
+}
+
+test "refused overrides are listed oldest first, and then by name" {
+  entries = [override(1h, "G4", 0h), override(2h, "G1", 0h), override(2h, "F1", 0h)]
+  register = after_trying(entries + [remove(3h, "G4"), override(4h, "G4", 0h)])
+  expect report(register, at(5h)).assumed.map(row => row.device) == ["G4", "F1", "G1"]
 }
 
 test "an override is overdue for each reason that applies" {
@@ -89,9 +96,11 @@ test "a report can't be from before the last entry" {
 }
 
 test "a name is said to be working exactly when the report has it, and not as out" (drawn: Text) {
-  register = after([override(0h, "G1", 1h), fault(0h, "F1")])
+  register = after_trying([override(0h, "G1", 1h), fault(0h, "F1"), override(0h, "F2", 1h)])
   shown = report(register, at(2h))
   name = each(drawn, "G1", "G2", "F1", "F2") + each("", drawn)
   expect register.is_working(name)
-    == (shown.permission_for(name) is not none and not shown.faults.any(row => row.device == name))
+    == (shown.permission_for(name) is not none
+      and not shown.assumed.any(row => row.device == name)
+      and not shown.faults.any(row => row.device == name))
 }

@@ -5,10 +5,18 @@ import ./patrols { Patrol }
 import ./register { Override, Register }
 import ./site { Authority, Group, Label, Site }
 
-// The group's devices that are neither overridden nor faulty, apart from one that's to be spared.
+// When the age of the device's override starts, granted or refused, or none if it has neither.
+pub spec fn on_since(state: Register, device: Label) -> Moment? {
+  state.overrides.get(device)?.since else state.assumed.get(device)?.since
+}
+
+// The group's devices that have no override on and no fault, apart from one that's to be spared.
 pub spec fn left_working(state: Register, group: Group, spared: Label?) -> Int {
   group.devices.count(
-    device => spared != device and not state.overrides.has(device) and not state.faults.has(device)
+    device => spared != device
+      and not state.overrides.has(device)
+      and not state.assumed.has(device)
+      and not state.faults.has(device)
   )
 }
 

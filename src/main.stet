@@ -95,15 +95,7 @@ fn check(register: Register, device: Label, proposal: Proposal, now: Moment) -> 
     return Answer { text: "Refused: {wording.refusal(refusal)}.\n", exit_code: 1 }
   }
 
-  var text = "Permitted: {device} can be overridden until {wording.moment(request.until)}.\n"
-  refused = register.refused.count(each => each.entry.event is :override(_))
-  if refused > 0 {
-    text.add(
-      "This assumes that the log's {refused.with_noun("refused override was", "refused overrides were")} never applied.\n"
-    )
-  }
-
-  Answer { text }
+  Answer { text: "Permitted: {device} can be overridden until {wording.moment(request.until)}.\n" }
 }
 
 fn run(options: Options) -> Answer {

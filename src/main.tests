@@ -78,16 +78,16 @@ fn ask(arguments: Str) -> CommandResult {
   run_command("check rules log {arguments} --at 2027-01-06T06:00:00Z")
 }
 
+fn printed(text: Str) -> CommandResult { CommandResult { stdout: "{text}\n" } }
+
 fn refused(reason: Str) -> CommandResult {
   CommandResult { exit_code: 1, stdout: "Refused: {reason}.\n" }
 }
 
 test "check permits an override that the rules allow" with scenarios {
   with_tool(() => {
-    expect ask("GD-103 --for 4h --role operator") == CommandResult {
-      stdout: "Permitted: GD-103 can be overridden until 2027-01-06 10:00Z.\n"
-        + "This assumes that the log's 2 refused overrides were never applied.\n",
-    }
+    expect ask("GD-103 --for 4h --role operator")
+      == printed("Permitted: GD-103 can be overridden until 2027-01-06 10:00Z.")
 
     expect run_command(
       "check rules - SD-401 --for 90m --role OIM --at 2027-01-06T06:00:00Z",
@@ -96,15 +96,14 @@ test "check permits an override that the rules allow" with scenarios {
   })
 }
 
-test "check warns of even one refused override, and of no other kind of refusal" with scenarios {
+test "check adds nothing to its answer about the log's refusals" with scenarios {
   with_tool(() => {
     stray = `{"at":"2027-01-05T07:00:00Z","by":"Ann","event":"remove","device":"SD-401"}`
     asked = run_command(
       "check rules - SD-401 --for 1h --role OIM --at 2027-01-05T22:00:00Z",
       input: "{stray}\n{log}",
     )
-    expect asked.stdout.lines()[1]
-      == "This assumes that the log's 1 refused override was never applied."
+    expect asked == printed("Permitted: SD-401 can be overridden until 2027-01-05 23:00Z.")
   })
 }
 
@@ -202,6 +201,8 @@ test "on any log, the sheet at a time ignores what came later, and check keeps i
     report = overrides.report(overrides.replay(overrides.read_site(busy_rules), so_far), cut)
     overridden = first_cells(shown, "OVERRIDES")
     expect overridden == report.overrides.map(row => "{row.device}")
+    expect first_cells(shown, "REFUSED AND NOT REMOVED")
+      == report.assumed.map(row => "{row.device}")
     expect first_cells(shown, "FAULTS") == report.faults.map(row => "{row.device}")
     expect first_cells(shown, "OVERDUE FOR REVIEW")
       == report.overrides.filter(row => row.overdue != []).map(row => "{row.device}")
@@ -230,8 +231,6 @@ fn on_deck(command: Str, clock: Str, lines: [Text], gas_minimum: Int = 2) -> Com
 
   outcome
 }
-
-fn printed(text: Str) -> CommandResult { CommandResult { stdout: "{text}\n" } }
 
 test "an override that's still on stays on the sheet when its group's minimum is raised"
     with scenarios {

@@ -1,5 +1,5 @@
 // Lays a report out as the sheet that's read at a handover, with the most urgent things first.
-import overrides { GroupRow, NextOverride, OverrideRow, Report }
+import overrides { AssumedRow, GroupRow, NextOverride, OverrideRow, Report }
 import unicode
 import ./wording { age, moment }
 
@@ -21,6 +21,11 @@ pub fn sheet(report: Report) -> Text {
       "OVERRIDES",
       ["Device", "Age", "Expires", "Signed by", "Reason"],
       report.overrides.map(row => override_cells(row, now)),
+    ),
+    section(
+      "REFUSED AND NOT REMOVED",
+      ["Device", "Age", "Asked by", "Reason"],
+      report.assumed.map(row => assumed_cells(row, now)),
     ),
     section("FAULTS", ["Device", "Since", "Reason"], report.faults.map(row => [
       row.device,
@@ -83,6 +88,10 @@ fn override_cells(row: OverrideRow, now: Moment) -> List<Text> {
     "{override.signature.by} ({override.signature.authority.role})",
     override.reason,
   ]
+}
+
+fn assumed_cells(row: AssumedRow, now: Moment) -> List<Text> {
+  [row.device, age(now - row.assumed.since), row.assumed.asked_by, row.assumed.reason]
 }
 
 // Devices with the same answer are listed together, since a platform has thousands.

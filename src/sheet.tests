@@ -1,6 +1,6 @@
 import overrides {
-  Authority, Entry, Fault, FaultRow, OnDevice, Refused, Shift, Label, Overdue, Override, Patrol,
-  PatrolRow, Permission, Protection, Shortfall, Signature, Terms,
+  Assumed, Authority, Entry, Fault, FaultRow, OnDevice, Refused, Shift, Label, Overdue, Override,
+  Patrol, PatrolRow, Permission, Protection, Shortfall, Signature, Terms,
 }
 import ./reading { answers, first_cells, lines_under, rows_under }
 
@@ -11,6 +11,7 @@ fn empty_report() -> Report {
     at: at(20h),
     shift: none,
     overrides: [],
+    assumed: [],
     faults: [],
     patrols: [],
     groups: [],
@@ -176,10 +177,12 @@ test "every unprotected group is listed at the top, and no other" {
 test "no table is cut short" {
   var report = empty_report()
   names: List<Label> = List.filled_by(600, n => "N{n}")
+  assumed = Assumed { since: at(1h), asked_by: "Ann", reason: "service" }
   for name in names {
     patrol = Patrol { group: name, by: "Pat", until: at(22h), last_round: at(19h) }
     entry = Entry { at: at(1h), by: "Ann", event: :remove(OnDevice { device: name }) }
     report.overrides.push(override_row(name, [:escalated]))
+    report.assumed.push(AssumedRow { device: name, assumed })
     report.faults.push(FaultRow { device: name, fault: Fault { since: at(1h), reason: "drift" } })
     report.patrols.push(PatrolRow { patrol, is_round_late: false })
     report.groups.push(group_row(name, 2, :unprotected))
@@ -188,7 +191,13 @@ test "no table is cut short" {
 
   shown = sheet(report)
   for title in [
-    "UNPROTECTED GROUPS", "OVERDUE FOR REVIEW", "OVERRIDES", "FAULTS", "PATROLS", "ALL GROUPS",
+    "UNPROTECTED GROUPS",
+    "OVERDUE FOR REVIEW",
+    "OVERRIDES",
+    "REFUSED AND NOT REMOVED",
+    "FAULTS",
+    "PATROLS",
+    "ALL GROUPS",
   ] {
     expect first_cells(shown, title) == names.map(name => "{name}")
   }
