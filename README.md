@@ -61,8 +61,8 @@ The proofs hold for any site and any entries. They're about the register, which 
 - `replay` records each entry up to and including the time that's asked for, once and in order, and none after it. It fails exactly when some line, before or after that time, can't be read, is out of order or has an unknown name.
 - Granted overrides never leave a group with fewer devices than its minimum unless the log books a patrol for it, and even then they leave as many as a patrol needs.
 - Every granted override on the register was asked for in the log with the expiry that it has, when its groups could spare it, by a role that could sign. Every patrol's booking and last round were logged by its own person.
-- An override stays, with the same age, until its removal is recorded. Reapplying it within the window keeps that age, whatever is logged in between.
-- A device counts as working exactly when it isn't faulty, and every override of it in the log has a `remove` after it.
+- An override, granted or refused, stays with the same age until its removal is recorded. Reapplying it within the window keeps that age, whatever is logged in between.
+- A device counts as working exactly when it isn't faulty, and every override of it in the log has a `remove` after it. It's on the register, as granted or as refused, exactly when one hasn't.
 - A device is faulty exactly when the log has a fault for it, and no repair after that.
 
 **For the report** ([report.stet](overrides/report.stet), [proved.stet](overrides/proved.stet)):

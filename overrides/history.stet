@@ -3,8 +3,8 @@ import ./entries { Entry }
 import ./register { Register }
 import ./site { Group, Label, Site }
 import ./terms {
-  can_spare, has_no_new_override, is_own_entry, is_protected, left_working, may_sign_as, removes,
-  repairs,
+  can_spare, has_no_new_override, is_own_entry, is_protected, left_working, may_sign_as, on_since,
+  removes, repairs,
 }
 
 // A new register that has been given each entry in turn, or none if any of them is a mistake.
@@ -58,13 +58,23 @@ pub proof fn logged_overrides_are_out(site: Site, entries: [Entry], device: Labe
         and not state.faults.has(device))
   }
 
+  logged_overrides_are_on_the_register(site, entries, device)
+}
+
+// Such an override is on the register, as granted or as refused, and no other is.
+pub proof fn logged_overrides_are_on_the_register(site: Site, entries: [Entry], device: Label) {
+  claim if register_after(site, entries) is some(state) {
+    (on_since(state, device) is not none) == is_left_on(entries, device)
+  }
+
   if not entries.is_empty() {
-    logged_overrides_are_out(site, entries[..entries.size - 1], device)
+    logged_overrides_are_on_the_register(site, entries[..entries.size - 1], device)
   }
 }
 
 // An override that's on the register partway through a log is still there at the end, with the same
-// age, unless its removal is among the rest. No passing of time takes it off.
+// age, unless its removal is among the rest. No passing of time takes it off, and a granted one
+// stays granted.
 pub proof fn overrides_stay_until_removed(
   site: Site,
   entries: [Entry],
@@ -80,13 +90,19 @@ pub proof fn overrides_stay_until_removed(
     state.overrides.get(device)?.since == was.since
   }
 
+  claim if register_after(site, entries[..partway]) is some(before)
+      and on_since(before, device) is some(since)
+      and register_after(site, entries) is some(state) {
+    on_since(state, device) == since
+  }
+
   if partway < entries.size {
     overrides_stay_until_removed(site, entries[..entries.size - 1], partway, device)
   }
 }
 
 // Whatever is logged within one `reapply_window`, in any order and however often, it can't give an
-// override a new age.
+// override a new age, whether it was granted or refused.
 pub proof fn nothing_quick_resets_an_age(
   site: Site,
   entries: [Entry],
@@ -97,10 +113,10 @@ pub proof fn nothing_quick_resets_an_age(
   require entries[entries.size - 1].at - entries[partway].at <= site.reapply_window
 
   claim if register_after(site, entries[..partway]) is some(before)
-      and before.overrides.get(device) is some(was)
+      and on_since(before, device) is some(was)
       and register_after(site, entries) is some(state)
-      and state.overrides.get(device) is some(override) {
-    override.since == was.since
+      and on_since(state, device) is some(since) {
+    since == was
   }
 
   age_is_kept_or_remembered(site, entries, partway, device)
@@ -111,14 +127,14 @@ proof fn age_is_kept_or_remembered(site: Site, entries: [Entry], partway: Size, 
   require entries[entries.size - 1].at - entries[partway].at <= site.reapply_window
 
   claim if register_after(site, entries[..partway]) is some(before)
-      and before.overrides.get(device) is some(was)
+      and on_since(before, device) is some(was)
       and register_after(site, entries) is some(state) {
     entries[partway].at <= entries[entries.size - 1].at
-      and if state.overrides.get(device) is some(override) {
-        override.since == was.since
+      and if on_since(state, device) is some(since) {
+        since == was
       } else {
         state.removals.get(device) is some(removal)
-          and removal.since == was.since
+          and removal.since == was
           and removal.at >= entries[partway].at
       }
   }
