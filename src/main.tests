@@ -359,3 +359,62 @@ test "a refused override's age lasts through refusals, a removal and a grant" wi
 
   expect on_deck("show rules -", "13:30", lines) == printed(expected)
 }
+
+// Sigrid, who has no patrol, logs the end of one on the group that Pat and Kim are walking.
+fn doubtful_patrols() -> List<Text> {
+  [
+    deck.patrol("08:30", "Pat", "flame", "18:00"),
+    deck.patrol("08:30", "Kim", "flame", "11:00"),
+    deck.patrol("08:30", "Pat", "gas", "18:00"),
+    deck.line("08:40", "Sigrid", "end_patrol", `"group":"flame"`),
+  ]
+}
+
+test "a patrol that someone else has logged as ended isn't cover" with scenarios {
+  expect on_deck("check rules - F1 --for 8h --role operator", "09:00", doubtful_patrols())
+    == refused("flame would have 1 working, needs 2, and has no valid cover")
+}
+
+test "each patrol of that group is shown as in doubt until its own next round" with scenarios {
+  lines = doubtful_patrols() + [deck.line("08:50", "Kim", "round", `"group":"flame"`)]
+  expected = """
+    SAFETY OVERRIDE REGISTER at 2026-03-01 09:00Z
+    No handover has been logged.
+
+    UNPROTECTED GROUPS: none
+
+    OVERDUE FOR REVIEW: none
+
+    OVERRIDES: none
+
+    REFUSED AND NOT REMOVED: none
+
+    FAULTS: none
+
+    PATROLS
+      Group  By   Until              Last round
+      flame  Pat  2026-03-01 18:00Z  2026-03-01 08:30Z (IN DOUBT, so not cover)
+      flame  Kim  2026-03-01 11:00Z  2026-03-01 08:50Z
+      gas    Pat  2026-03-01 18:00Z  2026-03-01 08:30Z
+
+    ALL GROUPS
+      Group  Area           Working  Minimum  State
+      gas    Wellhead deck  3 of 3   2        protected
+      flame  Wellhead deck  2 of 2   2        protected
+      smoke  Galley         2 of 2   2        protected
+
+    ONE MORE OVERRIDE
+      Yes, by operator
+        G1, G2, G3
+      Yes, by operator, under patrol and to 2026-03-01 11:00Z at the latest
+        F1, F2
+      No: smoke would have 1 working, needs 2, and has no valid cover
+        S1, S2
+
+    REFUSED ENTRIES
+      At                 By      Entry             Why
+      2026-03-01 08:40Z  Sigrid  end_patrol flame  they have no patrol booked there
+    """
+
+  expect on_deck("show rules -", "09:00", lines) == printed(expected)
+}
