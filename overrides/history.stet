@@ -1,5 +1,6 @@
 // What holds of a register after any number of entries. `replay` is proved to return such a one.
 import ./entries { Entry }
+import ./patrols { Patrol }
 import ./register { Register }
 import ./site { Group, Label, Site }
 import ./terms {
@@ -196,6 +197,44 @@ pub proof fn every_patrol_was_logged(site: Site, entries: [Entry]) {
   }
 
   if not entries.is_empty() { every_patrol_was_logged(site, entries[..entries.size - 1]) }
+}
+
+// If someone with no patrol of a group logs the end of one, any of its patrols may have stopped. So
+// none of them is cover until its own person has logged a round or booked it since.
+pub proof fn doubted_patrols_are_not_cover(
+  site: Site,
+  entries: [Entry],
+  partway: Size,
+  group: Group,
+  now: Moment,
+) {
+  require partway < entries.size
+  require entries[partway].event is :end_patrol(on) and on.group == group.name
+
+  spec ending = entries[partway]
+
+  claim if register_after(site, entries[..partway]) is some(before)
+      and not before.patrols.any(own => is_own_entry(ending, own) and ending.at < own.until)
+      and register_after(site, entries) is some(state) {
+    every patrol in state.patrols {
+      if patrol.covers(group, now) {
+        any later in partway + 1..entries.size { renews(entries[later], patrol) }
+      }
+    }
+  }
+
+  last = entries.size - 1
+  if partway < last {
+    doubted_patrols_are_not_cover(site, entries[..last], partway, group, now)
+  }
+}
+
+spec fn renews(entry: Entry, patrol: Patrol) -> Bool {
+  is_own_entry(entry, patrol) and match entry.event {
+    :patrol(booking) => booking.until == patrol.until
+    :round(_) => true
+    else => false
+  }
 }
 
 // The harm that must never happen: however granted overrides are combined, they never leave a group
