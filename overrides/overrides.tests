@@ -18,7 +18,7 @@ const beats: List<Label> = ["gas", "gas", "gas", "intake", "intake", "fire"]
 const gaps: List<Duration> = [0s, 0s, 0s, 0s, 1us, 30m, 30m, 1h, 1h, 4h, 11h]
 const lengths: List<Duration> = [0s, 1h, 4h, 8h, 100h]
 
-type Model { log: List<Entry> = [], accepted: List<Entry> = [] }
+type Model { log: List<Entry> = [], accepted: List<Entry> = [], refused_at: Set<Int> = Set() }
 
 type Held { until: Moment, rank: Int, is_missed: Bool = false }
 
@@ -110,6 +110,18 @@ fn beat_of(event: Event) -> Label? {
   }
 }
 
+// Reads the log backward, for a refused end of a patrol there since the person was last heard from.
+fn Model.is_in_doubt(self, walker: Label, beat: Label) -> Bool {
+  for index, entry in reverse @log {
+    if beat_of(entry.event) != beat { continue }
+    is_refused = @refused_at.has(index)
+    if is_refused and entry.event is :end_patrol(_) { return true }
+    if not is_refused and entry.by == walker { return false }
+  }
+
+  false
+}
+
 // Returns the person's patrol of that group, if they're booked.
 fn Model.booking(self, walker: Label, beat: Label, now: Moment) -> PatrolRow? {
   own = @accepted.filter(entry => entry.by == walker and beat_of(entry.event) == beat)
@@ -118,7 +130,13 @@ fn Model.booking(self, walker: Label, beat: Label, now: Moment) -> PatrolRow? {
   :patrol(booked) = (try own.last_where(entry => entry.event is :patrol(_))).event else return none
   if now >= booked.until { return none }
   PatrolRow {
-    patrol: Patrol { group: beat, by: walker, until: booked.until, last_round: latest.at },
+    patrol: Patrol {
+      group: beat,
+      by: walker,
+      until: booked.until,
+      last_round: latest.at,
+      is_in_doubt: @is_in_doubt(walker, beat),
+    },
     is_round_late: now > latest.at + if beat == "gas" { 1h } else { 4h },
   }
 }
@@ -128,6 +146,7 @@ fn Model.is_patrolled(self, beat: Label, now: Moment, until: Moment) -> Bool {
     walker => @booking(walker, beat, now) is some(row)
       and row.patrol.until >= until
       and not row.is_round_late
+      and not row.patrol.is_in_doubt
   )
 }
 
@@ -267,6 +286,7 @@ test "the register and its report agree with a model that rereads the log" (seed
     entry = any_entry(edit rng, elapsed)
     is_accepted = state.record(entry) is none
     expect is_accepted == model.accepts(entry)
+    if not is_accepted { model.refused_at.add(model.log.size) }
     model.log.push(entry)
     if is_accepted { model.accepted.push(entry) } else { turned_down.push(entry) }
 

@@ -6,14 +6,20 @@ pub data Patrol {
   by: Label,
   until: Moment,  // the end of its booking
   last_round: Moment,
+  // Since that round, someone with no patrol of the group has logged the end of one.
+  is_in_doubt: Bool = false,
 }
 
 pub fn Patrol.is_booked(self, group: Str, by: Str, now: Moment) -> Bool {
   @group == group and @by == by and now < @until
 }
 
-// A patrol is cover for its group while it's booked and keeps to its rounds.
+// A patrol is cover for its group while it's booked, keeps to its rounds and isn't in doubt.
 pub fn Patrol.covers(self, group: Group, now: Moment) -> Bool {
+  not @is_in_doubt and @keeps_to_rounds(group, now)
+}
+
+internal fn Patrol.keeps_to_rounds(self, group: Group, now: Moment) -> Bool {
   terms = group.patrol else return false
   @group == group.name and now < @until and now - @last_round <= terms.round_every
 }

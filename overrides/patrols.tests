@@ -1,6 +1,7 @@
 import ./entries { Booking, Entry, Refusal, Shortfall }
 import ./fixtures {
-  after, after_on, at, end_patrol, fault, override, patrol, round, twice_patrolled_platform,
+  after, after_on, after_trying, at, end_patrol, fault, handover, override, patrol, round,
+  twice_patrolled_platform,
 }
 
 // Asks for G2 while G1 is faulty, which the gas group can spare only with cover.
@@ -62,6 +63,20 @@ test "a patrol covers only its own group" {
   register = after([fault(0h, "G4"), patrol(0h, 8h)])
   expect register.check(override(0h, "G3", 8h))
     == :below_minimum(Shortfall { group: "intake", working: 0, minimum: 1 })
+}
+
+test "a doubt lasts until that patrol's own next round or booking" {
+  doubted = [fault(0h, "G1"), patrol(0h, 8h), end_patrol(1m, each("Sam", "pat"))]
+  asking = override(3m, "G2", 8h)
+  idle = each(round(2m, "Sam"), patrol(2m, 2m), handover(2m, []))
+  expect after_trying(doubted + [idle]).check(asking) == uncovered()
+  expect after_trying(doubted + [each(round(2m), patrol(2m, 8h))]).check(asking) is none
+}
+
+test "only a refused end of a patrol, on that group, casts doubt" {
+  stray = each(round(1m, "Sam"), patrol(1m, 1m, "Sam"), end_patrol(1m, "Sam", "intake"))
+  register = after_trying([fault(0h, "G1"), patrol(0h, 8h), stray])
+  expect register.refused.size == 1 and register.check(override(2m, "G2", 8h)) is none
 }
 
 test "patrol entries that don't fit are turned down" {

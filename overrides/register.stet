@@ -3,8 +3,9 @@ import ./entries { Booking, Entry, Event, Extension, Mistake, Refusal, Request, 
 import ./patrols { Patrol, cover_until }
 import ./site { Authority, Group, Label, Remark, Site }
 import ./terms {
-  attends_to, can_spare, has_known_names, has_no_new_override, may_sign_as, is_allowed_at,
-  is_first_to_sign, is_own_entry, is_protected, is_signed_as, on_since, removes, repairs,
+  attends_to, can_spare, casts_doubt, has_known_names, has_no_new_override, may_sign_as,
+  is_allowed_at, is_first_to_sign, is_own_entry, is_protected, is_signed_as, on_since, removes,
+  repairs,
 }
 
 pub data Override {
@@ -67,15 +68,23 @@ pub fn Register.record(edit self, entry: Entry) -> Refusal? fails Mistake {
   claim succeeds == ((old self).check(entry) succeeds)
   claim if succeeds { result == (old self).check(entry) and @latest == entry.at }
 
-  // A refused entry is listed, and changes nothing else but what's assumed. An accepted one isn't
-  // listed.
+  // A refused entry is listed, and changes nothing else but what's assumed and which patrols are in
+  // doubt. An accepted one isn't listed.
   claim if succeeds and result is some(refusal) {
     @refused == old @refused + [Refused { entry, refusal }] and identical(self, Register {
       ..old self,
       latest: @latest,
       refused: @refused,
       assumed: @assumed,
+      patrols: @patrols,
     })
+  }
+
+  claim if succeeds and result is not none {
+    @patrols.size == (old @patrols).size and every index, was in old @patrols {
+      @patrols[index]
+        == Patrol { ..was, is_in_doubt: was.is_in_doubt or casts_doubt(old self, entry, was) }
+    }
   }
 
   claim if succeeds and result is none { @refused == old @refused }
@@ -277,9 +286,11 @@ pub fn Register.record(edit self, entry: Entry) -> Refusal? fails Mistake {
     }
   }
 
-  // **Patrols.** Only a patrol's own entries can book it or log its round.
+  // **Patrols.** Only a patrol's own entries can book it, log its round or clear its doubt.
   claim every patrol in @patrols {
     (old @patrols).has(patrol)
+      or (casts_doubt(old self, entry, patrol)
+        and (old @patrols).any(was => patrol == Patrol { ..was, is_in_doubt: true }))
       or (patrol.by == entry.by and patrol.last_round == entry.at and match entry.event {
         :patrol(booking) => patrol.group == booking.group and patrol.until == booking.until
         :round(on) => patrol.group == on.group
@@ -295,16 +306,19 @@ pub fn Register.record(edit self, entry: Entry) -> Refusal? fails Mistake {
   }
 
   // A patrol that's still booked is left alone by other people's entries, and by its own person's
-  // entries for other groups.
+  // entries for other groups, unless they put it in doubt.
   claim every was in old @patrols {
-    if entry.at < was.until and not is_own_entry(entry, was) { @patrols.has(was) }
+    if entry.at < was.until and not is_own_entry(entry, was) {
+      @patrols.has(was) or casts_doubt(old self, entry, was)
+    }
   }
 
-  // A booking takes the place of that person's old one, and a round is logged on it.
+  // A booking takes the place of that person's old one, and a round is logged on it. Either ends
+  // any doubt.
   claim if succeeds and result is none and entry.event is :patrol(booking) {
     @patrols.any(patrol => is_own_entry(entry, patrol)) and every patrol in @patrols {
       if is_own_entry(entry, patrol) {
-        patrol.until == booking.until and patrol.last_round == entry.at
+        patrol.until == booking.until and patrol.last_round == entry.at and not patrol.is_in_doubt
       }
     }
   }
@@ -312,7 +326,7 @@ pub fn Register.record(edit self, entry: Entry) -> Refusal? fails Mistake {
   claim if succeeds and entry.event is :round(_) {
     every was in old @patrols {
       if entry.at < was.until and is_own_entry(entry, was) {
-        @patrols.has(Patrol { ..was, last_round: entry.at })
+        @patrols.has(Patrol { ..was, last_round: entry.at, is_in_doubt: false })
       }
     }
   }
@@ -518,6 +532,13 @@ fn Register.refuse(edit self, entry: Entry, refusal: Refusal) {
       reason: request.reason,
     }
   }
+
+  // The entry doesn't say whose patrol it meant.
+  if entry.event is :end_patrol(on) {
+    for edit patrol in @patrols {
+      if patrol.group == on.group { patrol.is_in_doubt = true }
+    }
+  }
 }
 
 fn Register.apply(edit self, entry: Entry) {
@@ -580,7 +601,10 @@ fn Register.apply(edit self, entry: Entry) {
       })
     }
     :round(on) => for edit patrol in @patrols {
-      if patrol.is_booked(on.group, entry.by, now) { patrol.last_round = now }
+      if patrol.is_booked(on.group, entry.by, now) {
+        patrol.last_round = now
+        patrol.is_in_doubt = false
+      }
     }
     :end_patrol(on) => @end_patrol(on.group, entry.by, now)
     :handover(handover) => {

@@ -35,6 +35,7 @@ pub spec fn is_protected(
     patrol.group == group.name
       and now < patrol.until
       and until <= patrol.until
+      and not patrol.is_in_doubt
       and now - patrol.last_round <= terms.round_every
   }
 }
@@ -78,6 +79,13 @@ pub spec fn is_own_entry(entry: Entry, patrol: Patrol) -> Bool {
     :round(on) | :end_patrol(on) => on.group == patrol.group
     else => false
   }
+}
+
+// The entry ends a patrol of this one's group, and is by someone who has none booked there.
+pub spec fn casts_doubt(state: Register, entry: Entry, patrol: Patrol) -> Bool {
+  entry.event is :end_patrol(on)
+    and on.group == patrol.group
+    and not state.patrols.any(own => is_own_entry(entry, own) and entry.at < own.until)
 }
 
 // The patrol's group accepts patrols, and its last round is as recent as that group asks.

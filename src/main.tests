@@ -166,7 +166,8 @@ fn any_line(edit rng: random.Rng, at: Moment) -> Text {
     else => ("handover", "\"to\":\"Ben\",\"acknowledged\":[\"D1\",\"D3\"]")
   }
 
-  "\{\"at\":\"{at}\",\"by\":\"Ann\",\"event\":\"{event}\",{fields}}\n"
+  by = if rng.below(4) == 0 { "Ben" } else { "Ann" }
+  "\{\"at\":\"{at}\",\"by\":\"{by}\",\"event\":\"{event}\",{fields}}\n"
 }
 
 // Says whether a reader would take the sheet's answer as leave for that role and that expiry.
@@ -208,6 +209,8 @@ test "on any log, the sheet at a time ignores what came later, and check keeps i
       == report.overrides.filter(row => row.overdue != []).map(row => "{row.device}")
     expect rows_under(shown, "PATROLS").map(row => row.contains("LATE"))
       == report.patrols.map(row => row.is_round_late)
+    expect rows_under(shown, "PATROLS").map(row => row.contains("so not cover"))
+      == report.patrols.map(row => row.is_round_late or row.patrol.is_in_doubt)
     expect rows_under(shown, "REFUSED ENTRIES").size == report.refused.size
 
     offered = answers(shown)

@@ -1,5 +1,5 @@
 // Lays a report out as the sheet that's read at a handover, with the most urgent things first.
-import overrides { AssumedRow, GroupRow, NextOverride, OverrideRow, Report }
+import overrides { AssumedRow, GroupRow, NextOverride, OverrideRow, PatrolRow, Report }
 import unicode
 import ./wording { age, moment }
 
@@ -36,7 +36,7 @@ pub fn sheet(report: Report) -> Text {
       row.patrol.group,
       row.patrol.by,
       moment(row.patrol.until),
-      moment(row.patrol.last_round) + if row.is_round_late { " (LATE, so not cover)" } else { "" },
+      last_round(row),
     ])),
     groups("ALL GROUPS", report.groups),
     next_overrides(report.next_overrides),
@@ -92,6 +92,12 @@ fn override_cells(row: OverrideRow, now: Moment) -> List<Text> {
 
 fn assumed_cells(row: AssumedRow, now: Moment) -> List<Text> {
   [row.device, age(now - row.assumed.since), row.assumed.asked_by, row.assumed.reason]
+}
+
+fn last_round(row: PatrolRow) -> Text {
+  time = moment(row.patrol.last_round)
+  if row.is_round_late { return "{time} (LATE, so not cover)" }
+  if row.patrol.is_in_doubt { "{time} (IN DOUBT, so not cover)" } else { time }
 }
 
 // Devices with the same answer are listed together, since a platform has thousands.

@@ -158,6 +158,21 @@ test "a late patrol is marked, beside one that's in time" {
   ]
 }
 
+test "a patrol that's in doubt is marked as that, unless it's late" {
+  (is_round_late, mark) = each((false, "IN DOUBT"), (true, "LATE"))
+  patrol = Patrol {
+    group: "gas",
+    by: "Pat",
+    until: at(22h),
+    last_round: at(18h),
+    is_in_doubt: true,
+  }
+
+  shown = sheet(Report { ..empty_report(), patrols: [PatrolRow { patrol, is_round_late }] })
+  expect rows_under(shown, "PATROLS")
+    == ["gas | Pat | 1970-01-01 22:00Z | 1970-01-01 18:00Z ({mark}, so not cover)"]
+}
+
 fn group_row(name: Label, working: Size, protection: Protection) -> GroupRow {
   GroupRow { name, area: "deck", devices: 4, working, minimum: 3, protection }
 }
