@@ -421,3 +421,54 @@ test "each patrol of that group is shown as in doubt until its own next round" w
 
   expect on_deck("show rules -", "09:00", lines) == printed(expected)
 }
+
+test "a person can't book a second area until their patrols of the first are over" with scenarios {
+  lines = [
+    deck.patrol("08:00", "Pat", "gas", "12:00"),
+    deck.patrol("08:00", "Kim", "gas", "10:00"),
+    deck.patrol("08:05", "Pat", "flame", "12:00"),
+    deck.line("09:40", "Pat", "end_patrol", `"group":"flame"`),
+    deck.patrol("09:45", "Pat", "smoke", "14:00"),
+    deck.patrol("10:00", "Kim", "smoke", "13:00"),
+  ]
+
+  expected = """
+    SAFETY OVERRIDE REGISTER at 2026-03-01 10:15Z
+    No handover has been logged.
+
+    UNPROTECTED GROUPS: none
+
+    OVERDUE FOR REVIEW: none
+
+    OVERRIDES: none
+
+    REFUSED AND NOT REMOVED: none
+
+    FAULTS: none
+
+    PATROLS
+      Group  By   Until              Last round
+      gas    Pat  2026-03-01 12:00Z  2026-03-01 08:00Z (LATE, so not cover)
+      smoke  Kim  2026-03-01 13:00Z  2026-03-01 10:00Z
+
+    ALL GROUPS
+      Group  Area           Working  Minimum  State
+      gas    Wellhead deck  3 of 3   2        protected
+      flame  Wellhead deck  2 of 2   2        protected
+      smoke  Galley         2 of 2   2        protected
+
+    ONE MORE OVERRIDE
+      Yes, by operator
+        G1, G2, G3
+      No: flame would have 1 working, needs 2, and has no valid cover
+        F1, F2
+      Yes, by operator, under patrol and to 2026-03-01 13:00Z at the latest
+        S1, S2
+
+    REFUSED ENTRIES
+      At                 By   Entry         Why
+      2026-03-01 09:45Z  Pat  patrol smoke  they're patrolling Wellhead deck
+    """
+
+  expect on_deck("show rules -", "10:15", lines) == printed(expected)
+}
