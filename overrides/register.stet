@@ -3,7 +3,7 @@ import ./entries { Booking, Entry, Event, Extension, Mistake, Refusal, Request, 
 import ./patrols { Patrol, cover_until }
 import ./site { Authority, Group, Label, Remark, Site }
 import ./terms {
-  attends_to, can_spare, casts_doubt, has_known_names, has_no_new_override, may_sign_as,
+  area_of, attends_to, can_spare, casts_doubt, has_known_names, has_no_new_override, may_sign_as,
   is_allowed_at, is_first_to_sign, is_own_entry, is_protected, is_signed_as, on_since, removes,
   repairs,
 }
@@ -51,6 +51,12 @@ pub type Register {
   pub readonly refused: List<Refused> = [],
 }
   claim every device, _ in @assumed { not @overrides.has(device) }
+  // Nobody has patrols booked in two areas at once.
+  claim every patrol in @patrols {
+    area_of(@site, patrol) is not none and every other in @patrols {
+      if other.by == patrol.by { area_of(@site, other) == area_of(@site, patrol) }
+    }
+  }
 
 pub fn Register.new(take site: Site) -> Register {
   claim identical(result.site, old site) and result.latest is none and result.shift is none

@@ -88,6 +88,10 @@ pub spec fn casts_doubt(state: Register, entry: Entry, patrol: Patrol) -> Bool {
     and not state.patrols.any(own => is_own_entry(entry, own) and entry.at < own.until)
 }
 
+pub spec fn area_of(site: Site, patrol: Patrol) -> Label? {
+  site.groups.first_where(group => group.name == patrol.group)?.area
+}
+
 // The patrol's group accepts patrols, and its last round is as recent as that group asks.
 pub spec fn is_in_time(state: Register, patrol: Patrol, now: Moment) -> Bool {
   any group in state.site.groups {
