@@ -7,7 +7,6 @@ The spec is a brief, so each of these is a decision that the owner should confir
 2. **What is "quickly"?** The control room says, with `reapply_window`, which has no default. The gap counts toward the age.
 3. **What is "valid substitute cover"?** A patrol of that group which has kept to its rounds, and is booked until the override expires. The control room says which groups accept patrols, and how many devices must work even with one.
 5. **Who holds which authority?** Each entry states its signer's role, and is believed. There's no list of people.
-6. **Can one person cover several groups at once?** Yes, even in different areas, so long as they log each group's rounds in time. Their entries for one group don't touch their patrol of another.
 9. **Should cover that's cut short be flagged ahead of time?** It isn't. If a patrol is rebooked to end before an override that relies on it, nothing is marked until the group is unprotected.
 10. **Should authority limit an override's expiry?** It limits only the age at signing. An operator can be granted a year, and the override becomes overdue at the operator's `up_to`. One that the top role signs for ten years doesn't come up for review, so long as handovers acknowledge it. The alternative is a longest length for each role.
 11. **Should a bad reason stop the replay?** A reason that's blank or has a tab or a line break does, even on a fault, until the log is mended. The alternative is to accept it and print it cleaned up.
@@ -22,6 +21,7 @@ The spec is a brief, so each of these is a decision that the owner should confir
 6. When the register says that one more override is permissible, it would be granted, and when it says not, it wouldn't.
 7. Whatever the rules say, a device with an `override` in the log, and no `remove` after it, is on the register and never counts as working.
 8. A patrol in doubt is never cover.
+9. Nobody has patrols booked in two areas at once.
 
 ## Other rules
 - An override has expired at its `until`, and has escalated on reaching its signer's `up_to`. A gap of exactly `reapply_window` is quick, and a round that's exactly `round_every` old is still in time.
@@ -35,6 +35,7 @@ The spec is a brief, so each of these is a decision that the owner should confir
 - A fault that's reported again keeps its first time, and takes the new reason.
 - Booking a patrol counts as its first round, and replaces that person's booking for the group. A late patrol is cover again from its next round. One patrol has to last until the expiry, and a second adds no more cover.
 - Only its own person, spelled as in the booking, can end a patrol. An `end_patrol` that's accepted leaves the group's other patrols as cover. A patrol that's both late and in doubt is shown as late.
+- A person may patrol several groups in one area, and their entries for one don't touch their patrol of another. Areas are matched exactly. "They're patrolling AREA" is the last reason that's given for refusing a patrol.
 - A lapsed patrol or a new fault removes no override. The group is shown as unprotected.
 - A handover is never refused, and ends no patrol. An override that it leaves out stays marked until it's reviewed, extended, removed or acknowledged at a later handover.
 - Names are matched exactly, including their case. So the rules are refused if two devices' names differ only in case, in characters that can't be seen, or in how a letter, a space or a dash is encoded. Other slips, such as O for 0, make a second device.

@@ -32,7 +32,7 @@ One JSON object on each line, in time order, as in [example/log.jsonl](example/l
 | `remove` | `device` | The override is off. |
 | `fault` | `device`, `reason` | The device has failed. |
 | `repair` | `device` | The fault is mended. |
-| `patrol` | `group`, `until` | `by` starts to patrol the group. |
+| `patrol` | `group`, `until` | `by` starts to patrol the group. It's refused while they have a booking in another area, even one that's late or in doubt. |
 | `round`, `end_patrol` | `group` | `by` has walked a round, or has stopped. |
 | `handover` | `to`, `acknowledged` | `by` hands over, and lists the overridden devices that `to` was told of. |
 
@@ -57,6 +57,7 @@ The proofs hold for any site and any entries. They're about the register, which 
 - An override is granted, extended or signed for only by a role that may sign at its age. A review keeps the more senior signature, under the name of whoever gave it.
 - An entry of any kind that meets the rules is accepted and takes effect. A fault or a handover is never refused. A refused entry is listed, and changes nothing else but to take a refused override's device out, or to put the patrols of a refused `end_patrol`'s group in doubt. `Register.check` gives the answer that `Register.record` would.
 - Apart from being put in doubt, a booked patrol is changed or ended only by its own person's entries for its own group.
+- Nobody has patrols booked in two areas at once.
 - A handover marks exactly the overrides that it leaves out. A mark stays until that override is reviewed, extended or removed, or until the next handover.
 
 **For a whole log** ([log_file.stet](overrides/log_file.stet), [history.stet](overrides/history.stet)):

@@ -44,6 +44,7 @@ pub type Refusal =
   | below_patrol_minimum(Shortfall)
   | cover_ends_first(Booking)
   | patrols_not_accepted
+  | patrolling_elsewhere(Label)  // the other area
   | no_such_patrol
 
 pub data Shortfall { group: Label, working: Size, minimum: Size }

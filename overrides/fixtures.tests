@@ -34,8 +34,9 @@ pub fn platform() -> Site {
 }
 
 // The same, but the intake group accepts patrols too, on other terms. So G3 can need two at once.
-pub fn twice_patrolled_platform() -> Site {
+pub fn twice_patrolled_platform(intake_area: Label = "deck") -> Site {
   var groups = copy platform().groups
+  groups[1].area = intake_area
   groups[1].patrol = PatrolTerms { minimum: 0, round_every: 4h }
   Site.new(groups, ladder(), 4h)
 }

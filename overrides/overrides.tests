@@ -18,7 +18,12 @@ const beats: List<Label> = ["gas", "gas", "gas", "intake", "intake", "fire"]
 const gaps: List<Duration> = [0s, 0s, 0s, 0s, 1us, 30m, 30m, 1h, 1h, 4h, 11h]
 const lengths: List<Duration> = [0s, 1h, 4h, 8h, 100h]
 
-type Model { log: List<Entry> = [], accepted: List<Entry> = [], refused_at: Set<Int> = Set() }
+type Model {
+  has_two_areas: Bool,  // whether gas and intake are in different ones
+  log: List<Entry> = [],
+  accepted: List<Entry> = [],
+  refused_at: Set<Int> = Set(),  // positions in the log
+}
 
 type Held { until: Moment, rank: Int, is_missed: Bool = false }
 
@@ -191,7 +196,11 @@ fn Model.accepts(self, entry: Entry) -> Bool {
     :review(e) => @held(e.device) is not none and rank_of(e.role) >= @rank_needed(e.device, now)
     :remove(e) => @story(e.device, now).0 is not none
     :repair(e) => @is_faulty(e.device)
-    :patrol(e) => e.group != "fire" and e.until > now
+    :patrol(e) => {
+      is_elsewhere = @has_two_areas
+        and beats.any(beat => beat != e.group and @booking(entry.by, beat, now) is not none)
+      e.group != "fire" and e.until > now and not is_elsewhere
+    }
     :round(e) | :end_patrol(e) => @booking(entry.by, e.group, now) is not none
     :fault(_) | :handover(_) => true
   }
@@ -278,10 +287,15 @@ fn any_entry(edit rng: random.Rng, elapsed: Duration) -> Entry {
   }
 }
 
-test "the register and its report agree with a model that rereads the log" (seed: u32) {
+test "the register and its report agree with a model that rereads the log" (
+  seed: u32,
+  has_two_areas: Bool,
+) {
   set_time_limit(120s)
-  var rng = random.new(seed), state = Register.new(twice_patrolled_platform())
-  var model = Model {}, turned_down = List<Entry>(), elapsed = 0s
+  var state =
+    Register.new(twice_patrolled_platform(if has_two_areas { "quarters" } else { "deck" }))
+  var rng = random.new(seed)
+  var model = Model { has_two_areas }, turned_down = List<Entry>(), elapsed = 0s
   for _ in 0..100 {
     entry = any_entry(edit rng, elapsed)
     is_accepted = state.record(entry) is none

@@ -86,3 +86,24 @@ test "patrol entries that don't fit are turned down" {
   expect register.check(each(round(2h), round(1h, "Sam"), end_patrol(1h, "Sam"))) == :no_such_patrol
   expect register.check(patrol(1h, 8h, group_name: "smoke")) fails :unknown_group("smoke")
 }
+
+test "a booking keeps its person out of other areas, even if it's late or in doubt" {
+  var register = after_on(twice_patrolled_platform(each("quarters", "Deck")), [patrol(0h, 8h)])
+  if each(false, true) {
+    expect register.record(end_patrol(0h, "Sam")) == :no_such_patrol
+  }
+
+  expect register.check(patrol(each(0h, 8h - 1us), 9h, group_name: "intake"))
+    == :patrolling_elsewhere("deck")
+  expect register.check(patrol(8h, 9h, group_name: "intake")) is none
+  expect register.check(patrol(1h, 9h, "Sam", "intake")) is none
+  expect register.record(end_patrol(1h)) is none
+  expect register.check(patrol(1h, 9h, group_name: "intake")) is none
+}
+
+test "being in another area is the last reason that's given for refusing a patrol" {
+  register = after_on(twice_patrolled_platform("quarters"), [patrol(0h, 8h, group_name: "intake")])
+  expect register.check(patrol(1h, 8h, group_name: "fire")) == :patrols_not_accepted
+  expect register.check(patrol(1h, 1h)) == :ends_too_soon
+  expect register.check(patrol(1h, 8h)) == :patrolling_elsewhere("quarters")
+}

@@ -4,8 +4,8 @@ import ./patrols { Patrol, cover_until }
 import ./site { Authority, Group, Label, Remark, Site }
 import ./terms {
   area_of, attends_to, can_spare, casts_doubt, has_known_names, has_no_new_override, may_sign_as,
-  is_allowed_at, is_first_to_sign, is_own_entry, is_protected, is_signed_as, on_since, removes,
-  repairs,
+  is_allowed_at, is_first_to_sign, is_free_for, is_own_entry, is_protected, is_signed_as, on_since,
+  removes, repairs,
 }
 
 pub data Override {
@@ -53,8 +53,8 @@ pub type Register {
   claim every device, _ in @assumed { not @overrides.has(device) }
   // Nobody has patrols booked in two areas at once.
   claim every patrol in @patrols {
-    area_of(@site, patrol) is not none and every other in @patrols {
-      if other.by == patrol.by { area_of(@site, other) == area_of(@site, patrol) }
+    area_of(@site, patrol.group) is not none and every other in @patrols {
+      if other.by == patrol.by { area_of(@site, other.group) == area_of(@site, patrol.group) }
     }
   }
 
@@ -385,7 +385,11 @@ pub fn Register.check(self, entry: Entry) -> Refusal? fails Mistake {
       :repair(repair) => (result is none) == @faults.has(repair.device)
       :patrol(booking) => (result is none)
         == (booking.until > entry.at
-          and @site.groups.any(group => group.name == booking.group and group.patrol is not none))
+          and @site.groups.any(
+            group => group.name == booking.group
+              and group.patrol is not none
+              and is_free_for(self, entry.by, group.area, entry.at)
+          ))
       :round(_) | :end_patrol(_) => (result is none)
         == @patrols.any(patrol => is_own_entry(entry, patrol) and entry.at < patrol.until)
       :fault(_) | :handover(_) => result is none
@@ -422,8 +426,10 @@ pub fn Register.check(self, entry: Entry) -> Refusal? fails Mistake {
       if @faults.has(repair.device) { none } else { :not_faulty }
     }
     :patrol(booking) => {
-      if @known_group(booking.group).patrol is none { return :patrols_not_accepted }
-      if booking.until > entry.at { none } else { :ends_too_soon }
+      group = @known_group(booking.group)
+      if group.patrol is none { return :patrols_not_accepted }
+      if booking.until <= entry.at { return :ends_too_soon }
+      @area_refusal(entry.by, group.area, entry.at)
     }
     :round(on) | :end_patrol(on) => {
       group = @known_group(on.group)
@@ -487,6 +493,15 @@ fn Register.authority_refusal(self, authority: Authority, age: Duration) -> Refu
   }
 
   if authority.may_sign(age) { none } else { :needs_authority(@site.authority_needed(age).role) }
+}
+
+// A person's bookings are all in one area, so the first of them says which.
+fn Register.area_refusal(self, by: Label, area: Label, now: Moment) -> Refusal? {
+  claim (result is none) == is_free_for(self, by, area, now)
+
+  booked = try @patrols.first_where(patrol => patrol.by == by and now < patrol.until)
+  group = @site.group(booked.group) else panic("a patrol's group is one of the site's")
+  if group.area == area { none } else { :patrolling_elsewhere(group.area) }
 }
 
 // Says why the device can't be spared from now until then, if it can't.
@@ -553,6 +568,10 @@ fn Register.apply(edit self, entry: Entry) {
     if attends_to(entry.event, device) {
       @overrides.has(device) or (removes(entry.event, device) and @assumed.has(device))
     }
+  }
+
+  proved require if entry.event is :patrol(booking) {
+    area_of(@site, booking.group) is some(area) and is_free_for(self, entry.by, area, entry.at)
   }
 
   now = entry.at

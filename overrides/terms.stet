@@ -88,8 +88,15 @@ pub spec fn casts_doubt(state: Register, entry: Entry, patrol: Patrol) -> Bool {
     and not state.patrols.any(own => is_own_entry(entry, own) and entry.at < own.until)
 }
 
-pub spec fn area_of(site: Site, patrol: Patrol) -> Label? {
-  site.groups.first_where(group => group.name == patrol.group)?.area
+pub spec fn area_of(site: Site, group_name: Label) -> Label? {
+  site.groups.first_where(group => group.name == group_name)?.area
+}
+
+// The person has no booking left to run in any area but that one.
+pub spec fn is_free_for(state: Register, by: Label, area: Label, now: Moment) -> Bool {
+  every patrol in state.patrols {
+    if patrol.by == by and now < patrol.until { area_of(state.site, patrol.group) == area }
+  }
 }
 
 // The patrol's group accepts patrols, and its last round is as recent as that group asks.

@@ -32,6 +32,7 @@ pub fn refusal(reason: Refusal) -> Text {
     :below_patrol_minimum(short) => "{short.group} would have {short.working} working, and needs {short.minimum} even with a patrol"
     :cover_ends_first(cover) => "the cover for {cover.group} ends first, at {moment(cover.until)}"
     :patrols_not_accepted => "that group doesn't accept patrols"
+    :patrolling_elsewhere(area) => "they're patrolling {area}"
     :no_such_patrol => "they have no patrol booked there"
   }
 }

@@ -19,6 +19,7 @@ test "each refusal says what's wrong" {
   expect refusal(:cover_ends_first(Booking { group: "gas", until: noon }))
     == "the cover for gas ends first, at 1970-01-01 12:00Z"
   expect refusal(:patrols_not_accepted) == "that group doesn't accept patrols"
+  expect refusal(:patrolling_elsewhere("Galley")) == "they're patrolling Galley"
   expect refusal(:no_such_patrol) == "they have no patrol booked there"
 }
 
