@@ -472,3 +472,58 @@ test "a person can't book a second area until their patrols of the first are ove
 
   expect on_deck("show rules -", "10:15", lines) == printed(expected)
 }
+
+test "a reason that's blank or has a line break still gives a sheet" with scenarios {
+  lines = [
+    deck.override("08:00", "Ann", "G1", "12:00", reason: `new head\tPTW 4471`),
+    deck.fault("08:10", "F1", `no signal\nwater in the box`),
+    deck.fault("08:20", "S1", ""),
+    deck.fault("08:30", "S2", ` \n`),
+  ]
+
+  expected = """
+    SAFETY OVERRIDE REGISTER at 2026-03-01 09:00Z
+    No handover has been logged.
+
+    UNPROTECTED GROUPS
+      Group  Area           Working  Minimum  State
+      flame  Wellhead deck  1 of 2   2        UNPROTECTED
+      smoke  Galley         0 of 2   2        UNPROTECTED
+
+    OVERDUE FOR REVIEW: none
+
+    OVERRIDES
+      Device  Age    Expires            Signed by       Reason
+      G1      1h00m  2026-03-01 12:00Z  Ann (operator)  new head PTW 4471
+
+    REFUSED AND NOT REMOVED: none
+
+    FAULTS
+      Device  Since              Reason
+      F1      2026-03-01 08:10Z  no signal water in the box
+      S1      2026-03-01 08:20Z  (none given)
+      S2      2026-03-01 08:30Z  (none given)
+
+    PATROLS: none
+
+    ALL GROUPS
+      Group  Area           Working  Minimum  State
+      gas    Wellhead deck  2 of 3   2        protected
+      flame  Wellhead deck  1 of 2   2        UNPROTECTED
+      smoke  Galley         0 of 2   2        UNPROTECTED
+
+    ONE MORE OVERRIDE
+      No: gas would have 1 working, needs 2, and has no valid cover
+        G2, G3
+      No: flame would have 1 working, needs 2, and has no valid cover
+        F1
+      No: flame would have 0 working, and needs 1 even with a patrol
+        F2
+      No: smoke would have 0 working, and needs 1 even with a patrol
+        S1, S2
+
+    REFUSED ENTRIES: none
+    """
+
+  expect on_deck("show rules -", "09:00", lines) == printed(expected)
+}
