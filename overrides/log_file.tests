@@ -82,19 +82,12 @@ test "a fault is recorded although its reason ends in a space" {
 }
 
 // The text is drawn freely, since a drawn Entry holds only what its own type lets through.
-test "a reason is kept as it was typed, unless it's blank or isn't one printable line" (
-  typed: Text,
-) {
+test "any reason is accepted, and kept as it was typed" (typed: Text) {
   reason = each("", " ", "\u{a0}") + typed + each("", "  ", "\u{a0}")
   fields = `"device":"G1","reason":` + json.encode(reason)
   failed = line("01:00", `"event":"fault",` + fields)
   asked =
     line("01:00", `"event":"override","until":"1970-01-02T00:00:00Z","role":"manager",` + fields)
-  if reason.is_blank() or reason.chars.any(c => c.is_unsafe_to_print()) {
-    expect complaint(each(failed, asked)).starts_with(`line 1: "reason": `)
-    return
-  }
-
   state = replay(platform(), failed + asked)
   expect state.faults["G1"].reason == reason and state.overrides["G1"].reason == reason
 }
@@ -124,6 +117,12 @@ test "a line that can't be read stops the replay" {
     each(
       line("01:00", `"event":"bypass","device":"G1"`),
       line("01:00", `"event":"remove"`),
+      line("01:00", `"event":"fault","device":"G1"`),
+      line("01:00", `"event":"fault","device":"G1","reason":null`),
+      line(
+        "01:00",
+        `"event":"override","device":"G1","until":"1970-01-02T00:00:00Z","role":"manager"`,
+      ),
       line("01:00", `"event":"remove","device":"G1","devise":"G2"`),
       line("01:00", `"event":"remove","device":"G1","device":"G2"`),
       line("01:00", `"event":"remove","device":"G1"`, `Ann\nOVERDUE: none`),

@@ -1,4 +1,5 @@
 // These tests run the real main on a simulated machine.
+import json
 import random
 import server/scenarios { CommandResult, run_command }
 import ./deck
@@ -526,4 +527,42 @@ test "a reason that's blank or has a line break still gives a sheet" with scenar
     """
 
   expect on_deck("show rules -", "09:00", lines) == printed(expected)
+}
+
+// A reason is drawn in parts, so that the test knows how each should be printed.
+type ReasonPart = word | space | tab | line_break | escape | separator | direction_mark
+
+table typed(part: ReasonPart) -> Str {
+  :word           => "Bjørn"
+  :space          => " "
+  :tab            => "\t"
+  :line_break     => "\n"
+  :escape         => "\u{1b}"
+  :separator      => "\u{2028}"
+  :direction_mark => "\u{202e}"
+}
+
+test "a reason changes nothing on the sheet but its own cell" (parts: List<ReasonPart>)
+    with scenarios {
+  set_time_limit(120s)
+  quoted = json.encode(parts.map(part => "{typed(part)}").join(""))
+  reason = quoted.trim_prefix(`"`).trim_suffix(`"`)
+  cell = if parts.has(:word) {
+    parts.map(part => if part == :word { "Bjørn" } else { " " }).join("")
+  } else {
+    "(none given)"
+  }
+
+  plain = sheet_with_reason("REASON").stdout
+  expect plain.count("REASON") == 3
+  expect sheet_with_reason(reason) == CommandResult { stdout: plain.replace("REASON", cell) }
+}
+
+// The reason is given for a granted override, a refused one and a fault.
+fn sheet_with_reason(reason: Str) -> CommandResult {
+  on_deck("show rules -", "09:00", [
+    deck.override("08:00", "Ann", "G1", "12:00", reason: reason),
+    deck.override("08:00", "Ann", "F1", "12:00", reason: reason),
+    deck.fault("08:00", "S1", reason),
+  ])
 }
