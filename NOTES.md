@@ -9,7 +9,6 @@ The spec is a brief, so each of these is a decision that the owner should confir
 5. **Who holds which authority?** Each entry states its signer's role, and is believed. There's no list of people.
 9. **Should cover that's cut short be flagged ahead of time?** It isn't. If a patrol is rebooked to end before an override that relies on it, nothing is marked until the group is unprotected.
 10. **Should authority limit an override's expiry?** It limits only the age at signing. An operator can be granted a year, and the override becomes overdue at the operator's `up_to`. One that the top role signs for ten years doesn't come up for review, so long as handovers acknowledge it. The alternative is a longest length for each role.
-11. **Should a bad reason stop the replay?** A reason that's blank or has a tab or a line break does, even on a fault, until the log is mended. The alternative is to accept it and print it cleaned up.
 12. **How would anyone know that a log is incomplete?** They wouldn't. One that's empty, or cut at the end of a line, is taken as whole, so `check` permits on an empty pipe. The alternative is to require a recent handover.
 
 ## Rules that must always hold
@@ -39,6 +38,7 @@ The spec is a brief, so each of these is a decision that the owner should confir
 - A lapsed patrol or a new fault removes no override. The group is shown as unprotected.
 - A handover is never refused, and ends no patrol. An override that it leaves out stays marked until it's reviewed, extended, removed or acknowledged at a later handover.
 - Names are matched exactly, including their case. So the rules are refused if two devices' names differ only in case, in characters that can't be seen, or in how a letter, a space or a dash is encoded. Other slips, such as O for 0, make a second device.
+- A reason that has only spaces and characters that are unsafe to print counts as blank.
 - Entries with the same time are taken in the log's order.
 - With `--at`, later entries are checked but not counted. Without it, an entry in the future is an error.
 - Under ONE MORE OVERRIDE, a name that has a comma or a quote is put in quotes, with its own quotes doubled.

@@ -36,6 +36,8 @@ One JSON object on each line, in time order, as in [example/log.jsonl](example/l
 | `round`, `end_patrol` | `group` | `by` has walked a round, or has stopped. |
 | `handover` | `to`, `acknowledged` | `by` hands over, and lists the overridden devices that `to` was told of. |
 
+A `reason` has to be there, and may be any text. The sheet prints each character of it that's unsafe to print, such as a tab or a line break, as one space, and a blank reason as "(none given)".
+
 An entry that the rules refuse is listed on the register, and changes nothing except as below. A line that can't be read, is out of order, or names an unknown device, group or role stops the replay, since no answer could then be trusted.
 
 **A refused override is assumed to be on,** since the log can't say whether it was applied. Its device counts as out, and is shown under REFUSED AND NOT REMOVED, until a `remove` is logged for it or an override of it is granted. **If you never applied a refused override, log a `remove` for it.**
@@ -47,7 +49,7 @@ An entry that the rules refuse is listed on the register, and changes nothing ex
 An override is overdue for review if it has expired, has outgrown the authority that signed for it, or was left out of the last handover.
 
 ## The library
-`import overrides`. It uses no files and no clock. [example/library.stet](example/library.stet) is a short program to start from, and [overrides/overrides.stet](overrides/overrides.stet) lists all that's public.
+`import overrides`. It uses no files and no clock. [example/library.stet](example/library.stet) is a short program to start from, and [overrides/overrides.stet](overrides/overrides.stet) lists all that's public. It gives the same answers as the command, and returns each reason as it was typed, so clean one before you print it.
 
 ## What's proved
 The proofs hold for any site and any entries. They're about the register, which judges the whole log by the rules that it's given now.
@@ -87,4 +89,4 @@ The proofs hold for any site and any entries. They're about the register, which 
 The register and its report are also compared with an independent model on random logs.
 
 ## What's checked at run time
-That each name and reason is one printable line and isn't blank, that a name has no space at either end, and that `--for` is more than zero. The command reports each as bad input.
+That each name is one printable line, isn't blank and has no space at either end, and that `--for` is more than zero. The command reports each as bad input.

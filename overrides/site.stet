@@ -2,18 +2,18 @@
 // it ages.
 import unicode
 
-// Free text, such as a reason. It's one printable line, so that it can't forge a line of the
-// register.
-pub type Remark = Text where is_remark(it), "must be one line of text, and not blank"
+// Free text, such as a reason. It's kept as it was typed, so it may be blank or unsafe to print.
+pub type Remark = Text
 
-fn is_remark(text: Str) -> Bool {
-  not text.is_blank() and not text.chars.any(c => c.is_unsafe_to_print())
-}
-
-// A name. Names are matched exactly, so a space at either end would make it another name.
+// A name. It's one printable line, so that it can't forge a line of the register. Names are matched
+// exactly, so a space at either end would make it another name.
 pub type Label = Text where is_label(it), "must be one line of text, with no space at either end"
 
-fn is_label(text: Str) -> Bool { is_remark(text) and unicode.trim(text) == text }
+fn is_label(text: Str) -> Bool {
+  not text.is_blank()
+    and not text.chars.any(c => c.is_unsafe_to_print())
+    and unicode.trim(text) == text
+}
 
 // Devices that protect an area together. A device may be in several groups.
 pub data Group {

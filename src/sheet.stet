@@ -1,7 +1,7 @@
 // Lays a report out as the sheet that's read at a handover, with the most urgent things first.
 import overrides { AssumedRow, GroupRow, NextOverride, OverrideRow, PatrolRow, Report }
 import unicode
-import ./wording { age, moment }
+import ./wording { age, moment, remark }
 
 const devices_per_line = 8
 
@@ -30,7 +30,7 @@ pub fn sheet(report: Report) -> Text {
     section("FAULTS", ["Device", "Since", "Reason"], report.faults.map(row => [
       row.device,
       moment(row.fault.since),
-      row.fault.reason,
+      remark(row.fault.reason),
     ])),
     section("PATROLS", ["Group", "By", "Until", "Last round"], report.patrols.map(row => [
       row.patrol.group,
@@ -86,12 +86,12 @@ fn override_cells(row: OverrideRow, now: Moment) -> List<Text> {
     age(override.age(now)),
     moment(override.until) + if override.has_expired(now) { " (EXPIRED)" } else { "" },
     "{override.signature.by} ({override.signature.authority.role})",
-    override.reason,
+    remark(override.reason),
   ]
 }
 
 fn assumed_cells(row: AssumedRow, now: Moment) -> List<Text> {
-  [row.device, age(now - row.assumed.since), row.assumed.asked_by, row.assumed.reason]
+  [row.device, age(now - row.assumed.since), row.assumed.asked_by, remark(row.assumed.reason)]
 }
 
 fn last_round(row: PatrolRow) -> Text {

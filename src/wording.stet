@@ -20,6 +20,16 @@ pub fn listed(name: Str) -> Text {
   if name.has(',') or name.has('"') { `"` + name.replace(`"`, `""`) + `"` } else { name }
 }
 
+// Shows a reason on one line, so that it can't forge a line of the register.
+pub fn remark(typed: Str) -> Text {
+  var shown = ""
+  for c in typed.chars {
+    shown.push_char(if c.is_unsafe_to_print() { ' ' } else { c })
+  }
+
+  if shown.is_blank() { "(none given)" } else { shown }
+}
+
 pub fn refusal(reason: Refusal) -> Text {
   match reason {
     :already_overridden => "it's already overridden"

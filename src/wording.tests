@@ -35,3 +35,11 @@ test event {
   :end_patrol(OnGroup { group: "gas" })                         => "end_patrol gas"
   :handover(Handover { to: "Ben", acknowledged: [] })           => "handover to Ben"
 }
+
+test remark {
+  "no signal"      => "no signal"
+  "no\r\nsignal"   => "no  signal"
+  "no\u{a0}signal" => "no\u{a0}signal"
+  "\u{a0}\u{200b}" => "(none given)"
+  "\u{7}"          => "(none given)"
+}
