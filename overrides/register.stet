@@ -651,7 +651,7 @@ fn Register.end_patrol(edit self, group: Str, by: Str, now: Moment) {
 }
 
 // Returns the time from which a new override of the device would count its age.
-internal fn Register.age_starts(self, device: Str, now: Moment) -> Moment {
+internal fn Register.age_starts(self, device: Label, now: Moment) -> Moment {
   if @assumed.get(device) is some(assumed) { return assumed.since }
   removal = @removals.get(device) else return now
   if now - removal.at <= @site.reapply_window { removal.since } else { now }
@@ -659,13 +659,15 @@ internal fn Register.age_starts(self, device: Str, now: Moment) -> Moment {
 
 // False for a name that the site doesn't have, so that a misspelling can't hide a fault.
 pub fn Register.is_working(self, device: Str) -> Bool {
-  @site.devices.has(device) and not @is_out(device)
+  name = Label.of(device) else return false
+  @site.devices.has(name) and not @is_out(name)
 }
 
-fn Register.is_out(self, device: Str) -> Bool { @has_override_on(device) or @faults.has(device) }
+// This runs for each device of a group, and a lookup by a Str would copy and check the name.
+fn Register.is_out(self, device: Label) -> Bool { @has_override_on(device) or @faults.has(device) }
 
 // An override that has expired is still on the device, so the time doesn't come into this.
-fn Register.has_override_on(self, device: Str) -> Bool {
+fn Register.has_override_on(self, device: Label) -> Bool {
   @overrides.has(device) or @assumed.has(device)
 }
 

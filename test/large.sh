@@ -31,3 +31,10 @@ awk 'BEGIN {
 [ "$(grep -c '8760h00m .* expired and not removed' out)" = 500 ]
 [ "$(grep -c '^  No: G[0-9]* would have 8 working' out)" = 500 ]
 [ "$(grep -c 'it has no fault' out)" = 500 ]
+
+# With no device to spare, every override is refused. Each is still on, with the same age.
+sed 's/"minimum":9/"minimum":10/g' rules.json > strict.json
+"$PROGRAM" show strict.json log.jsonl --at 2027-01-01T12:00:00Z > out
+grep -q '^OVERRIDES: none' out
+[ "$(grep -c '^  D[0-9]* *8760h00m  Ann ' out)" = 500 ]
+[ "$(grep -c 'override D[0-9]* .* has no valid cover' out)" = 168000 ]
