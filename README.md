@@ -48,6 +48,11 @@ An entry that the rules refuse is listed on the register, and changes nothing ex
 
 An override is overdue for review if it has expired, has outgrown the authority that signed for it, or was left out of the last handover.
 
+## Limits
+- **Each entry's role is believed.** There's no list of people, so nothing checks that a signer holds the role that they state, and "Pat" and "pat" are two people.
+- **Authority limits an override's age at signing, and not its expiry.** An operator can be granted a year, and the override becomes overdue at the operator's `up_to`. One that the top role signs for ten years doesn't come up for review, so long as handovers acknowledge it.
+- **The log is taken as whole.** Nothing shows that one is empty by mistake, or was cut at the end of a line, so `check` permits on an empty pipe.
+
 ## The library
 `import overrides`. It uses no files and no clock. [example/library.stet](example/library.stet) is a short program to start from, and [overrides/overrides.stet](overrides/overrides.stet) lists all that's public. It gives the same answers as the command, and returns each reason as it was typed, so clean one before you print it.
 
@@ -66,9 +71,9 @@ The proofs hold for any site and any entries. They're about the register, which 
 - `replay` records each entry up to and including the time that's asked for, once and in order, and none after it. It fails exactly when some line, before or after that time, can't be read, is out of order or has an unknown name.
 - Granted overrides never leave a group with fewer devices than its minimum unless the log books a patrol for it, and even then they leave as many as a patrol needs.
 - Every granted override on the register was asked for in the log with the expiry that it has, when its groups could spare it, by a role that could sign. Every patrol's booking and last round were logged by its own person.
-- An override, granted or refused, stays with the same age until its removal is recorded. Reapplying it within the window keeps that age, whatever is logged in between.
+- An override, granted or refused, stays on the register with the same age until its removal is recorded. Reapplying it within the window keeps that age, whatever is logged in between.
 - After a refused `end_patrol`, no patrol of that group is cover until its own person has logged a round or booked it again.
-- A device counts as working exactly when it isn't faulty, and every override of it in the log has a `remove` after it. It's on the register, as granted or as refused, exactly when one hasn't.
+- A device counts as working exactly when it isn't faulty, and every override of it in the log has a `remove` after it. An override with no `remove` after it is on the register, as granted or as refused.
 - A device is faulty exactly when the log has a fault for it, and no repair after that.
 
 **For the report** ([report.stet](overrides/report.stet), [proved.stet](overrides/proved.stet)):
@@ -81,10 +86,10 @@ The proofs hold for any site and any entries. They're about the register, which 
 ## What's only tested
 - Reading the rules file, and turning one line of the log into an entry. The proofs start from the site and the entries that those give.
 - That rules are refused if two devices' names look alike, and that good rules are accepted.
-- The printed sheet and all other wording. The proofs stop at the `Report`. Tests read the sheet back, and on random logs they check that `check` does what the sheet said it would.
+- The printed sheet, including how a reason is cleaned, and all other wording. The proofs stop at the `Report`. Tests read the sheet back, and on random logs they check that `check` does what the sheet said it would.
 - The reason that a refusal gives, and the order of the report's rows.
 - The rest of the command: its arguments, the time that it uses without `--at`, and passing the answer on to the output and the exit code.
-- Size: 336,000 entries on 5,000 devices take about a second and 40 MB.
+- Size: 336,000 entries on 5,000 devices take about a second and 40 MB. Refused entries take more, since each is kept and printed.
 
 The register and its report are also compared with an independent model on random logs.
 
