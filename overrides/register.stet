@@ -126,11 +126,14 @@ pub fn Register.record(edit self, entry: Entry) -> Refusal? fails Mistake {
     }
   }
 
-  // No override that's granted takes protection away from any group on the site.
-  claim if succeeds and result is none and entry.event is :override(_) {
+  // No request for an override takes protection away from any group on the site, except that one
+  // which is refused and newly assumed to be on may do so in its device's own groups.
+  claim if entry.event is :override(request) {
+    is_newly_assumed = @assumed.has(request.device) and not (old @assumed).has(request.device)
     every group in @site.groups {
       if is_protected(old self, group, none, entry.at, entry.at) {
         is_protected(self, group, none, entry.at, entry.at)
+          or (is_newly_assumed and group.devices.has(request.device))
       }
     }
   }
