@@ -1,8 +1,7 @@
 # Notes
 
 ## Open questions about the spec
-1. **Should a booking that's refused for being in another area put that person's patrols in doubt?** It doesn't. If Pat is refused the galley and goes there anyway, Pat's patrol of the deck is cover until its round is late.
-2. **Should a refused override come up for review as it ages?** It doesn't. Its age is shown under REFUSED AND NOT REMOVED, but it's never under OVERDUE FOR REVIEW, since a review of it would be refused.
+1. **Should other signs that a person has left their area put their patrols in doubt?** Only "they're patrolling AREA" does. If Pat logs a `round` of the galley with no booking there, or books a galley group that doesn't accept patrols, that's refused for another reason. Pat's patrol of the deck is then cover until its round is late, and `ahead` counts on it until its booking ends.
 
 ## Rules that must always hold
 1. No override is granted or extended if that leaves one of the device's groups below its minimum without valid cover.
@@ -14,24 +13,26 @@
 7. Whatever the rules say, a device with an `override` in the log, and no `remove` after it, is on the register and never counts as working.
 8. A patrol in doubt is never cover.
 9. Nobody has patrols booked in two areas at once.
+10. If things go as `ahead` assumes, then throughout its period `show` has a group unprotected, or an override overdue, exactly from the time that `ahead` gave, and never if it gave none.
+11. An extension logged now by the role that `ahead` names is granted exactly when it's to a future time, later than the present expiry, that the Extension column allows.
 
 ## Other rules
 - "Any group" means any group that the device belongs to. A fault in the galley doesn't stop work on the wellheads.
 - "Quickly" means within `reapply_window`, which has no default. The gap counts toward the age.
 - "Valid substitute cover" is a patrol of that group which has kept to its rounds, isn't in doubt, and is booked until the override expires. The control room says which groups accept patrols, and how many devices must work even with one.
-- Cover that's cut short isn't flagged ahead of time. If a patrol is rebooked to end before an override that relies on it, nothing is marked until the group is unprotected.
+- Only `ahead` warns of cover that's cut short. If a patrol is rebooked to end before an override that relies on it, `show` marks nothing until the group is unprotected.
 - An override has expired at its `until`, and has escalated on reaching its signer's `up_to`. A gap of exactly `reapply_window` is quick, and a round that's exactly `round_every` old is still in time.
 - A senior's signature counts from the start, so an override that the top role signed never escalates. It still expires.
 - An extension replaces the signature, even with a more junior one, since the senior agreed only to the old expiry. A review keeps the more senior of the two, and the reviewer's if they're equal.
 - An expired override can be extended. A review doesn't cure its expiry.
 - When cover is judged, devices that are out are taken to stay out, whatever their expiry.
-- A refused override's age starts as a granted one's would have, and is kept through further refusals, a grant, and a removal with a quick reapplication. It can't be extended or reviewed, and a handover neither marks nor clears it.
+- A refused override's age starts as a granted one's would have, and is kept through further refusals, a grant, and a removal with a quick reapplication. It can't be extended or reviewed, and a handover neither marks nor clears it. However old it is, it's never under OVERDUE FOR REVIEW or FALLING DUE.
 - REFUSED AND NOT REMOVED is ordered as OVERRIDES is, oldest first and then by name, and shows the latest refused request's person and reason. Its devices keep their answers under ONE MORE OVERRIDE.
 - A device that's both faulty and overridden is out once, and until both are cleared. Overriding it is refused like any other if its group is short.
 - A fault that's reported again keeps its first time, and takes the new reason.
 - Booking a patrol counts as its first round, and replaces that person's booking for the group. A late patrol is cover again from its next round. One patrol has to last until the expiry, and a second adds no more cover.
 - Only its own person, spelled as in the booking, can end a patrol. An `end_patrol` that's accepted leaves the group's other patrols as they were. One from a person whose own booking has ended or run out is refused, so it puts them in doubt. A patrol that's both late and in doubt is shown as late.
-- A person may patrol several groups in one area, and their entries for one don't touch their patrol of another. Areas are matched exactly. "They're patrolling AREA" is the last reason that's given for refusing a patrol.
+- A person may patrol several groups in one area, and their entries for one don't touch their patrol of another. Areas are matched exactly. "They're patrolling AREA" is the last reason that's given for refusing a patrol. That refusal puts all of the person's patrols in doubt, each until its own next round or booking.
 - A lapsed patrol or a new fault removes no override. The group is shown as unprotected.
 - A handover is never refused, and ends no patrol. An override that it leaves out stays marked until it's reviewed, extended, removed or acknowledged at a later handover.
 - Names are matched exactly, including their case. So the rules are refused if two devices' names differ only in case, in characters that can't be seen, or in how a letter, a space or a dash is encoded. Other slips, such as O for 0, make a second device.
@@ -39,4 +40,8 @@
 - Entries with the same time are taken in the log's order.
 - With `--at`, later entries are checked but not counted. Without it, an entry in the future is an error.
 - Under ONE MORE OVERRIDE, a name that has a comma or a quote is put in quotes, with its own quotes doubled.
+- `ahead` orders rows by their exact times, and all that print as "now" are ties. Ties keep the rules' order under SHORT GROUPS, and that of PATROLS under NEXT ROUNDS. Under FALLING DUE they keep that of OVERRIDES, and then come "expires", "outgrows its signature" and "missed at handover".
+- Restore lists each device that's out once, in its group's order, whether it's faulty or has an override that was granted or refused. Names are quoted as under ONE MORE OVERRIDE.
+- NEXT ROUNDS leaves out a round that's due after the period, or at or after its booking's end.
+- The shortest extension, whose refusal the Extension column gives, is to a microsecond after the present expiry, or after now if that's later.
 - Times are shown in UTC, without fractions of a second. One after the year 9999 is shown as that year's last second.
