@@ -42,7 +42,7 @@ An entry that the rules refuse is listed on the register, and changes nothing ex
 
 **A refused override is assumed to be on,** since the log can't say whether it was applied. Its device counts as out, and is shown under REFUSED AND NOT REMOVED, until a `remove` is logged for it or an override of it is granted. **If you never applied a refused override, log a `remove` for it.**
 
-**A refused `end_patrol` puts each patrol of that group in doubt,** since any of them may have stopped. Each is marked under PATROLS, and isn't cover until its own next round or booking.
+**A refused `end_patrol` puts each patrol of that group in doubt,** since any of them may have stopped. Each is marked under PATROLS, and isn't cover until its own next round or booking. **A `patrol` that's refused with "they're patrolling AREA" does the same to all of that person's patrols,** since they may have walked off.
 
 **The past is judged by today's rules.** Every run replays the whole log. So raising a minimum, or adding an earlier fault, can turn an override that was granted into a refused one. Its device stays out.
 
@@ -62,7 +62,7 @@ The proofs hold for any site and any entries. They're about the register, which 
 **For one entry** ([register.stet](overrides/register.stet), [proved.stet](overrides/proved.stet)):
 - An override or an extension is granted only if each group of its device then has its minimum, or a patrol that has kept to its rounds, isn't in doubt and is booked until the expiry. No override that's granted turns a protected group into an unprotected one.
 - An override is granted, extended or signed for only by a role that may sign at its age. A review keeps the more senior signature, under the name of whoever gave it.
-- An entry of any kind that meets the rules is accepted and takes effect. A fault or a handover is never refused. A refused entry is listed, and changes nothing else but to take a refused override's device out, or to put the patrols of a refused `end_patrol`'s group in doubt. `Register.check` gives the answer that `Register.record` would.
+- An entry of any kind that meets the rules is accepted and takes effect. A fault or a handover is never refused. A refused entry is listed, and changes nothing else but to take a refused override's device out, or to put in doubt the patrols of a refused `end_patrol`'s group, or of a person who's refused a second area. `Register.check` gives the answer that `Register.record` would.
 - Apart from being put in doubt, a booked patrol is changed or ended only by its own person's entries for its own group.
 - Nobody has patrols booked in two areas at once.
 - A handover marks exactly the overrides that it leaves out. A mark stays until that override is reviewed, extended or removed, or until the next handover.
@@ -72,7 +72,7 @@ The proofs hold for any site and any entries. They're about the register, which 
 - Granted overrides never leave a group with fewer devices than its minimum unless the log books a patrol for it, and even then they leave as many as a patrol needs.
 - Every granted override on the register was asked for in the log with the expiry that it has, when its groups could spare it, by a role that could sign. Every patrol's booking and last round were logged by its own person.
 - An override, granted or refused, stays on the register with the same age until its removal is recorded. Reapplying it within the window keeps that age, whatever is logged in between.
-- After a refused `end_patrol`, no patrol of that group is cover until its own person has logged a round or booked it again.
+- After a refused `end_patrol`, no patrol of that group is cover until its own person has logged a round or booked it again. The same goes for each patrol of a person who's been refused a second area.
 - A device counts as working exactly when it isn't faulty, and every override of it in the log has a `remove` after it. An override with no `remove` after it is on the register, as granted or as refused.
 - A device is faulty exactly when the log has a fault for it, and no repair after that.
 

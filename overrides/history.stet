@@ -4,8 +4,8 @@ import ./patrols { Patrol }
 import ./register { Register }
 import ./site { Group, Label, Site }
 import ./terms {
-  can_spare, has_no_new_override, is_own_entry, is_protected, left_working, may_sign_as, on_since,
-  removes, repairs,
+  books_second_area, can_spare, has_no_new_override, is_own_entry, is_protected, left_working,
+  may_sign_as, on_since, removes, repairs,
 }
 
 // A new register that has been given each entry in turn, or none if any of them is a mistake.
@@ -226,6 +226,33 @@ pub proof fn doubted_patrols_are_not_cover(
   last = entries.size - 1
   if partway < last {
     doubted_patrols_are_not_cover(site, entries[..last], partway, group, now)
+  }
+}
+
+// Someone who's refused a second area may have gone there anyway. So none of their patrols is cover
+// until they've logged a round of it or booked it since.
+pub proof fn patrols_left_for_another_area_are_not_cover(
+  site: Site,
+  entries: [Entry],
+  partway: Size,
+  group: Group,
+  now: Moment,
+) {
+  require partway < entries.size
+
+  claim if register_after(site, entries[..partway]) is some(before)
+      and books_second_area(before, entries[partway])
+      and register_after(site, entries) is some(state) {
+    every patrol in state.patrols {
+      if patrol.by == entries[partway].by and patrol.covers(group, now) {
+        any later in partway + 1..entries.size { renews(entries[later], patrol) }
+      }
+    }
+  }
+
+  last = entries.size - 1
+  if partway < last {
+    patrols_left_for_another_area_are_not_cover(site, entries[..last], partway, group, now)
   }
 }
 

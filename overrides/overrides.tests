@@ -115,11 +115,15 @@ fn beat_of(event: Event) -> Label? {
   }
 }
 
-// Reads the log backward, for a refused end of a patrol there since the person was last heard from.
+// Reads the log backward to when the person was last heard from there. It looks for a refused end
+// of a patrol there, or a booking of theirs that only their being in another area could have
+// refused.
 fn Model.is_in_doubt(self, walker: Label, beat: Label) -> Bool {
   for index, entry in reverse @log {
-    if beat_of(entry.event) != beat { continue }
     is_refused = @refused_at.has(index)
+    is_sound_booking = entry.event is :patrol(e) and e.group != "fire" and e.until > entry.at
+    if is_refused and is_sound_booking and entry.by == walker { return true }
+    if beat_of(entry.event) != beat { continue }
     if is_refused and entry.event is :end_patrol(_) { return true }
     if not is_refused and entry.by == walker { return false }
   }

@@ -6,7 +6,8 @@ pub data Patrol {
   by: Label,
   until: Moment,  // the end of its booking
   last_round: Moment,
-  // Since that round, someone with no patrol of the group has logged the end of one.
+  // Since that round, someone with no patrol of the group has logged the end of one, or its own
+  // person has been refused a patrol for being booked in this area.
   is_in_doubt: Bool = false,
 }
 

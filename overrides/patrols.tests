@@ -73,7 +73,7 @@ test "a doubt lasts until that patrol's own next round or booking" {
   expect after_trying(doubted + [each(round(2m), patrol(2m, 8h))]).check(asking) is none
 }
 
-test "only a refused end of a patrol, on that group, casts doubt" {
+test "of other people's entries, only a refused end of a patrol on that group casts doubt" {
   stray = each(round(1m, "Sam"), patrol(1m, 1m, "Sam"), end_patrol(1m, "Sam", "intake"))
   register = after_trying([fault(0h, "G1"), patrol(0h, 8h), stray])
   expect register.refused.size == 1 and register.check(override(2m, "G2", 8h)) is none
@@ -106,4 +106,21 @@ test "being in another area is the last reason that's given for refusing a patro
   expect register.check(patrol(1h, 8h, group_name: "fire")) == :patrols_not_accepted
   expect register.check(patrol(1h, 1h)) == :ends_too_soon
   expect register.check(patrol(1h, 8h)) == :patrolling_elsewhere("quarters")
+}
+
+test "being refused a second area puts that person's patrols in doubt, and nobody else's" {
+  booked = [fault(0h, "G1"), patrol(0h, 8h), patrol(0h, 4h, "Sam")]
+  var register = after_on(twice_patrolled_platform("quarters"), booked)
+  expect register.record(patrol(1m, 8h, group_name: "intake")) == :patrolling_elsewhere("deck")
+  expect register.check(override(2m, "G2", 8h))
+    == :cover_ends_first(Booking { group: "gas", until: at(4h) })
+
+  expect register.record(each(round(3m), patrol(3m, 8h))) is none
+  expect register.check(override(4m, "G2", 8h)) is none
+}
+
+test "an entry for another area that's refused for any other reason casts no doubt" {
+  var register = after_on(twice_patrolled_platform("quarters"), [patrol(0h, 8h, "Pat", "intake")])
+  stray = each(patrol(1m, 1m), patrol(1m, 8h, group_name: "fire"), round(1m), end_patrol(1m))
+  expect register.record(stray) is not none and not register.patrols[0].is_in_doubt
 }

@@ -3,9 +3,9 @@ import ./entries { Booking, Entry, Event, Extension, Mistake, Refusal, Request, 
 import ./patrols { Patrol, cover_until }
 import ./site { Authority, Group, Label, Remark, Site }
 import ./terms {
-  area_of, attends_to, can_spare, casts_doubt, has_known_names, has_no_new_override, may_sign_as,
-  is_allowed_at, is_first_to_sign, is_free_for, is_own_entry, is_protected, is_signed_as, on_since,
-  removes, repairs,
+  area_of, attends_to, books_second_area, can_spare, casts_doubt, has_known_names,
+  has_no_new_override, may_sign_as, is_allowed_at, is_first_to_sign, is_free_for, is_own_entry,
+  is_protected, is_signed_as, on_since, removes, repairs,
 }
 
 pub data Override {
@@ -400,6 +400,11 @@ pub fn Register.check(self, entry: Entry) -> Refusal? fails Mistake {
     }
   }
 
+  // The refusal that puts a person's patrols in doubt is given for a second area, and nothing else.
+  claim if succeeds {
+    (result is some(:patrolling_elsewhere(_))) == books_second_area(self, entry)
+  }
+
   @check_time(entry.at)
   match entry.event {
     :override(request) => {
@@ -515,6 +520,7 @@ internal fn Register.protection_refusal(
   until: Moment,
 ) -> Refusal? {
   claim (result is none) == can_spare(self, device, now, until)
+  claim result is not some(:patrolling_elsewhere(_))
 
   for group in @site.groups {
     if not group.devices.has(device) { continue }
@@ -561,6 +567,13 @@ fn Register.refuse(edit self, entry: Entry, refusal: Refusal) {
   if entry.event is :end_patrol(on) {
     for edit patrol in @patrols {
       if patrol.group == on.group { patrol.is_in_doubt = true }
+    }
+  }
+
+  // They may have walked off to the other area anyway.
+  if refusal is :patrolling_elsewhere(_) {
+    for edit patrol in @patrols {
+      if patrol.by == entry.by { patrol.is_in_doubt = true }
     }
   }
 }

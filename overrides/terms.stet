@@ -81,11 +81,23 @@ pub spec fn is_own_entry(entry: Entry, patrol: Patrol) -> Bool {
   }
 }
 
-// The entry ends a patrol of this one's group, and is by someone who has none booked there.
+// The entry ends a patrol of this one's group, and is by someone who has none booked there. Or it's
+// by this one's person, and books a second area.
 pub spec fn casts_doubt(state: Register, entry: Entry, patrol: Patrol) -> Bool {
-  entry.event is :end_patrol(on)
-    and on.group == patrol.group
-    and not state.patrols.any(own => is_own_entry(entry, own) and entry.at < own.until)
+  match entry.event {
+    :end_patrol(on) => on.group == patrol.group
+      and not state.patrols.any(own => is_own_entry(entry, own) and entry.at < own.until)
+    else => entry.by == patrol.by and books_second_area(state, entry)
+  }
+}
+
+// The entry is a booking that would be accepted, if its person weren't booked in another area.
+pub spec fn books_second_area(state: Register, entry: Entry) -> Bool {
+  entry.event is :patrol(booking) and booking.until > entry.at and any group in state.site.groups {
+    group.name == booking.group
+      and group.patrol is not none
+      and not is_free_for(state, entry.by, group.area, entry.at)
+  }
 }
 
 pub spec fn area_of(site: Site, group_name: Label) -> Label? {

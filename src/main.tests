@@ -474,6 +474,63 @@ test "a person can't book a second area until their patrols of the first are ove
   expect on_deck("show rules -", "10:15", lines) == printed(expected)
 }
 
+test "a refused second area leaves each of that person's patrols in doubt until its own round"
+    with scenarios {
+  lines = [
+    deck.patrol("08:00", "Pat", "gas", "12:00"),
+    deck.patrol("08:00", "Pat", "flame", "12:00"),
+    deck.patrol("08:00", "Kim", "gas", "11:00"),
+    deck.override("08:05", "Ann", "F1", "12:00"),
+    deck.patrol("08:10", "Pat", "smoke", "12:00"),
+    deck.line("08:20", "Pat", "round", `"group":"gas"`),
+  ]
+
+  expected = """
+    SAFETY OVERRIDE REGISTER at 2026-03-01 08:30Z
+    No handover has been logged.
+
+    UNPROTECTED GROUPS
+      Group  Area           Working  Minimum  State
+      flame  Wellhead deck  1 of 2   2        UNPROTECTED
+
+    OVERDUE FOR REVIEW: none
+
+    OVERRIDES
+      Device  Age    Expires            Signed by       Reason
+      F1      0h25m  2026-03-01 12:00Z  Ann (operator)  service
+
+    REFUSED AND NOT REMOVED: none
+
+    FAULTS: none
+
+    PATROLS
+      Group  By   Until              Last round
+      gas    Pat  2026-03-01 12:00Z  2026-03-01 08:20Z
+      flame  Pat  2026-03-01 12:00Z  2026-03-01 08:00Z (IN DOUBT, so not cover)
+      gas    Kim  2026-03-01 11:00Z  2026-03-01 08:00Z
+
+    ALL GROUPS
+      Group  Area           Working  Minimum  State
+      gas    Wellhead deck  3 of 3   2        protected
+      flame  Wellhead deck  1 of 2   2        UNPROTECTED
+      smoke  Galley         2 of 2   2        protected
+
+    ONE MORE OVERRIDE
+      Yes, by operator
+        G1, G2, G3
+      No: flame would have 0 working, and needs 1 even with a patrol
+        F2
+      No: smoke would have 1 working, needs 2, and has no valid cover
+        S1, S2
+
+    REFUSED ENTRIES
+      At                 By   Entry         Why
+      2026-03-01 08:10Z  Pat  patrol smoke  they're patrolling Wellhead deck
+    """
+
+  expect on_deck("show rules -", "08:30", lines) == printed(expected)
+}
+
 test "a reason that's blank or has a line break still gives a sheet" with scenarios {
   lines = [
     deck.override("08:00", "Ann", "G1", "12:00", reason: `new head\tPTW 4471`),
