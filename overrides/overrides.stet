@@ -1,12 +1,14 @@
 // A register of a platform's temporary sensor overrides.
 //
 // Make a Site with `Site.new` or `read_site`. Then give entries to a Register with `record`, or a
-// whole log to `replay`. `Register.check` tries an entry out, and `report` describes the register.
+// whole log to `replay`. `Register.check` tries an entry out, `report` describes the register, and
+// `ahead` says what it will come to.
 
 pub module
 
 import ./entries
 import ./log_file
+import ./outlook
 import ./patrols
 import ./register
 import ./report as reports
@@ -64,6 +66,12 @@ pub type NextOverride = reports.NextOverride
 pub type Permission = reports.Permission
 pub type Terms = reports.Terms
 
+// The look ahead.
+pub type Length = outlook.Length
+pub type Outlook = outlook.Outlook
+pub type ShortGroup = outlook.ShortGroup
+pub type NextRound = outlook.NextRound
+
 // Reads the control room's rules from JSON.
 pub fn read_site(source: [u8]) -> Site fails BadRules { site_file.read_site(source) }
 
@@ -81,4 +89,13 @@ pub fn report(state: Register, now: Moment) -> Report fails Mistake {
   claim if succeeds { identical(result, reports.report(state, now)) }
 
   reports.report(state, now)
+}
+
+// Looks ahead from `now`, which can't be before the last entry, to `length` later. It assumes that
+// nothing more is logged, except that each patrol that's cover now keeps to its rounds.
+pub fn ahead(state: Register, now: Moment, length: Length) -> Outlook fails Mistake {
+  claim succeeds == (outlook.ahead(state, now, length) succeeds)
+  claim if succeeds { identical(result, outlook.ahead(state, now, length)) }
+
+  outlook.ahead(state, now, length)
 }

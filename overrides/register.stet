@@ -680,7 +680,9 @@ pub fn Register.is_working(self, device: Str) -> Bool {
 }
 
 // This runs for each device of a group, and a lookup by a Str would copy and check the name.
-fn Register.is_out(self, device: Label) -> Bool { @has_override_on(device) or @faults.has(device) }
+internal fn Register.is_out(self, device: Label) -> Bool {
+  @has_override_on(device) or @faults.has(device)
+}
 
 // An override that has expired is still on the device, so the time doesn't come into this.
 fn Register.has_override_on(self, device: Label) -> Bool {

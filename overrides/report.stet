@@ -214,7 +214,7 @@ fn patrol_rows(register: Register, now: Moment) -> List<PatrolRow> {
   })
 }
 
-fn group_row(register: Register, group: Group, now: Moment) -> GroupRow {
+internal fn group_row(register: Register, group: Group, now: Moment) -> GroupRow {
   working = register.working(group)
   GroupRow {
     name: group.name,
