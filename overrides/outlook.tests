@@ -1,6 +1,7 @@
-import ./entries { Entry }
+import ./entries { Booking, Entry, Shortfall }
 import ./fixtures {
-  after_on, after_trying, at, end_patrol, fault, override, patrol, round, twice_patrolled_platform,
+  after_on, after_trying, at, end_patrol, fault, handover, override, patrol, round,
+  twice_patrolled_platform,
 }
 
 fn ahead_after(entries: [Entry], elapsed: Duration, length: Length) -> Outlook {
@@ -82,6 +83,59 @@ test "rounds are in time order, and then in the patrols' order" {
   booked = [patrol(0h, 8h, "Zoe"), patrol(0h, 8h, "Sam"), patrol(0h, 8h), round(10m, "Zoe")]
   expect short_of_gas(booked, 1h, 8h).next_rounds.map(row => (row.due, row.by))
     == [(at(1h), "Sam"), (at(1h), "Pat"), (at(70m), "Zoe")]
+}
+
+fn Outlook.due(self) -> List<(Moment, Label, Overdue)> {
+  @falling_due.map(row => (row.from, row.device, row.why))
+}
+
+test "an override falls due at its expiry and at its signer's limit, up to the period's end" {
+  signed = [override(0h, "G1", 8h)]
+  expect ahead_after(signed, 1h, 7h - 1us).due() == []
+  expect ahead_after(signed, 1h, each(7h, 11h - 1us)).due() == [(at(8h), "G1", :expired)]
+  expect ahead_after(signed, 1h, 11h).due()
+    == [(at(8h), "G1", :expired), (at(12h), "G1", :escalated)]
+}
+
+test "all that's already overdue is tied at now, in the order of the overrides and the reasons" {
+  entries = [override(0h, "G1", 13h), override(1h, "F1", 2h), handover(3h, ["F1"])]
+  expect ahead_after(entries, 14h, 1h).due() == [
+    (at(14h), "G1", :expired),
+    (at(14h), "G1", :escalated),
+    (at(14h), "G1", :missed_at_handover),
+    (at(14h), "F1", :expired),
+    (at(14h), "F1", :escalated),
+  ]
+}
+
+test "the role that's named is for the override's age at the period's end" {
+  (length, role) = each((11h - 1us, "operator"), (11h, "supervisor"), (71h, "manager"))
+  rows = ahead_after([override(0h, "G1", 2h)], 1h, length).falling_due
+  expect rows != [] and rows.all(row => row.needs == role)
+}
+
+test "a refused override never falls due, and the top role's never escalates, however far ahead" {
+  entries = [override(0h, "F1", 2h, "manager"), override(0h, "F2", 2h), handover(1h, ["F1"])]
+  expect ahead_after(entries, 1h, Duration.from_seconds(Int.max_value())).due()
+    == [(at(2h), "F1", :expired)]
+}
+
+// G1 expires at 4h. With G2 faulty, its group needs cover.
+fn extension_with(entries: [Entry], elapsed: Duration) -> Extendable? {
+  outlook = ahead_after([override(0h, "G1", 4h)] + entries, elapsed, 12h)
+  expect outlook.falling_due[1].why == :escalated and outlook.falling_due[1].extension is none
+  outlook.falling_due[0].extension
+}
+
+test "an override can be extended freely, or as far as its cover, if that's past its expiry" {
+  faulty = fault(0h, "G2")
+  expect extension_with([patrol(0h, 2h)], each(1h, 5h)) == :permitted(none)
+  expect extension_with([faulty, patrol(0h, 4h + 1us)], 1h) == :permitted(at(4h + 1us))
+  expect extension_with([faulty, patrol(5h, 6h)], 5h) == :permitted(at(6h))
+  expect extension_with([faulty, patrol(0h, 4h)], 1h)
+    == :refused(:cover_ends_first(Booking { group: "gas", until: at(4h) }))
+  expect extension_with([faulty, patrol(0h, 8h)], 2h)
+    == :refused(:below_minimum(Shortfall { group: "gas", working: 1, minimum: 2 }))
 }
 
 test "a look ahead can't start before the last entry" {

@@ -71,6 +71,8 @@ pub type Length = outlook.Length
 pub type Outlook = outlook.Outlook
 pub type ShortGroup = outlook.ShortGroup
 pub type NextRound = outlook.NextRound
+pub type FallingDue = outlook.FallingDue
+pub type Extendable = outlook.Extendable
 
 // Reads the control room's rules from JSON.
 pub fn read_site(source: [u8]) -> Site fails BadRules { site_file.read_site(source) }

@@ -175,7 +175,7 @@ spec fn is_right(permission: Permission, register: Register, device: Label, now:
     }
 }
 
-fn override_rows(register: Register, now: Moment) -> List<OverrideRow> {
+internal fn override_rows(register: Register, now: Moment) -> List<OverrideRow> {
   var rows = register.overrides.map((device, override) => OverrideRow {
     device,
     override,
@@ -247,7 +247,7 @@ fn permission(register: Register, device: Label, now: Moment) -> Permission {
 }
 
 // Returns when cover first ends, among the groups that would be short without the device.
-fn latest_expiry(register: Register, device: Label, now: Moment) -> Moment? {
+internal fn latest_expiry(register: Register, device: Label, now: Moment) -> Moment? {
   claim if can_spare(register, device, now, now) {
     every until: Moment {
       can_spare(register, device, now, until) == is_by(until, result)
