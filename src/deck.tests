@@ -1,4 +1,5 @@
-// A small platform, and lines for one day's log of it. Times are given as "08:00".
+// A small platform, and lines for its log. Times are given as "08:00", or "08:00+1" on the next
+// day.
 
 // The gas and flame groups are in one area, and the smoke group in another. All accept patrols.
 pub fn rules(gas_minimum: Int) -> Text {
@@ -18,7 +19,16 @@ pub fn rules(gas_minimum: Int) -> Text {
     """
 }
 
-pub fn at(clock: Str) -> Text { "2026-03-01T{clock}:00Z" }
+// The same, with a supervisor between the operator and the OIM.
+pub fn supervised_rules() -> Text {
+  top = `{"role": "OIM"}`
+  rules(2).replace(top, `{"role": "supervisor", "up_to": "1440m"}, ` + top)
+}
+
+pub fn at(clock: Str) -> Text {
+  if clock.strip_suffix("+1") is some(next_day) { return "2026-03-02T{next_day}:00Z" }
+  "2026-03-01T{clock}:00Z"
+}
 
 // The fields are JSON, without the braces.
 pub fn line(clock: Str, by: Str, event: Str, fields: Str) -> Text {

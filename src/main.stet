@@ -1,15 +1,15 @@
-// Replays a log of overrides against the control room's rules, and prints the register or says
-// whether one more override is permissible.
+// Replays a log of overrides against the control room's rules, and prints the register, says
+// whether one more override is permissible, or looks ahead into the coming shift.
 
 // This covers the library too. A crash would leave a handover with no register.
 must not panic
 
 import cli
 import io
-import overrides { Entry, Label, Register, Request }
+import overrides { Entry, Label, Length, Register, Request }
 import system
 import time
-import ./sheet { sheet }
+import ./sheet { outlook_sheet, sheet }
 import ./wording
 
 // Replays a platform's log of sensor overrides against the control room's rules.
@@ -22,15 +22,19 @@ type Command =
   | show(rules: cli.File, log: cli.FileOrDash)  // print the handover register
   // ask for one more override
   | check(rules: cli.File, log: cli.FileOrDash, device: Label, Proposal)
+  | ahead(rules: cli.File, log: cli.FileOrDash, Period)  // look ahead into the coming shift
 
 data Proposal {
   length: Length,  // how long the override would last, such as 4h
   role: Label,     // who would sign for it
 }
 
-type Length = Duration where it > 0s, "must be more than zero"
+data Period {
+  length: Length,  // how far to look ahead, such as 12h
+}
 
 Proposal is cli.Cli { length as "--for LENGTH", role as "--role ROLE" }
+Period is cli.Cli { length as "--for LENGTH" }
 Options is cli.Cli { at as "--at TIME", command as "COMMAND" }
 
 data BadInput { message: Text }
@@ -98,6 +102,14 @@ fn check(register: Register, device: Label, proposal: Proposal, now: Moment) -> 
   Answer { text: "Permitted: {device} can be overridden until {wording.moment(request.until)}.\n" }
 }
 
+fn ahead(register: Register, period: Period, now: Moment) -> Answer {
+  outlook = overrides.ahead(register, now, period.length)
+  Answer {
+    text: outlook_sheet(outlook),
+    exit_code: if outlook.has_unprotected_group() { 1 } else { 0 },
+  }
+}
+
 fn run(options: Options) -> Answer {
   match options.command {
     :show(rules, log) => {
@@ -107,6 +119,10 @@ fn run(options: Options) -> Answer {
     :check(rules, log, device, proposal) => {
       (register, now) = load(rules, log, options.at)
       check(register, device, proposal, now)
+    }
+    :ahead(rules, log, period) => {
+      (register, now) = load(rules, log, options.at)
+      ahead(register, period, now)
     }
   }
 }

@@ -1,7 +1,10 @@
-// Lays a report out as the sheet that's read at a handover, with the most urgent things first.
-import overrides { AssumedRow, GroupRow, NextOverride, OverrideRow, PatrolRow, Report }
+// Lays out the sheets that are read at a handover, with the most urgent things first.
+import overrides {
+  AssumedRow, FallingDue, GroupRow, NextOverride, Outlook, OverrideRow, PatrolRow, Report,
+  ShortGroup,
+}
 import unicode
-import ./wording { age, moment, remark }
+import ./wording { age, moment, moment_or_now, remark }
 
 const devices_per_line = 8
 
@@ -112,4 +115,47 @@ fn next_overrides(answers: [NextOverride]) -> Text {
   }
 
   text
+}
+
+pub fn outlook_sheet(outlook: Outlook) -> Text {
+  now = outlook.now
+  [
+    "LOOK AHEAD from {moment(now)} to {moment(outlook.end)}\n"
+      + "Assumes that nothing is removed or repaired, and that rounds are kept.\n",
+    section(
+      "SHORT GROUPS",
+      ["Unprotected from", "Group", "Area", "Patrol is enough", "Restore"],
+      outlook.short_groups.map(row => short_group_cells(row, now)),
+    ),
+    section("NEXT ROUNDS", ["Due", "Group", "By"], outlook.next_rounds.map(row => [
+      moment_or_now(row.due, now),
+      row.group,
+      row.by,
+    ])),
+    section(
+      "FALLING DUE",
+      ["From", "Device", "Why", "Needs", "Extension"],
+      outlook.falling_due.map(row => falling_due_cells(row, now)),
+    ),
+  ].join("\n")
+}
+
+fn short_group_cells(row: ShortGroup, now: Moment) -> List<Text> {
+  [
+    if row.unprotected_from is some(from) { moment_or_now(from, now) } else { "-" },
+    row.name,
+    row.area,
+    if row.is_patrol_enough { "yes" } else { "no" },
+    "{row.to_restore} of {row.out.map(device => wording.listed(device)).join(", ")}",
+  ]
+}
+
+fn falling_due_cells(row: FallingDue, now: Moment) -> List<Text> {
+  [
+    moment_or_now(row.from, now),
+    row.device,
+    wording.falling_due(row.why),
+    row.needs,
+    if row.extension is some(answer) { wording.extendable(answer) } else { "-" },
+  ]
 }

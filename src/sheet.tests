@@ -228,3 +228,25 @@ test "the heading gives the time of the sheet, and that of the last handover" {
     "Ben took over from Ann at 1970-01-01 18:00Z.",
   ]
 }
+
+test "Restore quotes a name that would read as two" {
+  row = ShortGroup {
+    unprotected_from: none,
+    name: "gas",
+    area: "deck",
+    is_patrol_enough: true,
+    to_restore: 2,
+    out: ["Intake, north", "G1", `6" line`],
+  }
+
+  outlook = Outlook {
+    now: at(0h),
+    end: at(1h),
+    short_groups: [row],
+    next_rounds: [],
+    falling_due: [],
+  }
+
+  expect rows_under(outlook_sheet(outlook), "SHORT GROUPS")
+    == [`- | gas | deck | yes | 2 of "Intake, north", G1, "6"" line"`]
+}

@@ -1,5 +1,5 @@
 // Puts times and the library's answers into words.
-import overrides { Event, Overdue, Permission, Protection, Refusal }
+import overrides { Event, Extendable, Overdue, Permission, Protection, Refusal }
 import time
 
 // Shows a time in UTC, with its seconds only if it has any.
@@ -7,6 +7,10 @@ pub fn moment(at: Moment) -> Text {
   clock = time.time_of_day(at)
   seconds = if clock.second == 0 { "" } else { ":{clock.second.zero_pad(2)}" }
   "{time.date(at)} {clock.hour.zero_pad(2)}:{clock.minute.zero_pad(2)}{seconds}Z"
+}
+
+pub fn moment_or_now(at: Moment, now: Moment) -> Text {
+  if at <= now { "now" } else { moment(at) }
 }
 
 // Shows whole hours and minutes, since the limits on authority are usually given in hours.
@@ -58,6 +62,14 @@ pub fn permission(answer: Permission) -> Text {
   }
 }
 
+pub fn extendable(answer: Extendable) -> Text {
+  match answer {
+    :refused(reason) => "No: {refusal(reason)}"
+    :permitted(some(latest)) => "Yes, to {moment(latest)} at the latest"
+    :permitted(none) => "Yes"
+  }
+}
+
 pub fn event(logged: Event) -> Text {
   match logged {
     :override(request) => "override {request.device}"
@@ -76,6 +88,12 @@ pub fn event(logged: Event) -> Text {
 pub table overdue(reason: Overdue) -> Str {
   :expired            => "expired and not removed"
   :escalated          => "outgrew its signature"
+  :missed_at_handover => "missed at handover"
+}
+
+pub table falling_due(reason: Overdue) -> Str {
+  :expired            => "expires"
+  :escalated          => "outgrows its signature"
   :missed_at_handover => "missed at handover"
 }
 
