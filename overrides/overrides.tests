@@ -17,6 +17,7 @@ const beats: List<Label> = ["gas", "gas", "gas", "intake", "intake", "fire"]
 // These land on the platform's limits, and on either side of them.
 const gaps: List<Duration> = [0s, 0s, 0s, 0s, 1us, 30m, 30m, 1h, 1h, 4h, 11h]
 const lengths: List<Duration> = [0s, 1h, 4h, 8h, 100h]
+const periods: List<Length> = [1us, 1h, 4h, 12h, 72h]
 
 type Model {
   has_two_areas: Bool,  // whether gas and intake are in different ones
@@ -266,6 +267,74 @@ fn Model.expect_permission(self, shown: Report, device: Label, elapsed: Duration
   }
 }
 
+// Each group's name, devices and minimum.
+const site_groups: List<(Label, List<Label>, Int)> = [
+  ("gas", ["G1", "G2", "G3"], 2),
+  ("intake", ["G3", "G4"], 1),
+  ("fire", ["F1", "F2"], 1),
+]
+
+// Returns the patrols of that group that are cover now.
+fn Model.cover(self, beat: Label, now: Moment) -> List<Patrol> {
+  walkers
+    .filter_map(walker => @booking(walker, beat, now))
+    .filter(row => not row.is_round_late and not row.patrol.is_in_doubt)
+    .map(row => row.patrol)
+}
+
+// The order of rows is left to the examples in outlook.tests.
+fn Model.expect_short_groups(self, outlook: Outlook) {
+  now = outlook.now
+  var short = List<ShortGroup>(), rounds = List<NextRound>()
+  for (name, all, minimum) in site_groups {
+    out = all.filter(device => @working([device], none, now) == 0)
+    working = all.size - out.size
+    if working >= minimum { continue }
+    is_patrol_enough = name == "intake" or (name == "gas" and working == 1)
+    cover = @cover(name, now).filter(_ => is_patrol_enough)
+    from = cover.map(walked => walked.until).max() else now
+    short.push(ShortGroup {
+      unprotected_from: if from > outlook.end { none } else { from },
+      name,
+      area: if name == "intake" and @has_two_areas { "quarters" } else { "deck" },
+      is_patrol_enough,
+      to_restore: minimum - working,
+      out,
+    })
+
+    for walked in cover {
+      due = walked.last_round + if name == "gas" { 1h } else { 4h }
+      if due <= outlook.end and due < walked.until {
+        rounds.push(NextRound { due, group: name, by: walked.by })
+      }
+    }
+  }
+
+  expect outlook.short_groups.size == short.size and short.all(row => outlook.short_groups.has(row))
+  expect outlook.next_rounds.size == rounds.size and rounds.all(row => outlook.next_rounds.has(row))
+}
+
+fn Model.expect_falling_due(self, outlook: Outlook, device: Label) {
+  (now, end) = (outlook.now, outlook.end)
+  rows = outlook.falling_due.filter(row => row.device == device)
+  held = @held(device) else {
+    expect rows == []
+    return
+  }
+
+  since = @story(device, now).1
+  var due: List<(Moment, Overdue)> = [(max(held.until, now), :expired)]
+  if held.rank < 2 {
+    due.push((max(since + [12h, 72h][held.rank], now), :escalated))
+  }
+
+  if held.is_missed { due.push((now, :missed_at_handover)) }
+  expect rows.map(row => (row.from, row.why))
+    == due.filter(way => way.0 <= end).sorted_by(way => way.0)
+  expect rows.all(row => row.needs == roles[rank_for(end - since)])
+  expect rows.all(row => (row.extension is not none) == (row.why == :expired))
+}
+
 fn pick<T: Copy>(edit rng: random.Rng, choices: [T]) -> T { choices[rng.below(choices.size)] }
 
 fn any_entry(edit rng: random.Rng, elapsed: Duration) -> Entry {
@@ -321,5 +390,84 @@ test "the register and its report agree with a model that rereads the log" (
     }
 
     model.expect_permission(shown, pick(edit rng, devices), elapsed)
+
+    outlook = ahead(state, at(elapsed), pick(edit rng, periods))
+    model.expect_short_groups(outlook)
+    model.expect_falling_due(outlook, pick(edit rng, devices))
+  }
+}
+
+// Returns the register after a random log whose last entries are close together, so that its
+// patrols are often in time.
+fn any_register(edit rng: random.Rng) -> (Register, Duration) {
+  var state = Register.new(twice_patrolled_platform(pick<Label>(edit rng, ["deck", "quarters"])))
+  var elapsed = 0s
+  for left in reverse 0..30 {
+    _ = state.record(any_entry(edit rng, elapsed))
+    elapsed += pick(edit rng, if left < 15 { gaps[..6] } else { gaps[..] })
+  }
+
+  (state, elapsed)
+}
+
+// Expects the report to show just what the outlook gave for that time or an earlier one.
+fn expect_as_foreseen(shown: Report, outlook: Outlook) {
+  for group in shown.groups {
+    expect (group.protection == :unprotected) == outlook.short_groups.any(
+      row => row.name == group.name and row.unprotected_from is some(from) and from <= shown.at
+    )
+  }
+
+  due = outlook.falling_due.filter(row => row.from <= shown.at)
+  expect due.size == shown.overrides.sum(row => row.overdue.size)
+  for row in shown.overrides {
+    expect row.overdue.all(why => due.any(each => each.device == row.device and each.why == why))
+  }
+}
+
+test "if the rounds are kept, the register comes to just what the look ahead said" (seed: u32) {
+  set_time_limit(120s)
+  var rng = random.new(seed)
+  (start, elapsed) = any_register(edit rng)
+  outlook = ahead(start, at(elapsed), pick(edit rng, periods[..4]))
+  keeping = report(start, outlook.now).patrols
+    .filter(row => not row.is_round_late and not row.patrol.is_in_doubt)
+    .map(row => row.patrol)
+
+  // It looks every half hour, and on both sides of each time that was given.
+  given = outlook.falling_due.map(row => row.from)
+    + outlook.short_groups.filter_map(row => row.unprotected_from)
+  times = List.filled_by(25, n => outlook.now + 30m * n)
+    + given.flat_map(from => [from - 1us, from])
+    + [outlook.end]
+
+  var state = copy start
+  for time in times.filter(each => outlook.now <= each <= outlook.end).sorted() {
+    for walked in keeping.filter(each => time < each.until) {
+      expect state.record(round(time - at(0s), walked.by, walked.group)) is none
+    }
+
+    expect_as_foreseen(report(state, time), outlook)
+  }
+}
+
+test "an extension by the role named is granted just as the look ahead said" (seed: u32) {
+  set_time_limit(120s)
+  var rng = random.new(seed)
+  (state, elapsed) = any_register(edit rng)
+  now = at(elapsed)
+  for row in ahead(state, now, pick(edit rng, [12h, 100h])).falling_due {
+    answer = row.extension else continue
+    expiry = state.overrides[row.device].until
+    for edge in [now, expiry, now + 900h] + state.patrols.map(walked => walked.until) {
+      for until in [edge, edge + 1us] {
+        verdict = state.check(extend(elapsed, row.device, until - at(0s), row.needs))
+        is_allowed = answer is :permitted(latest) and until <= (latest else until)
+        expect (verdict is none) == (until > now and until > expiry and is_allowed)
+        if answer is :refused(reason) and until == max(now, expiry) + 1us {
+          expect verdict == reason
+        }
+      }
+    }
   }
 }
