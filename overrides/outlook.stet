@@ -1,10 +1,13 @@
 // What the register will come to over a period, if nothing more is logged except that each patrol
 // that's cover now keeps to its rounds until its booking ends.
 import ./entries { Mistake, Refusal }
-import ./patrols { cover_until }
+import ./patrols { Patrol, cover_until }
 import ./register { Override, Register }
-import ./report { Overdue, OverrideRow, group_row, latest_expiry, override_rows }
+import ./report { Overdue, OverrideRow, group_row, is_by, is_row_at, latest_expiry, override_rows }
 import ./site { Group, Label }
+import ./terms {
+  can_spare, is_cover, is_first_to_sign, is_overdue, left_working, on_since, stays_protected,
+}
 
 pub type Length = Duration where it > 0s, "must be more than zero"
 
@@ -50,6 +53,26 @@ pub fn Outlook.has_unprotected_group(self) -> Bool {
 
 // Fails if `now` is before the register's last entry.
 pub fn ahead(register: Register, now: Moment, length: Length) -> Outlook fails Mistake {
+  claim fails == (register.latest is some(latest) and now < latest)
+  claim if succeeds { result.now == now and result.end == now + length }
+  claim if succeeds {
+    are_short_groups(result.short_groups, register, now, result.end)
+  }
+
+  claim if succeeds {
+    are_next_rounds(result.next_rounds, register, now, result.end)
+  }
+
+  claim if succeeds {
+    are_falling_due(result.falling_due, register, now, result.end)
+  }
+
+  // Nobody is told that all is well if a group will be left unprotected.
+  claim if succeeds {
+    result.has_unprotected_group()
+      == any group in register.site.groups { not stays_protected(register, group, now, result.end) }
+  }
+
   register.check_time(now)
   end = now + length
   Outlook {
@@ -62,12 +85,17 @@ pub fn ahead(register: Register, now: Moment, length: Length) -> Outlook fails M
 }
 
 fn short_groups(register: Register, now: Moment, end: Moment) -> List<ShortGroup> {
+  claim if now <= end { are_short_groups(result, register, now, end) }
+
   var rows = register.site.groups.filter_map(group => short_group(register, group, now, end))
   rows.sort_by(row => (row.unprotected_from is none, row.unprotected_from else end))
   rows
 }
 
 fn short_group(register: Register, group: Group, now: Moment, end: Moment) -> ShortGroup? {
+  claim (result is none) == (left_working(register, group, none) >= group.minimum)
+  claim if now <= end and result is some(row) { describes_group(row, register, group, now, end) }
+
   working = register.working(group)
   if working >= group.minimum { return none }
   is_patrol_enough = group.patrol is some(terms) and working >= terms.minimum
@@ -88,30 +116,88 @@ fn short_group(register: Register, group: Group, now: Moment, end: Moment) -> Sh
 }
 
 fn next_rounds(register: Register, now: Moment, end: Moment) -> List<NextRound> {
-  patrolled =
-    register.site.groups.filter(group => group_row(register, group, now).protection == :patrolled)
+  claim are_next_rounds(result, register, now, end)
 
-  var rows = register.patrols.filter_map(patrol => {
-    group = try patrolled.first_where(each => patrol.covers(each, now))
-    due = patrol.last_round + (try group.patrol).round_every
-    if due > end or due >= patrol.until { return none }
-    NextRound { due, group: patrol.group, by: patrol.by }
+  patrolled = patrolled_groups(register, now)
+  var rows = register.patrols.filter_map(patrol => next_round(patrol, patrolled, now, end))
+  prove every group in patrolled {
+    patrolled.all(other => other.name != group.name or other.patrol == group.patrol)
+  }
+
+  prove rows.all(row => any patrol in register.patrols {
+    patrolled.any(group => round_due(patrol, group, now, end) == row)
   })
 
+  prove every patrol in register.patrols {
+    every group in patrolled {
+      if round_due(patrol, group, now, end) is some(row) { rows.has(row) }
+    }
+  }
+
+  prove are_next_rounds(rows, register, now, end)
   rows.sort_by(row => row.due)
   rows
 }
 
+fn patrolled_groups(register: Register, now: Moment) -> List<Group> {
+  claim every group in result {
+    register.site.groups.has(group) and relies_on_patrols(register, group, now)
+  }
+
+  claim every group in register.site.groups {
+    if relies_on_patrols(register, group, now) { result.has(group) }
+  }
+
+  register.site.groups.filter(group => group_row(register, group, now).protection == :patrolled)
+}
+
+fn next_round(patrol: Patrol, patrolled: [Group], now: Moment, end: Moment) -> NextRound? {
+  claim if result is some(row) {
+    patrolled.any(group => round_due(patrol, group, now, end) == row)
+  }
+
+  claim every group in patrolled {
+    if patrolled.all(other => other.name != group.name or other.patrol == group.patrol)
+        and round_due(patrol, group, now, end) is some(row) {
+      result == row
+    }
+  }
+
+  group = try patrolled.first_where(each => patrol.covers(each, now))
+  due = patrol.last_round + (try group.patrol).round_every
+  if due > end or due >= patrol.until { return none }
+  NextRound { due, group: patrol.group, by: patrol.by }
+}
+
 // Time alone cures nothing, so what's overdue at any point of the period is still so at its end.
 fn falling_due(register: Register, now: Moment, end: Moment) -> List<FallingDue> {
-  var rows = override_rows(register, end)
-    .flat_map(at_end => at_end.overdue.map(why => due_row(register, at_end, why, now)))
+  claim if now <= end { are_falling_due(result, register, now, end) }
+
+  var rows = List<FallingDue>()
+  at_end = override_rows(register, end)
+  for index, row in at_end {
+    invariant if now <= end { rows.all(due => describes_override(due, register, now, end)) }
+    invariant every done in at_end[..index] {
+      every why in done.overdue {
+        rows.any(due => due.device == done.device and due.why == why)
+      }
+    }
+
+    rows.append(row.overdue.map(why => due_row(register, row, why, now)))
+  }
 
   rows.sort_by(row => row.from)
   rows
 }
 
 fn due_row(register: Register, at_end: OverrideRow, why: Overdue, now: Moment) -> FallingDue {
+  claim result.device == at_end.device and result.why == why
+  claim every end: Moment {
+    if now <= end and is_row_at(at_end, register, end) and at_end.overdue.has(why) {
+      describes_override(result, register, now, end)
+    }
+  }
+
   FallingDue {
     from: max(overdue_from(at_end.override, why) else now, now),
     device: at_end.device,
@@ -136,10 +222,122 @@ fn overdue_from(override: Override, why: Overdue) -> Moment? {
 
 // A role that may sign at the period's end may sign now, so only protection can stand in the way.
 fn extendable(register: Register, device: Label, override: Override, now: Moment) -> Extendable {
+  claim is_right_extension(result, register, device, override.until, now)
+
   shortest = max(override.until, now) + 1us
   if register.protection_refusal(device, now, shortest) is some(refusal) {
     return :refused(refusal)
   }
 
   :permitted(latest_expiry(register, device, now))
+}
+
+// The rest of this file is for claims.
+
+// Each group that's short has a row, and there are no others.
+spec fn are_short_groups(rows: [ShortGroup], state: Register, now: Moment, end: Moment) -> Bool {
+  state.site.groups.all(
+    group => left_working(state, group, none) >= group.minimum
+      or rows.any(row => row.name == group.name)
+  )
+    and rows.all(
+      row => state.site.groups.any(group => describes_group(row, state, group, now, end))
+    )
+}
+
+spec fn describes_group(
+  row: ShortGroup,
+  state: Register,
+  group: Group,
+  now: Moment,
+  end: Moment,
+) -> Bool {
+  working = left_working(state, group, none)
+  row.name == group.name
+    and working < group.minimum
+    and row.to_restore == group.minimum - working
+    and row.out == group.devices.keys()
+      .filter(device => on_since(state, device) is not none or state.faults.has(device))
+    and row.is_patrol_enough == (group.patrol is some(terms) and working >= terms.minimum)
+    and (if row.unprotected_from is some(from) { now <= from <= end } else { true })
+    and every then: Moment {
+      if now <= then <= end {
+        stays_protected(state, group, now, then)
+          == not (row.unprotected_from is some(from) and from <= then)
+      }
+    }
+}
+
+// Each group that relies on patrols has a row for each round that's due, and there are no others.
+spec fn are_next_rounds(rows: [NextRound], state: Register, now: Moment, end: Moment) -> Bool {
+  rows.all(row => any patrol in state.patrols {
+    any group in state.site.groups {
+      relies_on_patrols(state, group, now) and round_due(patrol, group, now, end) == row
+    }
+  })
+    and every patrol in state.patrols {
+      every group in state.site.groups {
+        if relies_on_patrols(state, group, now)
+            and round_due(patrol, group, now, end) is some(row) {
+          rows.has(row)
+        }
+      }
+    }
+}
+
+spec fn relies_on_patrols(state: Register, group: Group, now: Moment) -> Bool {
+  left_working(state, group, none) < group.minimum and stays_protected(state, group, now, now)
+}
+
+// The patrol's next round, if it's cover for the group and that's due in the period and the
+// booking.
+spec fn round_due(patrol: Patrol, group: Group, now: Moment, end: Moment) -> NextRound? {
+  due = patrol.last_round + (try group.patrol).round_every
+  is_due = is_cover(patrol, group, now) and due <= end and due < patrol.until
+  if is_due { NextRound { due, group: group.name, by: patrol.by } } else { none }
+}
+
+// Each way that an override is overdue by the end has a row, and there are no others.
+spec fn are_falling_due(rows: [FallingDue], state: Register, now: Moment, end: Moment) -> Bool {
+  rows.all(row => describes_override(row, state, now, end)) and every device, _ in state.overrides {
+    every why: Overdue {
+      if is_overdue(state, device, why, end) {
+        rows.any(row => row.device == device and row.why == why)
+      }
+    }
+  }
+}
+
+spec fn describes_override(row: FallingDue, state: Register, now: Moment, end: Moment) -> Bool {
+  override = state.overrides.get(row.device) else return false
+  now <= row.from <= end
+    and is_first_to_sign(state.site, row.needs, end - override.since)
+    and (row.extension is not none) == (row.why == :expired)
+    and (if row.extension is some(answer) {
+      is_right_extension(answer, state, row.device, override.until, now)
+    } else {
+      true
+    })
+    and every then: Moment {
+      if now <= then <= end {
+        is_overdue(state, row.device, row.why, then) == (row.from <= then)
+      }
+    }
+}
+
+// Of the times that are later than now and the expiry, it allows those that the device can be
+// spared until.
+spec fn is_right_extension(
+  answer: Extendable,
+  state: Register,
+  device: Label,
+  expiry: Moment,
+  now: Moment,
+) -> Bool {
+  every until: Moment {
+    if until > now and until > expiry {
+      can_spare(state, device, now, until)
+        == (answer is :permitted(latest) and is_by(until, latest))
+    }
+  }
 }

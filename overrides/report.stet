@@ -4,7 +4,7 @@ import ./patrols { Patrol, cover_until }
 import ./register { Assumed, Fault, Override, Refused, Register, Shift }
 import ./site { Group, Label }
 import ./terms {
-  can_spare, is_allowed_at, is_first_to_sign, is_in_time, is_protected, left_working,
+  can_spare, is_allowed_at, is_first_to_sign, is_in_time, is_overdue, is_protected, left_working,
 }
 
 pub data Report {
@@ -90,6 +90,11 @@ pub fn report(register: Register, now: Moment) -> Report fails Mistake {
     }
   }
 
+  // Each row is the register's own override for its device.
+  claim if succeeds {
+    every row in result.overrides { register.overrides.get(row.device) == row.override }
+  }
+
   // An override is marked as overdue exactly when it is.
   claim if succeeds {
     every row in result.overrides {
@@ -162,7 +167,7 @@ pub fn report(register: Register, now: Moment) -> Report fails Mistake {
   }
 }
 
-spec fn is_by(until: Moment, latest: Moment?) -> Bool {
+pub spec fn is_by(until: Moment, latest: Moment?) -> Bool {
   if latest is some(ends) { until <= ends } else { true }
 }
 
@@ -175,7 +180,19 @@ spec fn is_right(permission: Permission, register: Register, device: Label, now:
     }
 }
 
+// The row is for one of the register's overrides, and says what it needs and why it's overdue.
+pub spec fn is_row_at(row: OverrideRow, register: Register, now: Moment) -> Bool {
+  register.overrides.get(row.device) == row.override
+    and is_first_to_sign(register.site, row.needs, now - row.override.since)
+    and every why: Overdue {
+      row.overdue.has(why) == is_overdue(register, row.device, why, now)
+    }
+}
+
 internal fn override_rows(register: Register, now: Moment) -> List<OverrideRow> {
+  claim result.size == register.overrides.size and result.all(row => is_row_at(row, register, now))
+  claim every device, _ in register.overrides { result.any(row => row.device == device) }
+
   var rows = register.overrides.map((device, override) => OverrideRow {
     device,
     override,

@@ -3,6 +3,7 @@
 import ./entries { Entry, Event }
 import ./patrols { Patrol }
 import ./register { Override, Register }
+import ./report { Overdue }
 import ./site { Authority, Group, Label, Site }
 
 // When the age of the device's override starts, granted or refused, or none if it has neither.
@@ -160,5 +161,33 @@ pub spec fn attends_to(event: Event, device: Label) -> Bool {
     :review(review) => review.device == device
     :remove(removal) => removal.device == device
     else => false
+  }
+}
+
+// The patrol is cover for the group: it's booked, isn't in doubt and has kept to its rounds.
+pub spec fn is_cover(patrol: Patrol, group: Group, now: Moment) -> Bool {
+  patrol.group == group.name
+    and now < patrol.until
+    and not patrol.is_in_doubt
+    and group.patrol is some(terms)
+    and now - patrol.last_round <= terms.round_every
+}
+
+// The group has its minimum, or has enough for a patrol that's cover now and is still booked then.
+pub spec fn stays_protected(state: Register, group: Group, now: Moment, then: Moment) -> Bool {
+  working = left_working(state, group, none)
+  if working >= group.minimum { return true }
+  terms = group.patrol else return false
+  working >= terms.minimum
+    and state.patrols.any(patrol => is_cover(patrol, group, now) and then < patrol.until)
+}
+
+// The device has a granted override that's overdue for that reason, or will be by then.
+pub spec fn is_overdue(state: Register, device: Label, why: Overdue, then: Moment) -> Bool {
+  override = state.overrides.get(device) else return false
+  match why {
+    :expired => then >= override.until
+    :escalated => not is_allowed_at(override.signature.authority, then - override.since)
+    :missed_at_handover => state.missed.has(device)
   }
 }

@@ -103,6 +103,12 @@ fn check(register: Register, device: Label, proposal: Proposal, now: Moment) -> 
 }
 
 fn ahead(register: Register, period: Period, now: Moment) -> Answer {
+  // It exits with 1 exactly when the library foresees an unprotected group in that period.
+  claim if succeeds {
+    result.exit_code
+      == if overrides.ahead(register, now, period.length).has_unprotected_group() { 1 } else { 0 }
+  }
+
   outlook = overrides.ahead(register, now, period.length)
   Answer {
     text: outlook_sheet(outlook),
