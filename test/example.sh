@@ -22,6 +22,9 @@ grep -q '^Permitted' out
 expect_exit 1 check rules.json log.jsonl GD-103 --for 5h --role operator
 grep -q '^Refused' out
 
+expect_exit 1 ahead rules.json log.jsonl --for 12h
+diff "$example/ahead.txt" out
+
 expect_exit 2 show rules.json missing
 [ ! -s out ]
 

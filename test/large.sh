@@ -32,9 +32,21 @@ awk 'BEGIN {
 [ "$(grep -c '^  No: G[0-9]* would have 8 working' out)" = 500 ]
 [ "$(grep -c 'it has no fault' out)" = 500 ]
 
+# No group is short, so each can be extended.
+"$PROGRAM" ahead rules.json log.jsonl --for 12h --at 2027-01-01T12:00:00Z > out
+grep -q '^SHORT GROUPS: none' out
+[ "$(grep -c '^  now  *D[0-9]*  *expires  OIM  *Yes$' out)" = 500 ]
+
 # With no device to spare, every override is refused. Each is still on, with the same age.
 sed 's/"minimum":9/"minimum":10/g' rules.json > strict.json
 "$PROGRAM" show strict.json log.jsonl --at 2027-01-01T12:00:00Z > out
 grep -q '^OVERRIDES: none' out
 [ "$(grep -c '^  D[0-9]* *8760h00m  Ann ' out)" = 500 ]
 [ "$(grep -c 'override D[0-9]* .* has no valid cover' out)" = 168000 ]
+
+# Every group is then unprotected, and a refused override never falls due.
+code=0
+"$PROGRAM" ahead strict.json log.jsonl --for 12h --at 2027-01-01T12:00:00Z > out || code=$?
+[ "$code" = 1 ]
+[ "$(grep -c '^  now  *G[0-9]*  *deck  no  *1 of D[0-9]*$' out)" = 500 ]
+grep -q '^FALLING DUE: none' out
