@@ -1,15 +1,47 @@
 # Safety Override Register
-Replays a platform's temporary sensor overrides, faults, extensions, patrols and shift handovers into a handover register. The register shows what's out, what's overdue for review, and whether one more override is permissible. The library is in overrides/, and the command that drives it is in src/.
+Replays a platform's temporary sensor overrides, faults, extensions, patrols and shift handovers into a handover register. The register shows what's out, what's overdue for review, and whether one more override is permissible. It can also look ahead into the coming shift. The library is in overrides/, and the command that drives it is in src/.
 
 ## The command
 Build it with `stet build`, which writes tmp/main. Then:
 
     tmp/main show example/rules.json example/log.jsonl --at 2027-01-06T06:00:00Z
     tmp/main check example/rules.json example/log.jsonl GD-103 --for 4h --role operator --at 2027-01-06T06:00:00Z
+    tmp/main ahead example/rules.json example/log.jsonl --for 12h --at 2027-01-06T06:00:00Z
 
-`show` prints [this register](example/register.txt). `check` says whether one more override would be granted, and why not. Both answer for now unless there's an `--at`, and read the log from standard input if it's `-`. Neither changes a file.
+`show` prints [this register](example/register.txt). `check` says whether one more override would be granted, and why not. `ahead` is described below. All three answer for now unless there's an `--at`, and read the log from standard input if it's `-`. None changes a file.
 
-The exit code is 0 for a register or a permitted override, 1 for a refused one, 2 for bad input, and 3 if the output was lost.
+The exit code is 0 for a register or a permitted override, 1 for a refused one, 2 for bad input, and 3 if the output was lost. `ahead` exits with 1 if any group is unprotected at any time in its period, and else with 0. It prints everything either way.
+
+## Looking ahead
+`ahead` covers the period from now, or `--at`, for the length of `--for`, including both ends. The command above prints:
+
+    LOOK AHEAD from 2027-01-06 06:00Z to 2027-01-06 18:00Z
+    Assumes that nothing is removed or repaired, and that rounds are kept.
+
+    SHORT GROUPS
+      Unprotected from   Group          Area           Patrol is enough  Restore
+      now                turbine-flame  Turbine hall   no                1 of FD-301, FD-302
+      2027-01-06 10:00Z  wellhead-gas   Wellhead deck  yes               1 of GD-101, GD-102
+
+    NEXT ROUNDS
+      Due                Group         By
+      2027-01-06 06:45Z  wellhead-gas  Pat
+
+    FALLING DUE
+      From               Device  Why                     Needs       Extension
+      now                FD-301  expires                 supervisor  No: turbine-flame would have 1 working, needs 2, and has no valid cover
+      now                FD-301  outgrows its signature  supervisor  -
+      now                FD-301  missed at handover      supervisor  -
+      2027-01-06 09:00Z  GD-102  expires                 supervisor  Yes, to 2027-01-06 10:00Z at the latest
+      2027-01-06 16:40Z  GD-102  outgrows its signature  supervisor  -
+      2027-01-06 18:00Z  GD-101  expires                 supervisor  No: the cover for wellhead-gas ends first, at 2027-01-06 10:00Z
+
+**It assumes that nothing more is logged, except that each patrol that's cover now keeps to its rounds until its booking ends.** So whatever is out stays out, even past its expiry, and a patrol that's late or in doubt never counts. A missed round leaves a group unprotected sooner than it says.
+
+Rows are in time order, and a time that's now or past prints as "now".
+- **SHORT GROUPS** has each group with fewer working devices than its minimum, and when it's left unprotected, or "-" if its cover outlasts the period. A patrol is enough if the group accepts patrols and has their minimum working. Restore says how many devices must come back, out of which.
+- **NEXT ROUNDS** has the next round of each patrol that's cover for a group that's "covered by patrol", if that's due in the period and before its booking ends.
+- **FALLING DUE** has each way that a granted override is overdue now, or becomes so in the period. Needs is the most junior role whose signature would last to the period's end. Extension says whether that role could extend it now, and how far if that relies on patrols, or why even the shortest extension would be refused.
 
 ## The rules file
 See [example/rules.json](example/rules.json). Lengths of time are written as `30m`, `12h` or `7d`.
@@ -46,7 +78,7 @@ An entry that the rules refuse is listed on the register, and changes nothing ex
 
 **The past is judged by today's rules.** Every run replays the whole log. So raising a minimum, or adding an earlier fault, can turn an override that was granted into a refused one. Its device stays out.
 
-An override is overdue for review if it has expired, has outgrown the authority that signed for it, or was left out of the last handover.
+An override is overdue for review if it has expired, has outgrown the authority that signed for it, or was left out of the last handover. A refused override never comes up for review.
 
 ## Limits
 - **Each entry's role is believed.** There's no list of people, so nothing checks that a signer holds the role that they state, and "Pat" and "pat" are two people.
@@ -54,7 +86,7 @@ An override is overdue for review if it has expired, has outgrown the authority 
 - **The log is taken as whole.** Nothing shows that one is empty by mistake, or was cut at the end of a line, so `check` permits on an empty pipe.
 
 ## The library
-`import overrides`. It uses no files and no clock. [example/library.stet](example/library.stet) is a short program to start from, and [overrides/overrides.stet](overrides/overrides.stet) lists all that's public. It gives the same answers as the command, and returns each reason as it was typed, so clean one before you print it.
+`import overrides`. It uses no files and no clock. [example/library.stet](example/library.stet) is a short program to start from, and [overrides/overrides.stet](overrides/overrides.stet) lists all that's public. Its `report`, `Register.check` and `ahead` give the same answers as the command. It returns each reason as it was typed, so clean one before you print it.
 
 ## What's proved
 The proofs hold for any site and any entries. They're about the register, which judges the whole log by the rules that it's given now.
@@ -81,17 +113,22 @@ The proofs hold for any site and any entries. They're about the register, which 
 - It counts each group's working devices correctly, and names the most junior role that could sign for each override.
 - It has an answer for every device that has no granted override. A request is granted exactly when that answer is yes, the role is the one named or one listed after it, and the expiry is in the future and no later than the answer allows.
 
-**In the command** ([main.stet](src/main.stet)): the register that it loads is the replay's, cut at `--at`, and `check` chooses the exit code 0 exactly when that register would grant the request. No input makes it crash, short of using up its memory.
+**For the look ahead** ([outlook.stet](overrides/outlook.stet), [proved.stet](overrides/proved.stet)):
+- Take a later register that differs only in that each patrol that was cover has kept to its rounds. At any time in the period, its report has a group unprotected, or an override overdue in some way, exactly if the look ahead gave that time or an earlier one. That logging the rounds gives such a register is only tested.
+- An extension logged now by the role named is granted exactly when it's to a future time, later than the present expiry, that the look ahead allows. That role is the most junior that could sign at the period's end.
+- It lists the groups that are short and no others, each with the devices that are out, how many must come back, and whether a patrol is enough. It lists the next rounds that are described above, and no others.
+
+**In the command** ([main.stet](src/main.stet)): the register that it loads is the replay's, cut at `--at`, and `check` chooses the exit code 0 exactly when that register would grant the request. `ahead` chooses 1 exactly when the look ahead has a group unprotected. No input makes it crash, short of using up its memory.
 
 ## What's only tested
 - Reading the rules file, and turning one line of the log into an entry. The proofs start from the site and the entries that those give.
 - That rules are refused if two devices' names look alike, and that good rules are accepted.
-- The printed sheet, including how a reason is cleaned, and all other wording. The proofs stop at the `Report`. Tests read the sheet back, and on random logs they check that `check` does what the sheet said it would.
-- The reason that a refusal gives, and the order of the report's rows.
+- The printed sheets, including how a reason is cleaned, and all other wording. The proofs stop at the `Report` and the `Outlook`. Tests read the sheet back, and on random logs they check that `check` does what the sheet said it would.
+- The reason that a refusal gives, the order of the report's and the look ahead's rows, and that the look ahead repeats no row.
 - The rest of the command: its arguments, the time that it uses without `--at`, and passing the answer on to the output and the exit code.
 - Size: 336,000 entries on 5,000 devices take about a second and 40 MB. Refused entries take more, since each is kept and printed.
 
-The register and its report are also compared with an independent model on random logs.
+The register, its report and the look ahead are also compared with an independent model on random logs.
 
 ## What's checked at run time
 That each name is one printable line, isn't blank and has no space at either end, and that `--for` is more than zero. The command reports each as bad input.

@@ -120,6 +120,8 @@ fn next_rounds(register: Register, now: Moment, end: Moment) -> List<NextRound> 
 
   patrolled = patrolled_groups(register, now)
   var rows = register.patrols.filter_map(patrol => next_round(patrol, patrolled, now, end))
+
+  // A patrol names its group, so the first group that it covers is the only one.
   prove every group in patrolled {
     patrolled.all(other => other.name != group.name or other.patrol == group.patrol)
   }
