@@ -36,7 +36,7 @@ The exit code is 0 for a register or a permitted override, 1 for a refused one, 
       2027-01-06 16:40Z  GD-102  outgrows its signature  supervisor  -
       2027-01-06 18:00Z  GD-101  expires                 supervisor  No: the cover for wellhead-gas ends first, at 2027-01-06 10:00Z
 
-**It assumes that nothing more is logged, except that each patrol that's cover now keeps to its rounds until its booking ends.** So whatever is out stays out, even past its expiry, and a patrol that's late or in doubt never counts. A missed round leaves a group unprotected sooner than it says.
+**It assumes that nothing more is logged, except that each patrol that's cover now keeps to its rounds until its booking ends.** So whatever is out stays out, even past its expiry, and a patrol that's late or in doubt never counts. A missed round can leave a group unprotected sooner than it says.
 
 Rows are in time order, and a time that's now or past prints as "now".
 - **SHORT GROUPS** has each group with fewer working devices than its minimum, and when it's left unprotected, or "-" if its cover outlasts the period. A patrol is enough if the group accepts patrols and has their minimum working. Restore says how many devices must come back, out of which.
