@@ -1,7 +1,7 @@
 # Notes
 
 ## Open questions about the spec
-1. **Should other signs that a person has left their area put their patrols in doubt?** Only "they're patrolling AREA" does. If Pat logs a `round` of the galley with no booking there, or books a galley group that doesn't accept patrols, that's refused for another reason. Pat's patrol of the deck is then cover until its round is late, and `ahead` counts on it until its booking ends.
+1. **Is it right to refuse a `pass_patrol` to someone who's booked in another area?** The ticket that added the entry doesn't list this refusal, but accepting it would break rule 9. So it's refused with "NAME is patrolling AREA", and like any refused pass it puts that group's patrols in doubt. It casts no doubt on NAME's own patrols, so if Kim leaves the galley to relieve Pat anyway, her galley patrol is cover until its round is late. Should it?
 
 ## Rules that must always hold
 1. No override is granted or extended if that leaves one of the device's groups below its minimum without valid cover.
@@ -15,6 +15,7 @@
 9. Nobody has patrols booked in two areas at once.
 10. If things go as `ahead` assumes, then throughout its period `show` has a group unprotected, or an override overdue, exactly from the time that `ahead` gave, and never if it gave none.
 11. An extension logged now by the role that `ahead` names is granted exactly when it's to a future time, later than the present expiry, that the Extension column allows.
+12. An accepted `pass_patrol` changes who walks, and never whether or until when a group is covered, or when a round is due.
 
 ## Other rules
 - "Any group" means any group that the device belongs to. A fault in the galley doesn't stop work on the wellheads.
@@ -33,8 +34,10 @@
 - Booking a patrol counts as its first round, and replaces that person's booking for the group. A late patrol is cover again from its next round. One patrol has to last until the expiry, and a second adds no more cover.
 - Only its own person, spelled as in the booking, can end a patrol. An `end_patrol` that's accepted leaves the group's other patrols as they were. One from a person whose own booking has ended or run out is refused, so it puts them in doubt. A patrol that's both late and in doubt is shown as late.
 - A person may patrol several groups in one area, and their entries for one don't touch their patrol of another. Areas are matched exactly. "They're patrolling AREA" is the last reason that's given for refusing a patrol. That refusal puts all of the person's patrols in doubt, each until its own next round or booking.
+- A `pass_patrol` is refused first if `by` has no patrol of the group, then if `to` has one, and last if `to` is booked in another area. For all three, a booking that's late or in doubt counts, and one that has run out doesn't. Each refusal puts that group's patrols in doubt, and no others.
+- A patrol that's been passed on is `to`'s own, with the end, the last round, the doubt and the place under PATROLS that it had. A `round`, an `end_patrol` or a second pass from the person who passed it on is refused, and they're free to book another area once they have no patrol left in this one.
 - A lapsed patrol or a new fault removes no override. The group is shown as unprotected.
-- A handover is never refused, and ends no patrol. An override that it leaves out stays marked until it's reviewed, extended, removed or acknowledged at a later handover.
+- A handover is never refused, and neither ends a patrol nor passes one on. An override that it leaves out stays marked until it's reviewed, extended, removed or acknowledged at a later handover.
 - Names are matched exactly, including their case. So the rules are refused if two devices' names differ only in case, in characters that can't be seen, or in how a letter, a space or a dash is encoded. Other slips, such as O for 0, make a second device.
 - A reason that has only spaces and characters that are unsafe to print counts as blank. One that isn't Unicode text, such as half of a surrogate pair, is a line that can't be read.
 - Entries with the same time are taken in the log's order.
