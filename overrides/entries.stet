@@ -14,6 +14,7 @@ pub type Event =
   | patrol(Booking)
   | round(OnGroup)
   | end_patrol(OnGroup)
+  | pass_patrol(Pass)
   | handover(Handover)
 
 pub Event is Json { tag = :member("event") }
@@ -27,6 +28,7 @@ pub data OnDevice { device: Label }
 // The person who makes a patrol's entries is the one who walks it.
 pub data Booking { group: Label, until: Moment }
 pub data OnGroup { group: Label }
+pub data Pass { group: Label, to: Label }
 
 // The outgoing shift makes the entry, and lists the overrides that the incoming one has been told
 // of.
@@ -46,8 +48,11 @@ pub type Refusal =
   | patrols_not_accepted
   | patrolling_elsewhere(Label)  // the other area
   | no_such_patrol
+  | relief_already_patrols(Label)  // the person that it was to be passed to
+  | relief_elsewhere(Whereabouts)
 
 pub data Shortfall { group: Label, working: Size, minimum: Size }
+pub data Whereabouts { person: Label, area: Label }
 
 // An entry that can't be judged at all. It's a failure and not a refusal, since carrying on past a
 // fault with a misspelled device would overstate the protection.

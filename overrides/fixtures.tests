@@ -1,6 +1,6 @@
 // A small platform that the library's tests share.
 import ./entries {
-  Booking, Entry, Event, Extension, FaultReport, Handover, OnDevice, OnGroup, Request, Review,
+  Booking, Entry, Event, Extension, FaultReport, Handover, OnDevice, OnGroup, Pass, Request, Review,
 }
 import ./register { Register }
 import ./site { Authority, Group, Label, PatrolTerms, Site }
@@ -97,6 +97,15 @@ pub fn round(elapsed: Duration, by: Label = "Pat", group_name: Label = "gas") ->
 
 pub fn end_patrol(elapsed: Duration, by: Label = "Pat", group_name: Label = "gas") -> Entry {
   entry(elapsed, :end_patrol(OnGroup { group: group_name }), by)
+}
+
+pub fn pass_patrol(
+  elapsed: Duration,
+  to: Label = "Kim",
+  by: Label = "Pat",
+  group_name: Label = "gas",
+) -> Entry {
+  entry(elapsed, :pass_patrol(Pass { group: group_name, to }), by)
 }
 
 pub fn handover(elapsed: Duration, take acknowledged: List<Label>) -> Entry {

@@ -1,6 +1,6 @@
 import ./fixtures {
-  after, at, end_patrol, extend, fault, handover, override, patrol, platform, remove, repair,
-  review, round,
+  after, at, end_patrol, extend, fault, handover, override, pass_patrol, patrol, platform, remove,
+  repair, review, round,
 }
 
 fn line(clock: Str, fields: Str, by: Str = "Ann") -> Text {
@@ -26,9 +26,10 @@ fn every_kind() -> Text {
     line("05:00", `"event":"patrol","group":"gas","until":"1970-01-01T20:00:00Z"`, "Pat"),
     line("06:00", `"event":"round","group":"gas"`, "Pat"),
     line("07:00", `"event":"handover","to":"Ben","acknowledged":["G1"]`),
-    line("08:00", `"event":"end_patrol","group":"gas"`, "Pat"),
-    line("09:00", `"event":"repair","device":"F1"`),
-    line("10:00", `"event":"remove","device":"G1"`),
+    line("08:00", `"event":"pass_patrol","group":"gas","to":"Kim"`, "Pat"),
+    line("09:00", `"event":"end_patrol","group":"gas"`, "Kim"),
+    line("10:00", `"event":"repair","device":"F1"`),
+    line("11:00", `"event":"remove","device":"G1"`),
   ].join("")
 }
 
@@ -47,13 +48,14 @@ test "every kind of entry is read, and the log can be stopped at any of them" {
     patrol(5h, 20h),
     round(6h),
     handover(7h, ["G1"]),
-    end_patrol(8h),
-    repair(9h, "F1"),
-    remove(10h, "G1"),
+    pass_patrol(8h),
+    end_patrol(9h, "Kim"),
+    repair(10h, "F1"),
+    remove(11h, "G1"),
   ]
 
   expect replay(platform(), every_kind()) == after(entries)
-  hours = each(0..=10)
+  hours = each(0..=11)
   expect replay(platform(), every_kind(), at(1h * hours)) == after(entries[..hours])
 }
 
@@ -126,6 +128,10 @@ test "a line that can't be read stops the replay" {
       line("01:00", `"event":"remove","device":"G1","devise":"G2"`),
       line("01:00", `"event":"remove","device":"G1","device":"G2"`),
       line("01:00", `"event":"remove","device":"G1"`, `Ann\nOVERDUE: none`),
+      line("01:00", `"event":"pass_patrol","group":"gas"`),
+      line("01:00", `"event":"pass_patrol","to":"Kim"`),
+      line("01:00", `"event":"pass_patrol","group":"gas","to":""`),
+      line("01:00", `"event":"pass_patrol","group":"gas","to":"Kim "`),
       fault_line("01:00", "F1").replace("Z", ""),
       fault_line("01:00", "F1").trim().trim_suffix("}"),
     )

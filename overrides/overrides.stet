@@ -36,9 +36,11 @@ pub type FaultReport = entries.FaultReport
 pub type OnDevice = entries.OnDevice
 pub type Booking = entries.Booking
 pub type OnGroup = entries.OnGroup
+pub type Pass = entries.Pass
 pub type Handover = entries.Handover
 pub type Refusal = entries.Refusal
 pub type Shortfall = entries.Shortfall
+pub type Whereabouts = entries.Whereabouts
 pub type Mistake = entries.Mistake
 pub type BadLine = log_file.BadLine
 

@@ -186,6 +186,10 @@ fn Model.can_spare(self, device: Label, now: Moment, until: Moment) -> Bool {
   }
 }
 
+fn Model.is_elsewhere(self, walker: Label, beat: Label, now: Moment) -> Bool {
+  @has_two_areas and beats.any(other => other != beat and @booking(walker, other, now) is not none)
+}
+
 fn Model.accepts(self, entry: Entry) -> Bool {
   now = entry.at
   match entry.event {
@@ -201,12 +205,11 @@ fn Model.accepts(self, entry: Entry) -> Bool {
     :review(e) => @held(e.device) is not none and rank_of(e.role) >= @rank_needed(e.device, now)
     :remove(e) => @story(e.device, now).0 is not none
     :repair(e) => @is_faulty(e.device)
-    :patrol(e) => {
-      is_elsewhere = @has_two_areas
-        and beats.any(beat => beat != e.group and @booking(entry.by, beat, now) is not none)
-      e.group != "fire" and e.until > now and not is_elsewhere
-    }
+    :patrol(e) => e.group != "fire" and e.until > now and not @is_elsewhere(entry.by, e.group, now)
     :round(e) | :end_patrol(e) => @booking(entry.by, e.group, now) is not none
+    :pass_patrol(e) => @booking(entry.by, e.group, now) is not none
+      and @booking(e.to, e.group, now) is none
+      and not @is_elsewhere(e.to, e.group, now)
     :fault(_) | :handover(_) => true
   }
 }

@@ -6,8 +6,8 @@ pub data Patrol {
   by: Label,
   until: Moment,  // the end of its booking
   last_round: Moment,
-  // Since that round, someone with no patrol of the group has logged the end of one, or its own
-  // person has been refused a patrol for being booked in this area.
+  // Since that round, ending or passing on a patrol of the group has been refused, or whoever had
+  // this one has been refused a patrol for being booked in this area.
   is_in_doubt: Bool = false,
 }
 

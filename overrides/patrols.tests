@@ -1,7 +1,7 @@
-import ./entries { Booking, Entry, Refusal, Shortfall }
+import ./entries { Booking, Entry, Refusal, Shortfall, Whereabouts }
 import ./fixtures {
-  after, after_on, after_trying, at, end_patrol, fault, handover, override, patrol, round,
-  twice_patrolled_platform,
+  after, after_on, after_trying, at, end_patrol, fault, handover, override, pass_patrol, patrol,
+  round, twice_patrolled_platform,
 }
 
 // Asks for G2 while G1 is faulty, which the gas group can spare only with cover.
@@ -123,4 +123,78 @@ test "an entry for another area that's refused for any other reason casts no dou
   var register = after_on(twice_patrolled_platform("quarters"), [patrol(0h, 8h, "Pat", "intake")])
   stray = each(patrol(1m, 1m), patrol(1m, 8h, group_name: "fire"), round(1m), end_patrol(1m))
   expect register.record(stray) is not none and not register.patrols[0].is_in_doubt
+}
+
+test "a patrol that's passed on keeps its end, its last round and its place" {
+  booked = [patrol(0h, 8h), patrol(0h, 6h, "Pat", "intake"), patrol(0h, 4h, "Sam"), round(10m)]
+  var expected = copy after_on(twice_patrolled_platform(), booked).patrols
+  expected[0].by = "Kim"
+  expect after_on(twice_patrolled_platform(), booked + [pass_patrol(30m)]).patrols == expected
+}
+
+test "a patrol that's passed on is the relief's own, and no longer the first person's" {
+  register = after([patrol(0h, 8h), pass_patrol(1m)])
+  expect register.check(each(round(2m), end_patrol(2m), pass_patrol(2m, "Sam"))) == :no_such_patrol
+  expect register.check(each(round(2m, "Kim"), end_patrol(2m, "Kim"))) is none
+  expect register.check(pass_patrol(2m, each("Sam", "Pat"), by: "Kim")) is none
+  expect ask([patrol(0h, 8h), pass_patrol(1m), patrol(2m, 2h, "Kim")], 2m, 8h)
+    == :cover_ends_first(Booking { group: "gas", until: at(2h) })
+}
+
+test "a patrol that's late or in doubt stays so when it's passed on, until the relief renews it" {
+  late: List<Entry> = [patrol(0h, 8h)]
+  doubted: List<Entry> = [patrol(2h, 8h), end_patrol(2h, "Sam")]
+  passed = each(late, doubted) + [fault(2h, "G1"), pass_patrol(2h)]
+  asking = override(2h, "G2", 8h)
+  expect after_trying(passed).patrols.map(kept => kept.by) == ["Kim"]
+  expect after_trying(passed + [each(round(2h), handover(2h, []))]).check(asking) == uncovered()
+  expect after_trying(passed + [each(round(2h, "Kim"), patrol(2h, 8h, "Kim"))]).check(asking)
+    is none
+}
+
+test "a pass needs a patrol to give, and a relief who has none of that group" {
+  var register = after([patrol(0h, 8h), patrol(0h, 4h, "Kim")])
+  if each(false, true) {
+    expect register.record(end_patrol(0h, "Sam")) == :no_such_patrol
+  }
+
+  expect register.check(each(pass_patrol(8h), pass_patrol(0h, each("Kim", "Sam"), by: "Sam")))
+    == :no_such_patrol
+  expect register.check(pass_patrol(0h, group_name: "fire")) == :no_such_patrol
+  expect register.check(pass_patrol(each(0h, 4h - 1us))) == :relief_already_patrols("Kim")
+  expect register.check(pass_patrol(0h, "Pat")) == :relief_already_patrols("Pat")
+  expect register.check(pass_patrol(each(4h, 8h - 1us))) is none
+  expect register.check(pass_patrol(0h, group_name: "smoke")) fails :unknown_group("smoke")
+}
+
+test "a patrol can't be passed to someone who's booked in another area" {
+  booked = [patrol(0h, 8h), patrol(0h, 6h, "Kim", "intake")]
+  var register = after_on(twice_patrolled_platform("quarters"), booked)
+  if each(false, true) {
+    expect register.record(end_patrol(0h, "Sam", "intake")) == :no_such_patrol
+  }
+
+  expect register.check(pass_patrol(each(0h, 6h - 1us)))
+    == :relief_elsewhere(Whereabouts { person: "Kim", area: "quarters" })
+  expect register.check(pass_patrol(0h, by: "Sam")) == :no_such_patrol
+  expect after_on(twice_patrolled_platform(), booked).check(pass_patrol(0h)) is none
+
+  // Once that booking has run out, the pass keeps Kim in this area and frees Pat.
+  expect register.record(pass_patrol(6h)) is none
+  expect register.check(patrol(6h, 9h, "Kim", "intake")) == :patrolling_elsewhere("deck")
+  expect register.check(patrol(6h, 9h, "Pat", "intake")) is none
+}
+
+test "a refused pass puts each patrol of that group in doubt, and no other" {
+  (intake_area, walker, refused) = each(
+    ("deck", "Pat", pass_patrol(1m, by: "pat")),
+    ("deck", "Pat", pass_patrol(1m, each("Pat", "Sam"))),
+    ("quarters", "Kim", pass_patrol(1m)),
+  )
+
+  booked = [patrol(0h, 8h), patrol(0h, 8h, "Sam"), patrol(0h, 8h, walker, "intake")]
+  var register = after_on(twice_patrolled_platform(intake_area), booked)
+  expect register.record(refused) is not none
+  expect register.patrols.map(kept => (kept.by, kept.is_in_doubt))
+    == [("Pat", true), ("Sam", true), (walker, false)]
 }

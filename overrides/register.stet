@@ -1,11 +1,14 @@
 // The state of a platform's overrides, and the rules for changing it.
-import ./entries { Booking, Entry, Event, Extension, Mistake, Refusal, Request, Review, Shortfall }
+import ./entries {
+  Booking, Entry, Event, Extension, Mistake, OnGroup, Pass, Refusal, Request, Review, Shortfall,
+  Whereabouts,
+}
 import ./patrols { Patrol, cover_until }
 import ./site { Authority, Group, Label, Remark, Site }
 import ./terms {
   area_of, attends_to, books_second_area, can_spare, casts_doubt, has_known_names,
-  has_no_new_override, may_sign_as, is_allowed_at, is_first_to_sign, is_free_for, is_own_entry,
-  is_protected, is_signed_as, on_since, removes, repairs,
+  has_no_new_override, may_pass, may_sign_as, is_allowed_at, is_first_to_sign, is_free_for,
+  is_own_entry, is_protected, is_signed_as, on_since, removes, repairs,
 }
 
 pub data Override {
@@ -395,6 +398,7 @@ pub fn Register.check(self, entry: Entry) -> Refusal? fails Mistake {
           ))
       :round(_) | :end_patrol(_) => (result is none)
         == @patrols.any(patrol => is_own_entry(entry, patrol) and entry.at < patrol.until)
+      :pass_patrol(_) => (result is none) == may_pass(self, entry)
       :fault(_) | :handover(_) => result is none
       :override(_) | :extend(_) | :review(_) => true
     }
@@ -437,13 +441,13 @@ pub fn Register.check(self, entry: Entry) -> Refusal? fails Mistake {
       group = @known_group(booking.group)
       if group.patrol is none { return :patrols_not_accepted }
       if booking.until <= entry.at { return :ends_too_soon }
-      @area_refusal(entry.by, group.area, entry.at)
+      :patrolling_elsewhere(try @other_area(entry.by, group.area, entry.at))
     }
     :round(on) | :end_patrol(on) => {
       group = @known_group(on.group)
-      is_booked = @patrols.any(patrol => patrol.is_booked(group.name, entry.by, entry.at))
-      if is_booked { none } else { :no_such_patrol }
+      if @is_booked(group.name, entry.by, entry.at) { none } else { :no_such_patrol }
     }
+    :pass_patrol(pass) => @pass_refusal(@known_group(pass.group), entry.by, pass.to, entry.at)
     :handover(handover) => {
       // The shift changes whatever was left unsaid, so a handover is never refused.
       for device in handover.acknowledged { @check_device(device) }
@@ -503,13 +507,24 @@ fn Register.authority_refusal(self, authority: Authority, age: Duration) -> Refu
   if authority.may_sign(age) { none } else { :needs_authority(@site.authority_needed(age).role) }
 }
 
-// A person's bookings are all in one area, so the first of them says which.
-fn Register.area_refusal(self, by: Label, area: Label, now: Moment) -> Refusal? {
+fn Register.pass_refusal(self, group: Group, by: Label, to: Label, now: Moment) -> Refusal? {
+  if not @is_booked(group.name, by, now) { return :no_such_patrol }
+  if @is_booked(group.name, to, now) { return :relief_already_patrols(to) }
+  :relief_elsewhere(Whereabouts { person: to, area: try @other_area(to, group.area, now) })
+}
+
+fn Register.is_booked(self, group: Str, by: Str, now: Moment) -> Bool {
+  @patrols.any(patrol => patrol.is_booked(group, by, now))
+}
+
+// Returns the area that the person is booked in, unless it's this one. Their bookings are all in
+// one area, so the first of them says which.
+fn Register.other_area(self, by: Label, area: Label, now: Moment) -> Label? {
   claim (result is none) == is_free_for(self, by, area, now)
 
   booked = try @patrols.first_where(patrol => patrol.by == by and now < patrol.until)
   group = @site.group(booked.group) else panic("a patrol's group is one of the site's")
-  if group.area == area { none } else { :patrolling_elsewhere(group.area) }
+  if group.area == area { none } else { group.area }
 }
 
 // Says why the device can't be spared from now until then, if it can't.
@@ -563,10 +578,10 @@ fn Register.refuse(edit self, entry: Entry, refusal: Refusal) {
     }
   }
 
-  // The entry doesn't say whose patrol it meant.
-  if entry.event is :end_patrol(on) {
+  // Someone may have walked off, and the entry can't be trusted to say who.
+  if entry.event is :end_patrol(OnGroup { group }) | :pass_patrol(Pass { group, .. }) {
     for edit patrol in @patrols {
-      if patrol.group == on.group { patrol.is_in_doubt = true }
+      if patrol.group == group { patrol.is_in_doubt = true }
     }
   }
 
@@ -589,6 +604,8 @@ fn Register.apply(edit self, entry: Entry) {
   proved require if entry.event is :patrol(booking) {
     area_of(@site, booking.group) is some(area) and is_free_for(self, entry.by, area, entry.at)
   }
+
+  proved require if entry.event is :pass_patrol(_) { may_pass(self, entry) }
 
   now = entry.at
   match entry.event {
@@ -648,6 +665,13 @@ fn Register.apply(edit self, entry: Entry) {
       }
     }
     :end_patrol(on) => @end_patrol(on.group, entry.by, now)
+    :pass_patrol(pass) => {
+      // The relief may have a booking in another area that has run out.
+      @patrols.retain(patrol => now < patrol.until)
+      for edit patrol in @patrols {
+        if patrol.is_booked(pass.group, entry.by, now) { patrol.by = pass.to }
+      }
+    }
     :handover(handover) => {
       @shift = Shift { since: now, from: entry.by, lead: handover.to }
       @missed = Set.of(@overrides.keys()).difference(Set.of(handover.acknowledged))

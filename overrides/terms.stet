@@ -78,18 +78,34 @@ pub spec fn is_own_entry(entry: Entry, patrol: Patrol) -> Bool {
   entry.by == patrol.by and match entry.event {
     :patrol(booking) => booking.group == patrol.group
     :round(on) | :end_patrol(on) => on.group == patrol.group
+    :pass_patrol(pass) => pass.group == patrol.group
     else => false
   }
 }
 
-// The entry ends a patrol of this one's group, and is by someone who has none booked there. Or it's
-// by this one's person, and books a second area.
+// The entry ends a patrol of this one's group, and is by someone who has none booked there. Or it
+// passes one on, and may not. Or it's by this one's person, and books a second area.
 pub spec fn casts_doubt(state: Register, entry: Entry, patrol: Patrol) -> Bool {
   match entry.event {
     :end_patrol(on) => on.group == patrol.group
       and not state.patrols.any(own => is_own_entry(entry, own) and entry.at < own.until)
+    :pass_patrol(pass) => pass.group == patrol.group and not may_pass(state, entry)
     else => entry.by == patrol.by and books_second_area(state, entry)
   }
+}
+
+// The entry passes on a patrol that its person has, to someone who has none of that group and none
+// in another area.
+pub spec fn may_pass(state: Register, entry: Entry) -> Bool {
+  entry.event is :pass_patrol(pass)
+    and has_patrol(state, entry.by, pass.group, entry.at)
+    and not has_patrol(state, pass.to, pass.group, entry.at)
+    and area_of(state.site, pass.group) is some(area)
+    and is_free_for(state, pass.to, area, entry.at)
+}
+
+spec fn has_patrol(state: Register, by: Label, group_name: Label, now: Moment) -> Bool {
+  state.patrols.any(patrol => patrol.by == by and patrol.group == group_name and now < patrol.until)
 }
 
 // The entry is a booking that would be accepted, if its person weren't booked in another area.
@@ -131,6 +147,7 @@ pub spec fn has_known_names(site: Site, event: Event) -> Bool {
     :fault(report) => site.devices.has(report.device)
     :patrol(booking) => site.groups.any(group => group.name == booking.group)
     :round(on) | :end_patrol(on) => site.groups.any(group => group.name == on.group)
+    :pass_patrol(pass) => site.groups.any(group => group.name == pass.group)
     :handover(handover) => handover.acknowledged.all(device => site.devices.has(device))
   }
 }

@@ -48,6 +48,8 @@ pub fn refusal(reason: Refusal) -> Text {
     :patrols_not_accepted => "that group doesn't accept patrols"
     :patrolling_elsewhere(area) => "they're patrolling {area}"
     :no_such_patrol => "they have no patrol booked there"
+    :relief_already_patrols(person) => "{person} already patrols that group"
+    :relief_elsewhere(relief) => "{relief.person} is patrolling {relief.area}"
   }
 }
 
@@ -81,6 +83,7 @@ pub fn event(logged: Event) -> Text {
     :patrol(booking) => "patrol {booking.group}"
     :round(on) => "round {on.group}"
     :end_patrol(on) => "end_patrol {on.group}"
+    :pass_patrol(pass) => "pass_patrol {pass.group}"
     :handover(handover) => "handover to {handover.to}"
   }
 }

@@ -1,5 +1,6 @@
 import overrides {
-  Booking, Extension, FaultReport, Handover, OnDevice, OnGroup, Request, Review, Shortfall,
+  Booking, Extension, FaultReport, Handover, OnDevice, OnGroup, Pass, Request, Review, Shortfall,
+  Whereabouts,
 }
 
 const noon = Moment.epoch() + 12h
@@ -21,6 +22,9 @@ test "each refusal says what's wrong" {
   expect refusal(:patrols_not_accepted) == "that group doesn't accept patrols"
   expect refusal(:patrolling_elsewhere("Galley")) == "they're patrolling Galley"
   expect refusal(:no_such_patrol) == "they have no patrol booked there"
+  expect refusal(:relief_already_patrols("Kim")) == "Kim already patrols that group"
+  expect refusal(:relief_elsewhere(Whereabouts { person: "Kim", area: "Galley" }))
+    == "Kim is patrolling Galley"
 }
 
 test event {
@@ -33,6 +37,7 @@ test event {
   :patrol(Booking { group: "gas", until: noon })                => "patrol gas"
   :round(OnGroup { group: "gas" })                              => "round gas"
   :end_patrol(OnGroup { group: "gas" })                         => "end_patrol gas"
+  :pass_patrol(Pass { group: "gas", to: "Kim" })                => "pass_patrol gas"
   :handover(Handover { to: "Ben", acknowledged: [] })           => "handover to Ben"
 }
 
