@@ -55,3 +55,7 @@ pub fn fault(clock: Str, device: Str, reason: Str) -> Text {
 pub fn patrol(clock: Str, by: Str, group: Str, until: Str) -> Text {
   line(clock, by, "patrol", "\"group\":\"{group}\",\"until\":\"{at(until)}\"")
 }
+
+pub fn pass_patrol(clock: Str, by: Str, group: Str, to: Str) -> Text {
+  line(clock, by, "pass_patrol", "\"group\":\"{group}\",\"to\":\"{to}\"")
+}
