@@ -3,13 +3,13 @@
 // patrolled platform for itself.
 import random
 import ./fixtures {
-  at, end_patrol, entry, extend, handover, override, patrol, remove, repair, review, round,
-  twice_patrolled_platform,
+  at, end_patrol, entry, extend, fault, handover, override, pass_patrol, patrol, remove, repair,
+  review, round, twice_patrolled_platform,
 }
 
 const devices: List<Label> = ["G1", "G2", "G3", "G4", "F1", "F2"]
 const roles: List<Label> = ["operator", "supervisor", "manager"]
-const walkers: List<Label> = ["Pat", "Sam"]
+const walkers: List<Label> = ["Pat", "Sam", "Kim"]
 
 // The groups that patrol entries name, the commonest first. Fire doesn't accept patrols.
 const beats: List<Label> = ["gas", "gas", "gas", "intake", "intake", "fire"]
@@ -112,43 +112,49 @@ fn beat_of(event: Event) -> Label? {
   match event {
     :patrol(e) => e.group
     :round(e) | :end_patrol(e) => e.group
+    :pass_patrol(e) => e.group
     else => none
   }
 }
 
-// Reads the log backward to when the person was last heard from there. It looks for a refused end
-// of a patrol there, or a booking of theirs that only their being in another area could have
-// refused.
-fn Model.is_in_doubt(self, walker: Label, beat: Label) -> Bool {
-  for index, entry in reverse @log {
-    is_refused = @refused_at.has(index)
-    is_sound_booking = entry.event is :patrol(e) and e.group != "fire" and e.until > entry.at
-    if is_refused and is_sound_booking and entry.by == walker { return true }
-    if beat_of(entry.event) != beat { continue }
-    if is_refused and entry.event is :end_patrol(_) { return true }
-    if not is_refused and entry.by == walker { return false }
+// Says whether a refused entry casts doubt on the person's patrol of that group. It does if it ends
+// or passes on a patrol there, or is a booking of theirs that only their being in another area
+// could have refused.
+fn raises_doubt(refused: Entry, walker: Label, beat: Label) -> Bool {
+  match refused.event {
+    :patrol(e) => refused.by == walker and e.group != "fire" and e.until > refused.at
+    :end_patrol(_) | :pass_patrol(_) => beat_of(refused.event) == beat
+    else => false
   }
-
-  false
 }
 
-// Returns the person's patrol of that group, if they're booked.
+// Returns the person's patrol of that group, if they have one. It reads the log backward to the
+// booking, through the hands of whoever passed it on.
 fn Model.booking(self, walker: Label, beat: Label, now: Moment) -> PatrolRow? {
-  own = @accepted.filter(entry => entry.by == walker and beat_of(entry.event) == beat)
-  latest = try own.last()
-  if latest.event is :end_patrol(_) { return none }
-  :patrol(booked) = (try own.last_where(entry => entry.event is :patrol(_))).event else return none
-  if now >= booked.until { return none }
-  PatrolRow {
-    patrol: Patrol {
-      group: beat,
-      by: walker,
-      until: booked.until,
-      last_round: latest.at,
-      is_in_doubt: @is_in_doubt(walker, beat),
-    },
-    is_round_late: now > latest.at + if beat == "gas" { 1h } else { 4h },
+  var holder = walker, latest_round: Moment? = none, is_in_doubt = false
+  for index, entry in reverse @log {
+    if @refused_at.has(index) {
+      if latest_round is none and raises_doubt(entry, holder, beat) { is_in_doubt = true }
+      continue
+    }
+
+    if beat_of(entry.event) != beat { continue }
+    match entry.event {
+      :pass_patrol(e) if e.to == holder => holder = entry.by
+      _ if entry.by != holder => {}
+      :round(_) => latest_round = latest_round else entry.at
+      :patrol(e) if now < e.until => {
+        last_round = latest_round else entry.at
+        return PatrolRow {
+          patrol: Patrol { group: beat, by: walker, until: e.until, last_round, is_in_doubt },
+          is_round_late: now > last_round + if beat == "gas" { 1h } else { 4h },
+        }
+      }
+      else => return none
+    }
   }
+
+  none
 }
 
 fn Model.is_patrolled(self, beat: Label, now: Moment, until: Moment) -> Bool {
@@ -212,6 +218,15 @@ fn Model.accepts(self, entry: Entry) -> Bool {
       and not @is_elsewhere(e.to, e.group, now)
     :fault(_) | :handover(_) => true
   }
+}
+
+// Gives the entry to both, and returns whether it was accepted, which they have to agree on.
+fn Model.record_with(edit self, edit state: Register, entry: Entry) -> Bool {
+  is_accepted = state.record(entry) is none
+  expect is_accepted == @accepts(entry)
+  if is_accepted { @accepted.push(entry) } else { @refused_at.add(@log.size) }
+  @log.push(entry)
+  is_accepted
 }
 
 fn Model.expect_override_row(self, shown: Report, device: Label) {
@@ -343,10 +358,10 @@ fn pick<T: Copy>(edit rng: random.Rng, choices: [T]) -> T { choices[rng.below(ch
 fn any_entry(edit rng: random.Rng, elapsed: Duration) -> Entry {
   device = pick(edit rng, devices)
   role = pick(edit rng, roles)
-  walker = pick(edit rng, walkers)
+  walker = pick(edit rng, walkers[..2])  // With a third, few rounds would find their booking.
   beat = pick(edit rng, beats)
   until = elapsed + pick(edit rng, lengths)
-  match rng.below(24) {
+  match rng.below(26) {
     0..=4 => {
       request = Request { device, until: at(until), role, reason: "service {rng.below(9)}" }
       entry(elapsed, :override(request), by: walker)
@@ -359,6 +374,7 @@ fn any_entry(edit rng: random.Rng, elapsed: Duration) -> Entry {
     15..=18 => patrol(elapsed, until, walker, beat)
     19 | 20 => round(elapsed, walker, beat)
     21 | 22 => end_patrol(elapsed, walker, beat)
+    23 | 24 => pass_patrol(elapsed, pick(edit rng, walkers[..2]), walker, beat)
     else => handover(elapsed, devices.filter(_ => rng.below(2) == 0))
   }
 }
@@ -374,11 +390,7 @@ test "the register and its report agree with a model that rereads the log" (
   var model = Model { has_two_areas }, turned_down = List<Entry>(), elapsed = 0s
   for _ in 0..100 {
     entry = any_entry(edit rng, elapsed)
-    is_accepted = state.record(entry) is none
-    expect is_accepted == model.accepts(entry)
-    if not is_accepted { model.refused_at.add(model.log.size) }
-    model.log.push(entry)
-    if is_accepted { model.accepted.push(entry) } else { turned_down.push(entry) }
+    if not model.record_with(edit state, entry) { turned_down.push(entry) }
 
     elapsed += pick(edit rng, gaps)
     shown = report(state, at(elapsed))
@@ -397,6 +409,54 @@ test "the register and its report agree with a model that rereads the log" (
     outlook = ahead(state, at(elapsed), pick(edit rng, periods))
     model.expect_short_groups(outlook)
     model.expect_falling_due(outlook, pick(edit rng, devices))
+  }
+}
+
+fn any_patrol_entry(edit rng: random.Rng, elapsed: Duration) -> Entry {
+  walker = pick(edit rng, walkers)
+  beat = pick(edit rng, beats[..5])
+  match rng.below(10) {
+    0..=2 => patrol(elapsed, elapsed + pick(edit rng, lengths[..4]), walker, beat)
+    3 | 4 => round(elapsed, walker, beat)
+    5 => end_patrol(elapsed, walker, beat)
+    else => pass_patrol(elapsed, pick(edit rng, walkers), walker, beat)
+  }
+}
+
+// Returns what the report and the look ahead say from that time, without who walks each patrol.
+fn with_no_walkers(state: Register, now: Moment) -> (Report, Outlook) {
+  var shown = report(state, now), outlook = ahead(state, now, 12h)
+  for edit row in shown.patrols { row.patrol.by = "someone" }
+  for edit row in outlook.next_rounds { row.by = "someone" }
+  (shown, outlook)
+}
+
+test "patrols change hands as the model says, and a pass changes nothing but who walks" (
+  seed: u32,
+  has_two_areas: Bool,
+) {
+  set_time_limit(120s)
+  var state =
+    Register.new(twice_patrolled_platform(if has_two_areas { "quarters" } else { "deck" }))
+  var rng = random.new(seed), model = Model { has_two_areas }, elapsed = 0s
+
+  // Gas and intake both rely on patrols, and an override falls due.
+  for entry in [override(0h, "G3", 4h), fault(0h, "G1"), fault(0h, "G4")] {
+    expect model.record_with(edit state, entry)
+  }
+
+  for _ in 0..100 {
+    entry = any_patrol_entry(edit rng, elapsed)
+    before = copy state
+    if model.record_with(edit state, entry) and entry.event is :pass_patrol(_) {
+      for then in [entry.at, entry.at + pick(edit rng, gaps)] {
+        expect with_no_walkers(state, then) == with_no_walkers(before, then)
+      }
+    }
+
+    elapsed += pick(edit rng, gaps[..8])
+    model.expect_patrol_rows(report(state, at(elapsed)))
+    model.expect_short_groups(ahead(state, at(elapsed), 12h))
   }
 }
 

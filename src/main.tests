@@ -154,7 +154,7 @@ fn any_line(edit rng: random.Rng, at: Moment) -> Text {
   role = "\"role\":\"{roles[rng.below(3)]}\""
   group = "\"group\":\"{["gas", "intake"][rng.below(2)]}\""
   until = "\"until\":\"{at + 1h * (1 + rng.below(6))}\""
-  (event, fields) = match rng.below(16) {
+  (event, fields) = match rng.below(17) {
     0..=3 => ("override", "{device},{until},{role},\"reason\":\"service\"")
     4 => ("extend", "{device},{until},{role}")
     5 => ("review", "{device},{role}")
@@ -164,6 +164,7 @@ fn any_line(edit rng: random.Rng, at: Moment) -> Text {
     11 | 12 => ("patrol", "{group},{until}")
     13 => ("round", group)
     14 => ("end_patrol", group)
+    15 => ("pass_patrol", "{group},\"to\":\"Ben\"")
     else => ("handover", "\"to\":\"Ben\",\"acknowledged\":[\"D1\",\"D3\"]")
   }
 
