@@ -50,3 +50,21 @@ code=0
 [ "$code" = 1 ]
 [ "$(grep -c '^  now  *G[0-9]*  *deck  no  *1 of D[0-9]*$' out)" = 500 ]
 grep -q '^FALLING DUE: none' out
+
+# Each group's patrol is booked once, and then changes hands at noon each day.
+sed 's/"minimum":9/&,"patrol":{"minimum":8,"round_every":"1h"}/g' rules.json > patrolled.json
+awk 'BEGIN {
+  for (day = 0; day < 336; day++) {
+    at = sprintf("{\"at\":\"2026-%02d-%02dT12:00:00Z\",", day / 28 + 1, day % 28 + 1)
+    for (group = 0; group < 500; group++) {
+      on = at "\"group\":\"G" group "\",\"by\":\"P" day "-" group "\","
+      if (day == 0) print on "\"event\":\"patrol\",\"until\":\"2028-01-01T00:00:00Z\"}"
+      print on "\"event\":\"pass_patrol\",\"to\":\"P" (day + 1) "-" group "\"}"
+    }
+  }
+}' > passes.jsonl
+
+# None of those counted as a round.
+"$PROGRAM" show patrolled.json passes.jsonl --at 2027-01-01T12:00:00Z > out
+grep -q '^REFUSED ENTRIES: none' out
+[ "$(grep -c '^  G\([0-9]*\)  *P336-\1  *2028-01-01 00:00Z  2026-01-01 12:00Z (LATE' out)" = 500 ]
