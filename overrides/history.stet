@@ -5,7 +5,7 @@ import ./register { Register }
 import ./site { Group, Label, Site }
 import ./terms {
   books_second_area, can_spare, has_no_new_override, is_own_entry, is_protected, left_working,
-  may_sign_as, on_since, removes, repairs,
+  may_pass, may_sign_as, on_since, removes, repairs,
 }
 
 // A new register that has been given each entry in turn, or none if any of them is a mistake.
@@ -178,29 +178,99 @@ spec fn allows(
   can_spare(before, device, entry.at, until) and may_sign_as(before.site, role, entry.at - since)
 }
 
-// Every patrol on the register was booked in the log by its own person, who also logged the round
-// that it shows.
+// Follows the walker's patrol of a group back through the passes that were accepted, and returns
+// who had it just after the entry at that index. With no such pass, that's the walker.
+spec fn walker_at(
+  site: Site,
+  entries: [Entry],
+  index: Int,
+  group_name: Label,
+  walker: Label,
+) -> Label {
+  last = entries.size - 1
+  if index >= last or last < 0 { return walker }
+  before = register_after(site, entries[..last]) else return walker
+  giver = walker_before(before, entries[last], group_name, walker)
+  walker_at(site, entries[..last], index, group_name, giver)
+}
+
+spec fn walker_before(before: Register, entry: Entry, group_name: Label, walker: Label) -> Label {
+  was_passed = entry.event is :pass_patrol(pass)
+    and pass.group == group_name
+    and pass.to == walker
+    and may_pass(before, entry)
+  if was_passed { entry.by } else { walker }
+}
+
+// After any entry, each patrol has just been booked, or is one that was there before.
+proof fn patrols_carry_over(before: Register, entry: Entry) {
+  claim if recorded(before, entry) is some(state) {
+    every patrol in state.patrols {
+      is_renewed = renews(entry, patrol) and entry.by == patrol.by and entry.at == patrol.last_round
+      (is_renewed and entry.event is :patrol(_)) or any was in before.patrols {
+        was.group == patrol.group
+          and was.by == walker_before(before, entry, patrol.group, patrol.by)
+          and was.until == patrol.until
+          and (is_renewed
+            or (was.last_round == patrol.last_round
+              and (patrol.is_in_doubt or not was.is_in_doubt)))
+      }
+    }
+  }
+}
+
+// Takes `walker_at` back by the last entry, for each patrol and each index.
+proof fn step_back(site: Site, entries: [Entry]) {
+  require not entries.is_empty()
+
+  spec last = entries.size - 1
+
+  claim if register_after(site, entries[..last]) is some(before)
+      and register_after(site, entries) is some(state) {
+    every patrol in state.patrols {
+      giver = walker_before(before, entries[last], patrol.group, patrol.by)
+      walker_at(site, entries, last, patrol.group, patrol.by) == patrol.by
+        and every index in 0..last {
+          walker_at(site, entries, index, patrol.group, patrol.by)
+            == walker_at(site, entries[..last], index, patrol.group, giver)
+        }
+    }
+  }
+}
+
+// Every patrol on the register was booked in the log by whoever had it then, and the same goes for
+// the round that it shows. So no pass counts as a round.
 pub proof fn every_patrol_was_logged(site: Site, entries: [Entry]) {
   claim if register_after(site, entries) is some(state) {
     every patrol in state.patrols {
-      entries.any(
-        entry => is_own_entry(entry, patrol)
-          and entry.event is :patrol(booking)
-          and booking.until == patrol.until
-      )
-        and entries.any(
-          entry => is_own_entry(entry, patrol)
-            and entry.at == patrol.last_round
-            and entry.event is not :end_patrol(_)
-        )
+      any index, entry in entries {
+        entry.event is :patrol(_)
+          and renews(entry, patrol)
+          and entry.by == walker_at(site, entries, index, patrol.group, patrol.by)
+      }
     }
   }
 
-  if not entries.is_empty() { every_patrol_was_logged(site, entries[..entries.size - 1]) }
+  claim if register_after(site, entries) is some(state) {
+    every patrol in state.patrols {
+      any index, entry in entries {
+        entry.at == patrol.last_round
+          and renews(entry, patrol)
+          and entry.by == walker_at(site, entries, index, patrol.group, patrol.by)
+      }
+    }
+  }
+
+  if entries.last() is some(last) {
+    earlier = entries[..entries.size - 1]
+    every_patrol_was_logged(site, earlier)
+    step_back(site, entries)
+    if register_after(site, earlier) is some(before) { patrols_carry_over(before, last) }
+  }
 }
 
-// If someone with no patrol of a group logs the end of one, any of its patrols may have stopped. So
-// none of them is cover until its own person has logged a round or booked it since.
+// If ending or passing on a patrol of a group is refused, any of its patrols may have stopped. So
+// none of them is cover until whoever has it has logged a round or booked it since.
 pub proof fn doubted_patrols_are_not_cover(
   site: Site,
   entries: [Entry],
@@ -209,28 +279,34 @@ pub proof fn doubted_patrols_are_not_cover(
   now: Moment,
 ) {
   require partway < entries.size
-  require entries[partway].event is :end_patrol(on) and on.group == group.name
 
-  spec ending = entries[partway]
+  spec leaving = entries[partway]
 
   claim if register_after(site, entries[..partway]) is some(before)
-      and not before.patrols.any(own => is_own_entry(ending, own) and ending.at < own.until)
+      and match leaving.event {
+        :end_patrol(on) => on.group == group.name
+          and not before.patrols.any(own => is_own_entry(leaving, own) and leaving.at < own.until)
+        :pass_patrol(pass) => pass.group == group.name and not may_pass(before, leaving)
+        else => false
+      }
       and register_after(site, entries) is some(state) {
     every patrol in state.patrols {
-      if patrol.covers(group, now) {
-        any later in partway + 1..entries.size { renews(entries[later], patrol) }
-      }
+      if patrol.covers(group, now) { is_renewed_after(site, entries, partway, patrol) }
     }
   }
 
   last = entries.size - 1
   if partway < last {
     doubted_patrols_are_not_cover(site, entries[..last], partway, group, now)
+    step_back(site, entries)
+    if register_after(site, entries[..last]) is some(before) {
+      patrols_carry_over(before, entries[last])
+    }
   }
 }
 
-// Someone who's refused a second area may have gone there anyway. So none of their patrols is cover
-// until they've logged a round of it or booked it since.
+// Someone who's refused a second area may have gone there anyway. So none of the patrols that they
+// had then is cover until whoever has it has logged a round of it or booked it since.
 pub proof fn patrols_left_for_another_area_are_not_cover(
   site: Site,
   entries: [Entry],
@@ -244,8 +320,9 @@ pub proof fn patrols_left_for_another_area_are_not_cover(
       and books_second_area(before, entries[partway])
       and register_after(site, entries) is some(state) {
     every patrol in state.patrols {
-      if patrol.by == entries[partway].by and patrol.covers(group, now) {
-        any later in partway + 1..entries.size { renews(entries[later], patrol) }
+      if walker_at(site, entries, partway, patrol.group, patrol.by) == entries[partway].by
+          and patrol.covers(group, now) {
+        is_renewed_after(site, entries, partway, patrol)
       }
     }
   }
@@ -253,13 +330,25 @@ pub proof fn patrols_left_for_another_area_are_not_cover(
   last = entries.size - 1
   if partway < last {
     patrols_left_for_another_area_are_not_cover(site, entries[..last], partway, group, now)
+    step_back(site, entries)
+    if register_after(site, entries[..last]) is some(before) {
+      patrols_carry_over(before, entries[last])
+    }
   }
 }
 
+spec fn is_renewed_after(site: Site, entries: [Entry], partway: Size, patrol: Patrol) -> Bool {
+  any later in partway + 1..entries.size {
+    renews(entries[later], patrol)
+      and entries[later].by == walker_at(site, entries, later, patrol.group, patrol.by)
+  }
+}
+
+// The entry books the patrol's group until its end, or logs a round there.
 spec fn renews(entry: Entry, patrol: Patrol) -> Bool {
-  is_own_entry(entry, patrol) and match entry.event {
-    :patrol(booking) => booking.until == patrol.until
-    :round(_) => true
+  match entry.event {
+    :patrol(booking) => booking.group == patrol.group and booking.until == patrol.until
+    :round(on) => on.group == patrol.group
     else => false
   }
 }

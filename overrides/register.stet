@@ -298,11 +298,17 @@ pub fn Register.record(edit self, entry: Entry) -> Refusal? fails Mistake {
     }
   }
 
-  // **Patrols.** Only a patrol's own entries can book it, log its round or clear its doubt.
+  // **Patrols.** Only a patrol's own entries can book it, log its round, clear its doubt or pass it
+  // on.
   claim every patrol in @patrols {
     (old @patrols).has(patrol)
       or (casts_doubt(old self, entry, patrol)
         and (old @patrols).any(was => patrol == Patrol { ..was, is_in_doubt: true }))
+      or (entry.event is :pass_patrol(pass)
+        and may_pass(old self, entry)
+        and (old @patrols).any(
+          was => is_own_entry(entry, was) and patrol == Patrol { ..was, by: pass.to }
+        ))
       or (patrol.by == entry.by and patrol.last_round == entry.at and match entry.event {
         :patrol(booking) => patrol.group == booking.group and patrol.until == booking.until
         :round(on) => patrol.group == on.group
@@ -340,6 +346,14 @@ pub fn Register.record(edit self, entry: Entry) -> Refusal? fails Mistake {
       if entry.at < was.until and is_own_entry(entry, was) {
         @patrols.has(Patrol { ..was, last_round: entry.at, is_in_doubt: false })
       }
+    }
+  }
+
+  // A pass changes who has that one patrol. All that are still booked keep their order.
+  claim if succeeds and result is none and entry.event is :pass_patrol(pass) {
+    booked = (old @patrols).filter(was => entry.at < was.until)
+    @patrols.size == booked.size and every index, was in booked {
+      @patrols[index] == if is_own_entry(entry, was) { Patrol { ..was, by: pass.to } } else { was }
     }
   }
 
