@@ -32,10 +32,9 @@
 - A device that's both faulty and overridden is out once, and until both are cleared. Overriding it is refused like any other if its group is short.
 - A fault that's reported again keeps its first time, and takes the new reason.
 - Booking a patrol counts as its first round, and replaces that person's booking for the group. A late patrol is cover again from its next round. One patrol has to last until the expiry, and a second adds no more cover.
-- Only its own person, spelled as in the booking, can end a patrol. An `end_patrol` that's accepted leaves the group's other patrols as they were. One from a person whose own booking has ended or run out is refused, so it puts them in doubt. A patrol that's both late and in doubt is shown as late.
+- Only its own person, spelled as in the booking or the latest pass, can end a patrol or pass it on. An `end_patrol` that's accepted leaves the group's other patrols as they were. One from a person whose own booking has ended or run out is refused, so it puts them in doubt. A patrol that's both late and in doubt is shown as late.
 - A person may patrol several groups in one area, and their entries for one don't touch their patrol of another. Areas are matched exactly. "They're patrolling AREA" is the last reason that's given for refusing a patrol. That refusal puts all of the person's patrols in doubt, each until its own next round or booking.
-- A `pass_patrol` is refused first if `by` has no patrol of the group, then if `to` has one, and last if `to` is booked in another area. For all three, a booking that's late or in doubt counts, and one that has run out doesn't. Each refusal puts that group's patrols in doubt, and no others.
-- A patrol that's been passed on is `to`'s own, with the end, the last round, the doubt and the place under PATROLS that it had. A `round`, an `end_patrol` or a second pass from the person who passed it on is refused, and they're free to book another area once they have no patrol left in this one.
+- Once a patrol is passed on, a `round`, an `end_patrol` or a second pass of it from the person who had it is refused, and the last two put it in doubt. They're free to book another area if they have no patrol left in this one.
 - A lapsed patrol or a new fault removes no override. The group is shown as unprotected.
 - A handover is never refused, and neither ends a patrol nor passes one on. An override that it leaves out stays marked until it's reviewed, extended, removed or acknowledged at a later handover.
 - Names are matched exactly, including their case. So the rules are refused if two devices' names differ only in case, in characters that can't be seen, or in how a letter, a space or a dash is encoded. Other slips, such as O for 0, make a second device.

@@ -66,7 +66,8 @@ One JSON object on each line, in time order, as in [example/log.jsonl](example/l
 | `repair` | `device` | The fault is mended. |
 | `patrol` | `group`, `until` | `by` starts to patrol the group. It's refused while they have a booking in another area, even one that's late or in doubt. |
 | `round`, `end_patrol` | `group` | `by` has walked a round, or has stopped. |
-| `handover` | `to`, `acknowledged` | `by` hands over, and lists the overridden devices that `to` was told of. |
+| `pass_patrol` | `group`, `to` | `by` passes their patrol of the group to `to`, as below. |
+| `handover` | `to`, `acknowledged` | `by` hands over, and lists the overridden devices that `to` was told of. It passes no patrol on. |
 
 A `reason` has to be there, and may be any text. The sheet prints each character of it that's unsafe to print, such as a tab or a line break, as one space, and a blank reason as "(none given)".
 
@@ -74,7 +75,15 @@ An entry that the rules refuse is listed on the register, and changes nothing ex
 
 **A refused override is assumed to be on,** since the log can't say whether it was applied. Its device counts as out, and is shown under REFUSED AND NOT REMOVED, until a `remove` is logged for it or an override of it is granted. **If you never applied a refused override, log a `remove` for it.**
 
-**A refused `end_patrol` puts each patrol of that group in doubt,** since any of them may have stopped. Each is marked under PATROLS, and isn't cover until its own next round or booking. **A `patrol` that's refused with "they're patrolling AREA" does the same to all of that person's patrols,** since they may have walked off.
+**Passing a patrol on isn't a round.** The patrol becomes `to`'s own, to walk, end, book again or pass on, and `by` keeps only their patrols of other groups. It keeps its end, its last round and its place under PATROLS, so one that's late or in doubt stays so until `to` logs a round or books it again. A `pass_patrol` is refused for the first of these that applies. A booking that's late or in doubt counts, and one that has run out doesn't.
+
+| If | The reason given |
+|-|-|
+| `by` has no patrol of the group | they have no patrol booked there |
+| `to` has one, as when `to` is `by` | NAME already patrols that group |
+| `to` has a booking in another area | NAME is patrolling AREA |
+
+**A refused `end_patrol` or `pass_patrol` puts each patrol of that group in doubt,** since any of them may have stopped. Each is marked under PATROLS, and isn't cover until its own next round or booking. **A `patrol` that's refused with "they're patrolling AREA" does the same to all of that person's patrols,** since they may have walked off.
 
 **The past is judged by today's rules.** Every run replays the whole log. So raising a minimum, or adding an earlier fault, can turn an override that was granted into a refused one. Its device stays out.
 
@@ -83,6 +92,8 @@ An override is overdue for review if it has expired, has outgrown the authority 
 ## Limits
 - **Each entry's role is believed.** There's no list of people, so nothing checks that a signer holds the role that they state, and "Pat" and "pat" are two people.
 - **Authority limits an override's age at signing, and not its expiry.** An operator can be granted a year, and the override becomes overdue at the operator's `up_to`. One that the top role signs for ten years doesn't come up for review, so long as handovers acknowledge it.
+- **No other sign that a person has left their area casts doubt on their patrols,** apart from a `patrol` that's refused with "they're patrolling AREA". If Pat logs a `round` of the galley with no booking there, or books a galley group that doesn't accept patrols, that's refused for another reason. Pat's patrol of the deck is then cover until its round is late, and `ahead` counts on it until its booking ends.
+- **A pass is taken on `by`'s word.** Nothing shows that `to` agreed, or is spelled right, so a patrol that's passed to the wrong name is cover until its round is late.
 - **The log is taken as whole.** Nothing shows that one is empty by mistake, or was cut at the end of a line, so `check` permits on an empty pipe.
 
 ## The library
@@ -94,17 +105,18 @@ The proofs hold for any site and any entries. They're about the register, which 
 **For one entry** ([register.stet](overrides/register.stet), [proved.stet](overrides/proved.stet)):
 - An override or an extension is granted only if each group of its device then has its minimum, or a patrol that has kept to its rounds, isn't in doubt and is booked until the expiry. No override that's granted turns a protected group into an unprotected one.
 - An override is granted, extended or signed for only by a role that may sign at its age. A review keeps the more senior signature, under the name of whoever gave it.
-- An entry of any kind that meets the rules is accepted and takes effect. A fault or a handover is never refused. A refused entry is listed, and changes nothing else but to take a refused override's device out, or to put in doubt the patrols of a refused `end_patrol`'s group, or of a person who's refused a second area. `Register.check` gives the answer that `Register.record` would.
-- Apart from being put in doubt, a booked patrol is changed or ended only by its own person's entries for its own group.
+- An entry of any kind that meets the rules is accepted and takes effect. A fault or a handover is never refused. A refused entry is listed, and changes nothing else but to take a refused override's device out, or to put in doubt the patrols of a refused `end_patrol`'s or `pass_patrol`'s group, or of a person who's refused a second area. `Register.check` gives the answer that `Register.record` would.
+- Apart from being put in doubt, a booked patrol is changed, passed on or ended only by its own person's entries for its own group.
+- A pass is accepted exactly when `by` has a patrol of the group, and `to` has none of it and none in another area. It changes that patrol's person, and leaves the booked patrols otherwise as they were, in the same order. So then and later, each group is protected just as it would have been, and its cover has the same ends and the same last rounds.
 - Nobody has patrols booked in two areas at once.
 - A handover marks exactly the overrides that it leaves out. A mark stays until that override is reviewed, extended or removed, or until the next handover.
 
 **For a whole log** ([log_file.stet](overrides/log_file.stet), [history.stet](overrides/history.stet)):
 - `replay` records each entry up to and including the time that's asked for, once and in order, and none after it. It fails exactly when some line, before or after that time, can't be read, is out of order or has an unknown name.
 - Granted overrides never leave a group with fewer devices than its minimum unless the log books a patrol for it, and even then they leave as many as a patrol needs.
-- Every granted override on the register was asked for in the log with the expiry that it has, when its groups could spare it, by a role that could sign. Every patrol's booking and last round were logged by its own person.
+- Every granted override on the register was asked for in the log with the expiry that it has, when its groups could spare it, by a role that could sign. Every patrol's booking and last round were logged by whoever had it at the time, and a pass never counts as either.
 - An override, granted or refused, stays on the register with the same age until its removal is recorded. Reapplying it within the window keeps that age, whatever is logged in between.
-- After a refused `end_patrol`, no patrol of that group is cover until its own person has logged a round or booked it again. The same goes for each patrol of a person who's been refused a second area.
+- After a refused `end_patrol` or `pass_patrol`, no patrol of that group is cover until whoever has it has logged a round or booked it again. The same goes for each patrol that a person had when they were refused a second area, even if it's then passed on.
 - A device counts as working exactly when it isn't faulty, and every override of it in the log has a `remove` after it. An override with no `remove` after it is on the register, as granted or as refused.
 - A device is faulty exactly when the log has a fault for it, and no repair after that.
 

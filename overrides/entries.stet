@@ -28,6 +28,8 @@ pub data OnDevice { device: Label }
 // The person who makes a patrol's entries is the one who walks it.
 pub data Booking { group: Label, until: Moment }
 pub data OnGroup { group: Label }
+
+// `by` has the patrol, and `to` relieves them.
 pub data Pass { group: Label, to: Label }
 
 // The outgoing shift makes the entry, and lists the overrides that the incoming one has been told
