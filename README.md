@@ -100,45 +100,47 @@ An override is overdue for review if it has expired, has outgrown the authority 
 `import overrides`. It uses no files and no clock. [example/library.stet](example/library.stet) is a short program to start from, and [overrides/overrides.stet](overrides/overrides.stet) lists all that's public. Its `report`, `Register.check` and `ahead` give the same answers as the command. It returns each reason as it was typed, so clean one before you print it.
 
 ## What's proved
-The proofs hold for any site and any entries. They're about the register, which judges the whole log by the rules that it's given now.
+The proofs hold for any site and any entries. They're about what the log says, judged by the rules that are given now. So a role is the one that an entry states, and a person is a name as it's spelled (see Limits).
 
 **For one entry** ([register.stet](overrides/register.stet), [proved.stet](overrides/proved.stet)):
 - An override or an extension is granted only if each group of its device then has its minimum, or a patrol that has kept to its rounds, isn't in doubt and is booked until the expiry. No override that's granted turns a protected group into an unprotected one.
 - An override is granted, extended or signed for only by a role that may sign at its age. A review keeps the more senior signature, under the name of whoever gave it.
-- An entry of any kind that meets the rules is accepted and takes effect. A fault or a handover is never refused. A refused entry is listed, and changes nothing else but to take a refused override's device out, or to put in doubt the patrols of a refused `end_patrol`'s or `pass_patrol`'s group, or of a person who's refused a second area. `Register.check` gives the answer that `Register.record` would.
+- An entry of any kind that meets the rules is accepted and takes effect. A fault or a handover is never refused. `Register.check` gives the answer that `Register.record` would.
+- A refused entry is listed. A refused override takes its device out. A refused `end_patrol` or `pass_patrol` puts that group's patrols in doubt, and a booking that's refused for a second area does the same to that person's. No refusal changes anything else.
 - Apart from being put in doubt, a booked patrol is changed, passed on or ended only by its own person's entries for its own group.
-- A pass is accepted exactly when `by` has a patrol of the group, and `to` has none of it and none in another area. It changes that patrol's person, and leaves the booked patrols otherwise as they were, in the same order. So then and later, each group is protected just as it would have been, and its cover has the same ends and the same last rounds.
+- A pass is accepted exactly when `by` has a patrol of the group, and `to` has none of it and none in another area. It changes who has that patrol, and nothing else about the booked patrols or their order. So the pass itself never changes whether or until when a group is covered, or when a round is due. Keeping the cover then takes `to`'s rounds, and no longer `by`'s.
 - Nobody has patrols booked in two areas at once.
-- A handover marks exactly the overrides that it leaves out. A mark stays until that override is reviewed, extended or removed, or until the next handover.
+- A handover marks exactly the granted overrides that it leaves out. A mark stays until that override is reviewed, extended or removed, or until the next handover.
 
 **For a whole log** ([log_file.stet](overrides/log_file.stet), [history.stet](overrides/history.stet)):
 - `replay` records each entry up to and including the time that's asked for, once and in order, and none after it. It fails exactly when some line, before or after that time, can't be read, is out of order or has an unknown name.
-- Granted overrides never leave a group with fewer devices than its minimum unless the log books a patrol for it, and even then they leave as many as a patrol needs.
+- Granted overrides alone never take a group below its minimum, unless the log has a `patrol` entry for it. Even then they leave as many devices as a patrol needs. A group can still be left unprotected by a fault, a refused override or a patrol that lapses, and the report then shows that.
 - Every granted override on the register was asked for in the log with the expiry that it has, when its groups could spare it, by a role that could sign. Every patrol's booking and last round were logged by whoever had it at the time, and a pass never counts as either.
 - An override, granted or refused, stays on the register with the same age until its removal is recorded. Reapplying it within the window keeps that age, whatever is logged in between.
-- After a refused `end_patrol` or `pass_patrol`, no patrol of that group is cover until whoever has it has logged a round or booked it again. The same goes for each patrol that a person had when they were refused a second area, even if it's then passed on.
+- A patrol that's put in doubt isn't cover until whoever has it logs a round or books it again, even if it's passed on.
 - A device counts as working exactly when it isn't faulty, and every override of it in the log has a `remove` after it. An override with no `remove` after it is on the register, as granted or as refused.
 - A device is faulty exactly when the log has a fault for it, and no repair after that.
 
 **For the report** ([report.stet](overrides/report.stet), [proved.stet](overrides/proved.stet)):
-- It lists each override, granted or refused, and each fault once, every group, and the patrols that are still booked. It marks an override as expired, escalated or missed at handover, a patrol as late, and a group as unprotected, exactly when it is.
-- It counts each group's working devices correctly, and names the most junior role that could sign for each override.
+- It lists each granted or refused override once until it's removed, and each fault once until it's repaired. It lists every group, and the patrols that are still booked.
+- It marks a granted override as expired, escalated or missed at handover, a patrol as late, and a group as unprotected, exactly when it is. A refused override gets no such mark.
+- It counts each group's working devices correctly, and names the most junior role that could sign for each granted override.
 - It has an answer for every device that has no granted override. A request is granted exactly when that answer is yes, the role is the one named or one listed after it, and the expiry is in the future and no later than the answer allows.
 
 **For the look ahead** ([outlook.stet](overrides/outlook.stet), [proved.stet](overrides/proved.stet)):
-- Take a later register that differs only in that each patrol that was cover has kept to its rounds. At any time in the period, its report has a group unprotected, or an override overdue in some way, exactly if the look ahead gave that time or an earlier one. That logging the rounds gives such a register is only tested.
+- Suppose that nothing changes, except that each patrol that's cover now keeps to its rounds. Then throughout the period, the report has a group unprotected, or an override overdue, exactly from the time that the look ahead gave, and never if it gave none. That logging those rounds keeps things as supposed is only tested.
 - An extension logged now by the role named is granted exactly when it's to a future time, later than the present expiry, that the look ahead allows. That role is the most junior that could sign at the period's end.
 - It lists the groups that are short and no others, each with the devices that are out, how many must come back, and whether a patrol is enough. It lists the next rounds that are described above, and no others.
 
-**In the command** ([main.stet](src/main.stet)): the register that it loads is the replay's, cut at `--at`, and `check` chooses the exit code 0 exactly when that register would grant the request. `ahead` chooses 1 exactly when the look ahead has a group unprotected. No input makes it crash, short of using up its memory.
+**In the command** ([main.stet](src/main.stet)): the register that it loads is the replay's, cut at `--at`. Given a register and a time, `check` chooses the exit code 0 exactly when the request would be granted, and `ahead` chooses 1 exactly when a group is unprotected in the period. No input makes it crash, short of using up its memory.
 
 ## What's only tested
 - Reading the rules file, and turning one line of the log into an entry. The proofs start from the site and the entries that those give.
 - That rules are refused if two devices' names look alike, and that good rules are accepted.
 - The printed sheets, including how a reason is cleaned, and all other wording. The proofs stop at the `Report` and the `Outlook`. Tests read the sheet back, and on random logs they check that `check` does what the sheet said it would.
-- The reason that a refusal gives, the order of the report's and the look ahead's rows, and that the look ahead repeats no row.
-- The rest of the command: its arguments, the time that it uses without `--at`, and passing the answer on to the output and the exit code.
-- Size: 336,000 entries on 5,000 devices take about a second and 40 MB. Refused entries take more, since each is kept and printed.
+- The area and the total of devices that are shown for a group, the reason that a refusal gives, the order of the report's and the look ahead's rows, and that the look ahead repeats no row.
+- The rest of the command: its arguments, reading its files, the time that it uses without `--at`, handing the register and the time to `show`, `check` and `ahead`, and passing the answer on to the output and the exit code.
+- Size: 336,000 entries on 5,000 devices, in groups of ten, take about a second and 40 MB. Very large groups take longer, and so do refused entries, since each is kept and printed.
 
 The register, its report and the look ahead are also compared with an independent model on random logs.
 
