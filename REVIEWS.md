@@ -23,3 +23,28 @@ Each follows README.md or NOTES.md, but could hurt a user. Each was seen with ex
 8. **Retiring a device stops every answer.** Replace FD-302 with FD-304 in the rules, and the example's log fails at line 7, even once FD-302 is repaired. There's no sheet until the old name is put back or the log is edited, and a name that's put back counts as a working device.
 9. **`show` doesn't warn of cover that's cut short.** Two overrides rely on Pat until 22:00, and Pat books again to end at 12:40. The sheet at 12:30 has nothing unprotected or overdue. `ahead` does warn.
 10. **Removing and reapplying an override clears "missed at handover".** Ann, who went off shift at 18:00 without mentioning GD-201, does both at 18:01. It keeps its age, but is no longer overdue, and Ben still hasn't been told.
+
+## 2027-01-07, a second review, of what the first left
+**No bug found.** Gap 11 is the nearest to one, since following README.md leads to a wrong "Permitted".
+
+### What was tried
+- The given examples and the ticket's cases, through the built command. All 23 agreed.
+- The rules file, with its fields missing, null, of the wrong type or at their edges. 49 ways to write a length, and 25 to write a time, both in the log and after `--at`. Missing, repeated and swapped arguments.
+- 12,000 randomly damaged logs and rules files. The 800 that were accepted gave the same sheet once another JSON reader had rewritten them, and the rest were bad input. The example's log and rules, cut at every byte, were bad input unless the log's cut was at the end of a line.
+- Pipes that stall for over a minute or don't block, an output file that fills up, and a log that's appended to or replaced during a run. One that's rewritten in place can be read while it's short, which is gap 1: `check` wrongly permitted in 61 of 400 runs against a busy writer.
+- Other large inputs: a million rounds by 500 patrols (2 s), 5,000 handovers of 500 overrides (0.3 s), 50,000 devices (5 s), groups that span the site (3 s) and a reason of 10 MB.
+- The library, at the first and last times that it can hold, with a copied register, and with a handover that fails.
+
+### More gaps for the owner to decide
+Each follows README.md or NOTES.md, and was seen with example/rules.json. They're worst first, and numbered on from the first review's.
+
+11. **README.md's advice on a refused override can clear someone else's live one.** Ann's override of SD-401 is granted. Ben asks for SD-401 too, and is refused with "it's already overridden". README.md says "If you never applied a refused override, log a `remove` for it", so he does. That takes Ann's off the register, though it's still on. The sheet has galley-smoke at "2 of 2", and `check` permits SD-402, its last working detector. Should the advice be only for devices that are under REFUSED AND NOT REMOVED?
+12. **The advice to use `--at` can hide a fault.** A clock that's two minutes fast logs a fault in SD-402. `check … SD-401` stops with "it has entries in the future, so choose a time with --at". With the present time as `--at`, it permits SD-401, and `show` has "FAULTS: none". Should an answer say that later entries were left out?
+13. **A refused `extend` doesn't take its device out,** though it suggests that an override is on. Ann extends SD-402, whose override was never logged. That's refused with "it isn't overridden", SD-402 counts as working, and `check` permits SD-401. Had she logged an `override`, SD-402 would be out, granted or not.
+14. **A group's hours without cover leave no trace.** Pat books wellhead-gas at 01:00, two of its four devices are overridden, and Pat's first round is at 12:29. The group was unprotected from 02:00, but the sheet at 12:30 has only "covered by patrol", and `check` permits a third device for 8 hours. Should a handover be told of missed rounds?
+15. **A middle role whose `up_to` is left out, or is null, can sign for any age.** Without the supervisor's, the rules are accepted, and a supervisor's override that's 132 hours old is no longer overdue or sent to the OIM. Should only the last role be allowed to have none?
+16. **Stricter rules can take an override off OVERDUE FOR REVIEW.** In the example, FD-301 is overdue in all three ways. Raise turbine-flame's minimum to 3, and the sheet says "OVERDUE FOR REVIEW: none". FD-301 moves to REFUSED AND NOT REMOVED, which doesn't show that it has expired.
+17. **`check` doesn't say when its yes relies on a patrol.** With GD-101 out and Pat's last round at 11:30, at 12:30 it says only "Permitted: GD-102 can be overridden until 2027-01-06 20:30Z." If that's done, the group is unprotected a second later, unless Pat logs a round. The sheet does say "under patrol".
+18. **A fault never comes up for review, and its time adds nothing to an override's age.** One that's seven months old is only under FAULTS. Ann can also swap an 11-hour override of SD-401 for a fault, wait just over 8 hours, and override it afresh. Nine hours on, the device has been out for 28 hours with no supervisor's signature, and nothing is overdue.
+19. **With no handover logged, nothing is ever missed at one, and whoever left an override out can clear its mark.** Five days with no handover mark nothing. And a minute after Ann's handover to Ben leaves out GD-201, her own `review` clears the mark, as does a handover from Ann to Ann. This is like gap 10.
+20. **One fault that's logged late stops every answer.** A fault timed 12:09, on the line after an entry timed 12:10, leaves no sheet until the log is edited.
