@@ -1,7 +1,7 @@
 # Notes
 
 ## Open questions about the spec
-1. **Is it right to refuse a `pass_patrol` to someone who's booked in another area?** The ticket that added the entry doesn't list this refusal, but accepting it would break rule 9. So it's refused with "NAME is patrolling AREA", and like any refused pass it puts that group's patrols in doubt. It casts no doubt on NAME's own patrols, so if Kim leaves the galley to relieve Pat anyway, her galley patrol is cover until its round is late. Should it?
+None.
 
 ## Rules that must always hold
 1. No override is granted or extended if that leaves one of the device's groups below its minimum without valid cover.
@@ -34,6 +34,7 @@
 - Booking a patrol counts as its first round, and replaces that person's booking for the group. A late patrol is cover again from its next round. One patrol has to last until the expiry, and a second adds no more cover.
 - Only its own person, spelled as in the booking or the latest pass, can end a patrol or pass it on. An `end_patrol` that's accepted leaves the group's other patrols as they were. One from a person whose own booking has ended or run out is refused, so it puts them in doubt. A patrol that's both late and in doubt is shown as late.
 - A person may patrol several groups in one area, and their entries for one don't touch their patrol of another. Areas are matched exactly. "They're patrolling AREA" is the last reason that's given for refusing a patrol. That refusal puts all of the person's patrols in doubt, each until its own next round or booking.
+- A pass that's refused with "NAME is patrolling AREA" casts no doubt on NAME's own patrols.
 - Once a patrol is passed on, a `round`, an `end_patrol` or a second pass of it from the person who had it is refused, and the last two put it in doubt. They're free to book another area if they have no patrol left in this one.
 - A lapsed patrol or a new fault removes no override. The group is shown as unprotected.
 - A handover is never refused, and neither ends a patrol nor passes one on. An override that it leaves out stays marked until it's reviewed, extended, removed or acknowledged at a later handover.
