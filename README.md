@@ -73,7 +73,7 @@ A `reason` has to be there, and may be any text. The sheet prints each character
 
 An entry that the rules refuse is listed on the register, and changes nothing except as below. A line that can't be read, is out of order, or names an unknown device, group or role stops the replay, since no answer could then be trusted.
 
-**A refused override is assumed to be on,** since the log can't say whether it was applied. Its device counts as out, and is shown under REFUSED AND NOT REMOVED, until a `remove` is logged for it or an override of it is granted. **If you never applied a refused override, log a `remove` for it.**
+**A refused override is assumed to be on,** since the log can't say whether it was applied. Its device counts as out, and is shown under REFUSED AND NOT REMOVED, until a `remove` is logged for it or an override of it is granted. **Log a `remove` only when the device has no override on it at all, anyone's.** So if you never applied a refused override, make sure of that before you clear it. A refusal with "it's already overridden" needs no `remove`.
 
 **Passing a patrol on isn't a round.** The patrol becomes `to`'s own, to walk, end, book again or pass on, and `by` keeps only their patrols of other groups. It keeps its end, its last round and its place under PATROLS, so one that's late or in doubt stays so until `to` logs a round or books it again. A `pass_patrol` is refused for the first of these that applies. A booking that's late or in doubt counts, and one that has run out doesn't.
 
@@ -94,6 +94,7 @@ An override is overdue for review if it has expired, has outgrown the authority 
 - **Authority limits an override's age at signing, and not its expiry.** An operator can be granted a year, and the override becomes overdue at the operator's `up_to`. One that the top role signs for ten years doesn't come up for review, so long as handovers acknowledge it.
 - **No other sign that a person has left their area casts doubt on their patrols,** apart from a `patrol` that's refused with "they're patrolling AREA". If Pat logs a `round` of the galley with no booking there, or books a galley group that doesn't accept patrols, that's refused for another reason. Pat's patrol of the deck is then cover until its round is late, and `ahead` counts on it until its booking ends.
 - **A pass is taken on `by`'s word.** Nothing shows that `to` agreed, or is spelled right, so a patrol that's passed to the wrong name is cover until its round is late.
+- **A `remove` clears the device's override, whoever's it is.** The log can't say whose was meant. If Ben logs one for his refused request while Ann's override is still on, hers leaves the register and the device counts as working.
 - **The log is taken as whole.** Nothing shows that one is empty by mistake, or was cut at the end of a line, so `check` permits on an empty pipe.
 
 ## The library

@@ -25,6 +25,23 @@ pub fn supervised_rules() -> Text {
   rules(2).replace(top, `{"role": "supervisor", "up_to": "1440m"}, ` + top)
 }
 
+// Another platform, where one detector is in two groups and the galley can spare just one.
+pub const quarters_rules = """
+  \{
+    "reapply_window": "480m",
+    "authorities": [
+      \{"role": "operator", "up_to": "720m"}, \{"role": "supervisor", "up_to": "1440m"},
+      \{"role": "OIM"}
+    ],
+    "groups": [
+      \{"name": "gas", "area": "Wellhead deck", "devices": ["GD-101", "GD-102", "GD-104"],
+        "minimum": 2, "patrol": \{"minimum": 1, "round_every": "60m"}},
+      \{"name": "intake", "area": "Living quarters", "devices": ["GD-104", "GD-201"], "minimum": 1},
+      \{"name": "smoke", "area": "Galley", "devices": ["SD-401", "SD-402"], "minimum": 1}
+    ]
+  }
+  """
+
 pub fn at(clock: Str) -> Text {
   if clock.strip_suffix("+1") is some(next_day) { return "2026-03-02T{next_day}:00Z" }
   "2026-03-01T{clock}:00Z"
@@ -46,6 +63,10 @@ pub fn override(
 ) -> Text {
   terms = "\"until\":\"{at(until)}\",\"role\":\"{role}\",\"reason\":\"{reason}\""
   line(clock, by, "override", "\"device\":\"{device}\",{terms}")
+}
+
+pub fn remove(clock: Str, by: Str, device: Str) -> Text {
+  line(clock, by, "remove", "\"device\":\"{device}\"")
 }
 
 pub fn fault(clock: Str, device: Str, reason: Str) -> Text {

@@ -1109,3 +1109,35 @@ test "a pass to nobody, or of an unknown group, stops the replay" with scenarios
   outcome = on_deck("show rules -", "18:00", before_shift_change() + [bad])
   expect outcome.exit_code == 2 and outcome.stdout == "" and outcome.stderr.contains("line 4")
 }
+
+// Runs a command beside the files "rules" and "log".
+fn in_quarters(command: Str, lines: [Text], site: Str = deck.quarters_rules) -> CommandResult {
+  var outcome = CommandResult {}
+  source = lines.join("")
+  scenarios.run(main, autostart: false, files: [("rules", site), ("log", source[..])], () => {
+    outcome = run_command(command)
+  })
+
+  outcome
+}
+
+fn check_at_half_past_noon(device: Str) -> Text {
+  "check rules log {device} --for 8h --role operator --at {deck.at("12:30")}"
+}
+
+fn last_smoke_detector() -> CommandResult {
+  refused("smoke would have 0 working, needs 1, and has no valid cover")
+}
+
+test "a second request for a device needs no remove, and one would clear the first's override"
+    with scenarios {
+  lines = [
+    deck.override("12:00", "Ann", "SD-401", "20:00"),
+    deck.override("12:10", "Ben", "SD-401", "20:00"),
+  ]
+
+  asking = check_at_half_past_noon("SD-402")
+  expect in_quarters(asking, lines) == last_smoke_detector()
+  expect in_quarters(asking, lines + [deck.remove("12:20", each("Ann", "Ben"), "SD-401")])
+    == printed("Permitted: SD-402 can be overridden until 2026-03-01 20:30Z.")
+}
