@@ -1141,3 +1141,25 @@ test "a second request for a device needs no remove, and one would clear the fir
   expect in_quarters(asking, lines + [deck.remove("12:20", each("Ann", "Ben"), "SD-401")])
     == printed("Permitted: SD-402 can be overridden until 2026-03-01 20:30Z.")
 }
+
+test "an entry from the future is bad input, with no advice to leave it out" with scenarios {
+  lines = [
+    deck.override("12:00", "Ann", "GD-101", "20:00"),
+    deck.fault("12:32", "SD-402", "no signal").replace("2026-03-01", "2999-01-01"),
+  ]
+
+  expect in_quarters("check rules log SD-401 --for 8h --role operator", lines)
+    == complaint("log: its last entry is in the future, at 2999-01-01 12:32Z")
+}
+
+fn later_entries(last: Str, source: Str = "log") -> Text {
+  "override-register: {source}: later entries aren't counted, the last at {last}\n"
+}
+
+test "check says so when --at leaves a fault out" with scenarios {
+  lines = [deck.fault("12:32", "SD-402", "no signal"), deck.fault("12:40", "GD-101", "no signal")]
+  expect in_quarters(check_at_half_past_noon("SD-401"), lines) == CommandResult {
+    stdout: "Permitted: SD-401 can be overridden until 2026-03-01 20:30Z.\n",
+    stderr: later_entries("2026-03-01 12:40Z"),
+  }
+}
