@@ -21,6 +21,11 @@ fn fault_line(at: Moment) -> Text {
   `{"at":"` + time.format(at) + `","by":"Ben","event":"fault","device":"SD-401","reason":"dust"}`
 }
 
+// The rules refuse this, since nothing is overridden.
+fn stray_line(at: Moment) -> Text {
+  `{"at":"` + time.format(at) + `","by":"Ben","event":"remove","device":"SD-402"}`
+}
+
 test "the example's register" with scenarios {
   with_tool(() => {
     expected = CommandResult { stdout: register }
@@ -1162,4 +1167,41 @@ test "check says so when --at leaves a fault out" with scenarios {
     stdout: "Permitted: SD-401 can be overridden until 2026-03-01 20:30Z.\n",
     stderr: later_entries("2026-03-01 12:40Z"),
   }
+}
+
+const commands: List<Str> = [
+  "show rules log",
+  "check rules log SD-401 --for 8h --role operator",
+  "ahead rules log --for 12h",
+]
+
+// How many steps an entry is from the time that's answered for.
+type Steps = Int where -2 <= it <= 2
+
+test "any command says when it leaves an entry out, and only then" (
+  first: (Steps, Bool),
+  rest: List<(Steps, Bool)>,
+  has_at: Bool,
+) with scenarios {
+  set_time_limit(120s)
+  command = commands[each(0..commands.size)]
+  scenarios.run(main, autostart: false, files: [("rules", rules)], () => {
+    // Without --at, the clock runs on while the command starts.
+    (now, step) = (Clock.now(), if has_at { each(1us, 1h) } else { 1h })
+    var source = "", last = now
+    for (steps, is_refused) in (rest + [first]).sorted() {
+      last = now + step * steps
+      line = if is_refused { stray_line(last) } else { fault_line(last) }
+      source.add("{line}\n")
+    }
+
+    scenarios.write_file("log", source)
+    outcome = run_command(if has_at { "{command} --at {now}" } else { command })
+    if last > now and not has_at {
+      expect outcome == complaint("log: its last entry is in the future, at {wording.moment(last)}")
+    } else {
+      expect outcome.exit_code <= 1 and outcome.stdout != ""
+      expect outcome.stderr == if last > now { later_entries(wording.moment(last)) } else { "" }
+    }
+  })
 }
