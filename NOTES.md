@@ -16,6 +16,7 @@ None.
 10. If things go as `ahead` assumes, then throughout its period `show` has a group unprotected, or an override overdue, exactly from the time that `ahead` gave, and never if it gave none.
 11. An extension logged now by the role that `ahead` names is granted exactly when it's to a future time, later than the present expiry, that the Extension column allows.
 12. An accepted `pass_patrol` changes who walks, and never whether or until when a group is covered, or when a round is due.
+13. The command never leaves an entry out without saying so.
 
 ## Other rules
 - "Any group" means any group that the device belongs to. A fault in the galley doesn't stop work on the wellheads.
@@ -41,7 +42,7 @@ None.
 - Names are matched exactly, including their case. So the rules are refused if two devices' names differ only in case, in characters that can't be seen, or in how a letter, a space or a dash is encoded. Other slips, such as O for 0, make a second device.
 - A reason that has only spaces and characters that are unsafe to print counts as blank. One that isn't Unicode text, such as half of a surrogate pair, is a line that can't be read.
 - Entries with the same time are taken in the log's order.
-- With `--at`, later entries are checked but not counted. Without it, an entry in the future is an error.
+- With `--at`, later entries are checked but not counted. The line that says so is written once the log has been read, so it also comes before a complaint about `check`'s device or role.
 - Under ONE MORE OVERRIDE, a name that has a comma or a quote is put in quotes, with its own quotes doubled.
 - `ahead` orders rows by their exact times, and all that print as "now" are ties. Ties keep the rules' order under SHORT GROUPS, and that of PATROLS under NEXT ROUNDS. Under FALLING DUE they keep that of OVERRIDES, and then come "expires", "outgrows its signature" and "missed at handover".
 - Restore lists each device that's out once, in its group's order, whether it's faulty or has an override that was granted or refused. Names are quoted as under ONE MORE OVERRIDE.

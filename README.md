@@ -10,6 +10,8 @@ Build it with `stet build`, which writes tmp/main. Then:
 
 `show` prints [this register](example/register.txt). `check` says whether one more override would be granted, and why not. `ahead` is described below. All three answer for now unless there's an `--at`, and read the log from standard input if it's `-`. None changes a file.
 
+When `--at` leaves entries out, each command writes one line to standard error: "later entries aren't counted, the last at TIME". Its answer and its exit code are still those for `--at`, so they take no account of a fault that a fast clock logged just after it. Without `--at`, an entry in the future is bad input.
+
 The exit code is 0 for a register or a permitted override, 1 for a refused one, 2 for bad input, and 3 if the output was lost. `ahead` exits with 1 if any group is unprotected at any time in its period, and else with 0. It prints everything either way.
 
 ## Looking ahead
@@ -98,7 +100,7 @@ An override is overdue for review if it has expired, has outgrown the authority 
 - **The log is taken as whole.** Nothing shows that one is empty by mistake, or was cut at the end of a line, so `check` permits on an empty pipe.
 
 ## The library
-`import overrides`. It uses no files and no clock. [example/library.stet](example/library.stet) is a short program to start from, and [overrides/overrides.stet](overrides/overrides.stet) lists all that's public. Its `report`, `Register.check` and `ahead` give the same answers as the command. It returns each reason as it was typed, so clean one before you print it.
+`import overrides`. It uses no files and no clock. [example/library.stet](example/library.stet) is a short program to start from, and [overrides/overrides.stet](overrides/overrides.stet) lists all that's public. Its `report`, `Register.check` and `ahead` give the same answers as the command. `read_log` replays a log as `replay` does, and also gives the time of its last entry, which shows whether any was left out. It returns each reason as it was typed, so clean one before you print it.
 
 ## What's proved
 The proofs hold for any site and any entries. They're about what the log says, judged by the rules that are given now. So a role is the one that an entry states, and a person is a name as it's spelled (see Limits).
@@ -114,7 +116,7 @@ The proofs hold for any site and any entries. They're about what the log says, j
 - A handover marks exactly the granted overrides that it leaves out. A mark stays until that override is reviewed, extended or removed, or until the next handover.
 
 **For a whole log** ([log_file.stet](overrides/log_file.stet), [history.stet](overrides/history.stet)):
-- `replay` records each entry up to and including the time that's asked for, once and in order, and none after it. It fails exactly when some line, before or after that time, can't be read, is out of order or has an unknown name.
+- `replay` and `read_log` record each entry up to and including the time that's asked for, once and in order, and none after it. They fail exactly when some line, before or after that time, can't be read, is out of order or has an unknown name. `read_log` gives the time of the log's last entry, which is after the time that's asked for exactly when an entry was left out.
 - Granted overrides alone never take a group below its minimum, unless the log has a `patrol` entry for it. Even then they leave as many devices as a patrol needs. A group can still be left unprotected by a fault, a refused override or a patrol that lapses, and the report then shows that.
 - Every granted override on the register was asked for in the log with the expiry that it has, when its groups could spare it, by a role that could sign. Every patrol's booking and last round were logged by whoever had it at the time, and a pass never counts as either.
 - An override, granted or refused, stays on the register with the same age until its removal is recorded. Reapplying it within the window keeps that age, whatever is logged in between.
@@ -133,7 +135,7 @@ The proofs hold for any site and any entries. They're about what the log says, j
 - An extension logged now by the role named is granted exactly when it's to a future time, later than the present expiry, that the look ahead allows. That role is the most junior that could sign at the period's end.
 - It lists the groups that are short and no others, each with the devices that are out, how many must come back, and whether a patrol is enough. It lists the next rounds that are described above, and no others.
 
-**In the command** ([main.stet](src/main.stet)): the register that it loads is the replay's, cut at `--at`. Given a register and a time, `check` chooses the exit code 0 exactly when the request would be granted, and `ahead` chooses 1 exactly when a group is unprotected in the period. No input makes it crash, short of using up its memory.
+**In the command** ([main.stet](src/main.stet)): the register that it loads is the replay's, cut at `--at`. Once it's loaded, a line has been written to standard error exactly if the log goes on past the time that's answered for. Given a register and a time, `check` chooses the exit code 0 exactly when the request would be granted, and `ahead` chooses 1 exactly when a group is unprotected in the period. No input makes it crash, short of using up its memory.
 
 ## What's only tested
 - Reading the rules file, and turning one line of the log into an entry. The proofs start from the site and the entries that those give.

@@ -23,9 +23,18 @@ fn read_entry(text: [u8]) -> Entry fails json.Error {
 // The decoder is given one line at a time, so any line number of its own is 1.
 fn problem(error: json.Error) -> Text { "{error}".trim_prefix("line 1: ") }
 
-// Returns the register after the whole log, or after its entries up to and including `as_of`. The
-// rest is still checked, since an entry that's out of order there may belong before that time.
+pub data Replayed {
+  register: Register,
+  last_logged: Moment?,  // the time of the whole log's last entry, even if that was left out
+}
+
 pub fn replay(take site: Site, log: [u8], as_of: Moment? = none) -> Register fails BadLine {
+  read_log(site, log, as_of).register
+}
+
+// Gives the register after the whole log, or after its entries up to and including `as_of`. The
+// rest is still checked, since an entry that's out of order there may belong before that time.
+pub fn read_log(take site: Site, log: [u8], as_of: Moment? = none) -> Replayed fails BadLine {
   spec rules = old site
   spec lines = log.parts('\n')
 
@@ -34,7 +43,14 @@ pub fn replay(take site: Site, log: [u8], as_of: Moment? = none) -> Register fai
 
   // Each entry up to that time is recorded once, in the log's order, and no later one is.
   claim if succeeds {
-    identical(register_after(rules, up_to(entries_on(lines), as_of)), result)
+    identical(register_after(rules, up_to(entries_on(lines), as_of)), result.register)
+  }
+
+  // The last time tells a caller whether any entry was left out.
+  claim if succeeds { result.last_logged == entries_on(lines).last()?.at }
+  claim if succeeds and as_of is some(cutoff) {
+    entries_on(lines).any(entry => entry.at > cutoff)
+      == (result.last_logged is some(last) and last > cutoff)
   }
 
   var state = Register.new(site), line_number = 0
@@ -63,7 +79,7 @@ pub fn replay(take site: Site, log: [u8], as_of: Moment? = none) -> Register fai
     _ = state.record(entry) catch mistake { fail BadLine { line_number, message: mistake.text() } }
   }
 
-  snapshot else state
+  Replayed { last_logged: state.latest, register: snapshot else state }
 }
 
 // The rest of this file is for claims.

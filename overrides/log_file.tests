@@ -57,6 +57,7 @@ test "every kind of entry is read, and the log can be stopped at any of them" {
   expect replay(platform(), every_kind()) == after(entries)
   hours = each(0..=11)
   expect replay(platform(), every_kind(), at(1h * hours)) == after(entries[..hours])
+  expect read_log(platform(), every_kind(), at(1h * hours)).last_logged == at(11h)
 }
 
 // The test above pins the names of the fields, and this one that no value is lost or swapped.

@@ -1,8 +1,8 @@
 // A register of a platform's temporary sensor overrides.
 //
 // Make a Site with `Site.new` or `read_site`. Then give entries to a Register with `record`, or a
-// whole log to `replay`. `Register.check` tries an entry out, `report` describes the register, and
-// `ahead` says what it will come to.
+// whole log to `replay` or `read_log`. `Register.check` tries an entry out, `report` describes the
+// register, and `ahead` says what it will come to.
 
 pub module
 
@@ -43,6 +43,7 @@ pub type Shortfall = entries.Shortfall
 pub type Whereabouts = entries.Whereabouts
 pub type Mistake = entries.Mistake
 pub type BadLine = log_file.BadLine
+pub type Replayed = log_file.Replayed
 
 // The register, and what it holds.
 pub type Register = register.Register
@@ -85,6 +86,14 @@ pub fn replay(take rules: Site, log: [u8], as_of: Moment? = none) -> Register fa
   claim if succeeds { identical(result, log_file.replay(old rules, log, as_of)) }
 
   log_file.replay(rules, log, as_of)
+}
+
+// The same, with the time of the log's last entry, which shows whether `as_of` left any out.
+pub fn read_log(take rules: Site, log: [u8], as_of: Moment? = none) -> Replayed fails BadLine {
+  claim succeeds == (log_file.read_log(old rules, log, as_of) succeeds)
+  claim if succeeds { identical(result, log_file.read_log(old rules, log, as_of)) }
+
+  log_file.read_log(rules, log, as_of)
 }
 
 // Returns the handover register as it stands at `now`, which can't be before the last entry.

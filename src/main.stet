@@ -45,12 +45,18 @@ type Answer { text: Text, exit_code: u8 = 0 }
 fn load(rules: cli.File, log: cli.FileOrDash, at: time.Timestamp?) -> (Register, Moment) {
   // The register is the replay's own, cut at the very time that's answered for.
   claim if succeeds {
-    last overrides.replay(_, _, cut) returned replayed
-      and identical(result.0, replayed)
+    last overrides.read_log(_, _, cut) returned replayed
+      and identical(result.0, replayed.register)
       and cut == if at is none { none } else { result.1 }
   }
 
   claim if succeeds and at is some(asked) { result.1 == asked.moment() }
+
+  // It warns exactly when the log goes on past that time.
+  claim if succeeds {
+    last overrides.read_log(_, _, _) returned replayed
+      and (Log.line called) == (replayed.last_logged is some(latest) and latest > result.1)
+  }
 
   rules_source = io.read(rules.path())
   site = overrides.read_site(rules_source) catch e {
@@ -59,19 +65,26 @@ fn load(rules: cli.File, log: cli.FileOrDash, at: time.Timestamp?) -> (Register,
 
   log_source = io.reader_or_stdin(log.path()).read_all()
   as_of = at?.moment()
-  register = overrides.replay(site, log_source, as_of) catch e {
+  replayed = overrides.read_log(site, log_source, as_of) catch e {
     fail BadInput { message: "{log}: {e.text()}" }
   }
 
-  if as_of is some(then) { return (register, then) }
+  // A later entry may be a fault that was logged by a clock that runs fast.
+  now = as_of else Clock.now()
+  if replayed.last_logged is some(latest) and latest > now {
+    when = wording.moment(latest)
+    if as_of is none {
+      fail BadInput { message: "{log}: its last entry is in the future, at {when}" }
+    }
 
-  // Skipping those entries could hide a fault that was logged by a clock that runs fast.
-  now = Clock.now()
-  if register.latest is some(latest) and latest > now {
-    fail BadInput { message: "{log}: it has entries in the future, so choose a time with --at" }
+    warn("{log}: later entries aren't counted, the last at {when}")
   }
 
-  (register, now)
+  (replayed.register, now)
+}
+
+fn warn(message: Str) {
+  Log.line("override-register: {system.unquoted_line(message)}")
 }
 
 fn check(register: Register, device: Label, proposal: Proposal, now: Moment) -> Answer {

@@ -17,6 +17,10 @@ fn complaint(message: Str) -> CommandResult {
   CommandResult { exit_code: 2, stderr: "override-register: {message}\n" }
 }
 
+fn later_entries(last: Str, source: Str = "log") -> Text {
+  "override-register: {source}: later entries aren't counted, the last at {last}\n"
+}
+
 fn fault_line(at: Moment) -> Text {
   `{"at":"` + time.format(at) + `","by":"Ben","event":"fault","device":"SD-401","reason":"dust"}`
 }
@@ -53,8 +57,9 @@ test "without --at it answers for now, and won't skip an entry from the future" 
   with_tool(() => {
     expect run_command("show rules -", input: fault_line(Clock.now() - 1h)).stdout.contains("dust")
     expect run_command("show rules -", input: fault_line(Clock.now())).stdout.contains("dust")
-    expect run_command("show rules -", input: fault_line(Clock.now() + each(1s, 1h)))
-      == complaint("-: it has entries in the future, so choose a time with --at")
+    soon = Clock.now() + each(1s, 1h)
+    expect run_command("show rules -", input: fault_line(soon))
+      == complaint("-: its last entry is in the future, at {wording.moment(soon)}")
   })
 }
 
@@ -109,7 +114,10 @@ test "check adds nothing to its answer about the log's refusals" with scenarios 
       "check rules - SD-401 --for 1h --role OIM --at 2027-01-05T22:00:00Z",
       input: "{stray}\n{log}",
     )
-    expect asked == printed("Permitted: SD-401 can be overridden until 2027-01-05 23:00Z.")
+    expect asked == CommandResult {
+      ..printed("Permitted: SD-401 can be overridden until 2027-01-05 23:00Z."),
+      stderr: later_entries("2027-01-06 06:00Z", "-"),
+    }
   })
 }
 
@@ -121,7 +129,10 @@ test "check says why it refuses" with scenarios {
       == refused("turbine-flame would have 0 working, needs 2, and has no valid cover")
     expect ask("FD-301 --for 1h --role OIM") == refused("it's already overridden")
     expect run_command("check rules log GD-101 --for 1h --role operator --at 2027-01-05T20:00:00Z")
-      == refused("at its age it needs supervisor")
+      == CommandResult {
+        ..refused("at its age it needs supervisor"),
+        stderr: later_entries("2027-01-06 06:00Z"),
+      }
   })
 }
 
@@ -817,7 +828,8 @@ test "ahead exits with 0 if cover outlasts the period, and ignores later entries
       2026-03-01 11:00Z  F1      expires  operator  Yes, to 2026-03-01 16:00Z at the latest
     """
 
-  expect ahead_on_deck("6h", "08:00", lines) == printed(expected)
+  expect ahead_on_deck("6h", "08:00", lines)
+    == CommandResult { ..printed(expected), stderr: later_entries("2026-03-01 08:30Z", "-") }
 }
 
 test "ahead needs a length that's more than zero" with scenarios {
@@ -833,8 +845,9 @@ test "ahead starts from now without --at, and takes bad input as check does" wit
     expect outcome.stdout.starts_with("LOOK AHEAD from {wording.moment(Clock.now())} to ")
     expect outcome.exit_code == 1
 
-    expect run_command("ahead rules - --for 12h", input: fault_line(Clock.now() + 1h))
-      == complaint("-: it has entries in the future, so choose a time with --at")
+    soon = Clock.now() + 1h
+    expect run_command("ahead rules - --for 12h", input: fault_line(soon))
+      == complaint("-: its last entry is in the future, at {wording.moment(soon)}")
     expect run_command("ahead rules - --for 12h", input: log.replace("FD-302", "FD-320"))
       == complaint("-: line 7: no group has a device named FD-320")
   })
@@ -1155,10 +1168,6 @@ test "an entry from the future is bad input, with no advice to leave it out" wit
 
   expect in_quarters("check rules log SD-401 --for 8h --role operator", lines)
     == complaint("log: its last entry is in the future, at 2999-01-01 12:32Z")
-}
-
-fn later_entries(last: Str, source: Str = "log") -> Text {
-  "override-register: {source}: later entries aren't counted, the last at {last}\n"
 }
 
 test "check says so when --at leaves a fault out" with scenarios {

@@ -15,6 +15,15 @@ expect_exit() {
 
 expect_exit 0 show rules.json log.jsonl
 diff "$example/register.txt" out
+[ ! -s err ]
+
+# An entry that's left out changes nothing but standard error.
+echo '{"at":"2027-01-06T06:02:00Z","by":"Ann","event":"fault","device":"SD-402","reason":""}' |
+  cat log.jsonl - > later.jsonl
+expect_exit 0 show rules.json later.jsonl
+diff "$example/register.txt" out
+echo "override-register: later.jsonl: later entries aren't counted, the last at 2027-01-06 06:02Z" |
+  diff - err
 
 expect_exit 0 check rules.json - GD-103 --for 4h --role operator < log.jsonl
 grep -q '^Permitted' out
