@@ -1214,3 +1214,22 @@ test "any command says when it leaves an entry out, and only then" (
     }
   })
 }
+
+test "a log with no entries is bad input" with scenarios {
+  command = commands[each(0..commands.size)] + each("", " --at {deck.at("12:30")}")
+  expect in_quarters(command, [each("", "\n", " \r\n\t\n", "\u{feff}", "\u{feff}\n\n")])
+    == complaint("log: it has no entries")
+}
+
+test "an empty pipe isn't taken for a platform with nothing out" with scenarios {
+  with_tool(() => {
+    asking = "check rules - FD-303 --for 8h --role operator --at 2027-01-06T06:00:00Z"
+    expect run_command(asking, input: "") == complaint("-: it has no entries")
+  })
+}
+
+test "a first line with only a byte-order mark doesn't stop a good log" with scenarios {
+  site = deck.quarters_rules.replace(`"SD-401", "SD-402"`, `"SD-1-12", "SD-11-2"`)
+  lines: List<Text> = ["\u{feff}\n", deck.override("12:00", "Ann", "SD-1-12", "20:00")]
+  expect in_quarters(check_at_half_past_noon("SD-11-2"), lines, site) == last_smoke_detector()
+}
