@@ -79,6 +79,31 @@ test "blank lines and Windows line endings are accepted" {
   expect replay(platform(), log) == replay(platform(), every_kind())
 }
 
+type Padding = space | tab | line_end | windows_line_end
+
+fn blank_lines(padding: [Padding]) -> Text {
+  padding
+    .map(part => match part {
+      :space => " "
+      :tab => "\t"
+      :line_end => "\n"
+      :windows_line_end => "\r\n"
+    })
+    .join("")
+}
+
+test "a byte-order mark and blank lines add no entry, and each line keeps its number" (
+  before: List<Padding>,
+  after_entry: List<Padding>,
+) {
+  (start, end) = (each("", "\u{feff}") + blank_lines(before), blank_lines(after_entry))
+  expect read_log(platform(), start + end) == Replayed { register: after([]), last_logged: none }
+  expect read_log(platform(), start + fault_line("01:00", "F1") + end)
+    == Replayed { register: after([fault(1h, "F1")]), last_logged: at(1h) }
+  expect complaint(start + fault_line("01:00", "F9") + end)
+    == "line {1 + start.count("\n")}: no group has a device named F9"
+}
+
 test "a fault is recorded although its reason ends in a space" {
   log = line("01:00", `"event":"fault","device":"F1","reason":"no signal "`)
   expect replay(platform(), log).faults["F1"].reason == "no signal "

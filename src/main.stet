@@ -12,6 +12,11 @@ import time
 import ./sheet { outlook_sheet, sheet }
 import ./wording
 
+// No answer is ever given from a log with no entries.
+claim before io.write_stdout(_) {
+  last overrides.read_log(_, _, _) returned replayed and replayed.last_logged is not none
+}
+
 // Replays a platform's log of sensor overrides against the control room's rules.
 data Options {
   at: time.Timestamp?,  // answer as of this time, such as 2027-01-07T06:00:00Z, and not now
