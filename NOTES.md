@@ -16,7 +16,7 @@ None.
 10. If things go as `ahead` assumes, then throughout its period `show` has a group unprotected, or an override overdue, exactly from the time that `ahead` gave, and never if it gave none.
 11. An extension logged now by the role that `ahead` names is granted exactly when it's to a future time, later than the present expiry, that the Extension column allows.
 12. An accepted `pass_patrol` changes who walks, and never whether or until when a group is covered, or when a round is due.
-13. The command never leaves an entry out without saying so.
+13. The command never answers from a log with no entries, and never leaves an entry out without saying so.
 
 ## Other rules
 - "Any group" means any group that the device belongs to. A fault in the galley doesn't stop work on the wellheads.

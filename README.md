@@ -56,7 +56,9 @@ See [example/rules.json](example/rules.json). Lengths of time are written as `30
 | `reapply_window` | An override that's reapplied within this long of its removal keeps its age. |
 
 ## The log
-One JSON object on each line, in time order, as in [example/log.jsonl](example/log.jsonl). Each has `at` (an RFC 3339 time), `by` (a person) and `event`.
+One JSON object on each line, in time order, as in [example/log.jsonl](example/log.jsonl). Each has `at` (an RFC 3339 time), `by` (a person) and `event`. Blank lines aren't entries, and nor is a first line with only a byte-order mark.
+
+The command takes a log with no entries as bad input, since that's what a failed export leaves. An entry that's after `--at` is enough. **So begin a new log with a handover,** and log whatever is still out.
 
 | `event` | Other fields | Meaning |
 |-|-|-|
@@ -97,10 +99,10 @@ An override is overdue for review if it has expired, has outgrown the authority 
 - **No other sign that a person has left their area casts doubt on their patrols,** apart from a `patrol` that's refused with "they're patrolling AREA". If Pat logs a `round` of the galley with no booking there, or books a galley group that doesn't accept patrols, that's refused for another reason. Pat's patrol of the deck is then cover until its round is late, and `ahead` counts on it until its booking ends.
 - **A pass is taken on `by`'s word.** Nothing shows that `to` agreed, or is spelled right, so a patrol that's passed to the wrong name is cover until its round is late.
 - **A `remove` clears the device's override, whoever's it is.** The log can't say whose was meant. If Ben logs one for his refused request while Ann's override is still on, hers leaves the register and the device counts as working.
-- **The log is taken as whole.** Nothing shows that one is empty by mistake, or was cut at the end of a line, so `check` permits on an empty pipe.
+- **The log is taken as whole.** The command refuses one with no entries, but a log that was cut at the end of a line still can't be noticed. So `check` may permit what the whole log would refuse.
 
 ## The library
-`import overrides`. It uses no files and no clock. [example/library.stet](example/library.stet) is a short program to start from, and [overrides/overrides.stet](overrides/overrides.stet) lists all that's public. Its `report`, `Register.check` and `ahead` give the same answers as the command. `read_log` replays a log as `replay` does, and also gives the time of its last entry, which shows whether any was left out. It returns each reason as it was typed, so clean one before you print it.
+`import overrides`. It uses no files and no clock. [example/library.stet](example/library.stet) is a short program to start from, and [overrides/overrides.stet](overrides/overrides.stet) lists all that's public. Its `report`, `Register.check` and `ahead` give the same answers as the command. `read_log` replays a log as `replay` does, and also gives the time of its last entry, which shows whether any was left out. Both replay a log with no entries, for which that time is none. It returns each reason as it was typed, so clean one before you print it.
 
 ## What's proved
 The proofs hold for any site and any entries. They're about what the log says, judged by the rules that are given now. So a role is the one that an entry states, and a person is a name as it's spelled (see Limits).
@@ -135,10 +137,10 @@ The proofs hold for any site and any entries. They're about what the log says, j
 - An extension logged now by the role named is granted exactly when it's to a future time, later than the present expiry, that the look ahead allows. That role is the most junior that could sign at the period's end.
 - It lists the groups that are short and no others, each with the devices that are out, how many must come back, and whether a patrol is enough. It lists the next rounds that are described above, and no others.
 
-**In the command** ([main.stet](src/main.stet)): the register that it loads is the replay's, cut at `--at`. Once it's loaded, a line has been written to standard error exactly if the log goes on past the time that's answered for. Given a register and a time, `check` chooses the exit code 0 exactly when the request would be granted, and `ahead` chooses 1 exactly when a group is unprotected in the period. No input makes it crash, short of using up its memory.
+**In the command** ([main.stet](src/main.stet)): it prints no answer from a log with no entries. The register that it loads is the replay's, cut at `--at`. Once it's loaded, a line has been written to standard error exactly if the log goes on past the time that's answered for. Given a register and a time, `check` chooses the exit code 0 exactly when the request would be granted, and `ahead` chooses 1 exactly when a group is unprotected in the period. No input makes it crash, short of using up its memory.
 
 ## What's only tested
-- Reading the rules file, and turning one line of the log into an entry. The proofs start from the site and the entries that those give.
+- Reading the rules file, when a byte-order mark counts as blank, and turning one line of the log into an entry. The proofs start from the site and the entries that those give.
 - That rules are refused if two devices' names look alike, and that good rules are accepted.
 - The printed sheets, including how a reason is cleaned, and all other wording. The proofs stop at the `Report` and the `Outlook`. Tests read the sheet back, and on random logs they check that `check` does what the sheet said it would.
 - The area and the total of devices that are shown for a group, the reason that a refusal gives, the order of the report's and the look ahead's rows, and that the look ahead repeats no row.

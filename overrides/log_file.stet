@@ -23,6 +23,17 @@ fn read_entry(text: [u8]) -> Entry fails json.Error {
 // The decoder is given one line at a time, so any line number of its own is 1.
 fn problem(error: json.Error) -> Text { "{error}".trim_prefix("line 1: ") }
 
+const byte_order_mark: Str = "\u{feff}"
+
+// Drops a byte-order mark if the first line is otherwise blank. The decoder skips one that comes
+// before an entry.
+fn past_lone_mark(log: [u8]) -> [u8] {
+  claim result == log or log == byte_order_mark.bytes + result
+
+  rest = log.strip_prefix(byte_order_mark) else return log
+  if rest.cut('\n').0.trim().is_empty() { rest } else { log }
+}
+
 pub data Replayed {
   register: Register,
   last_logged: Moment?,  // the time of the whole log's last entry, even if that was left out
@@ -36,7 +47,7 @@ pub fn replay(take site: Site, log: [u8], as_of: Moment? = none) -> Register fai
 // rest is still checked, since an entry that's out of order there may belong before that time.
 pub fn read_log(take site: Site, log: [u8], as_of: Moment? = none) -> Replayed fails BadLine {
   spec rules = old site
-  spec lines = log.parts('\n')
+  spec lines = past_lone_mark(log).parts('\n')
 
   // Only a bad line stops it, wherever that line is.
   claim succeeds == is_sound(rules, lines)
@@ -55,7 +66,7 @@ pub fn read_log(take site: Site, log: [u8], as_of: Moment? = none) -> Replayed f
 
   var state = Register.new(site), line_number = 0
   var snapshot: Register? = none
-  for text in log.split('\n') {
+  for text in past_lone_mark(log).split('\n') {
     spec done = entries_on(lines[..line_number])
 
     invariant 0 <= line_number <= lines.size and _rest.remaining() == lines[line_number..]

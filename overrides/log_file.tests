@@ -104,6 +104,11 @@ test "a byte-order mark and blank lines add no entry, and each line keeps its nu
     == "line {1 + start.count("\n")}: no group has a device named F9"
 }
 
+test "a byte-order mark is blank only at the start of the log" {
+  expect complaint(each("\n", fault_line("01:00", "F1")) + "\u{feff}\n")
+    == "line 2: must be JSON, but is empty"
+}
+
 test "a fault is recorded although its reason ends in a space" {
   log = line("01:00", `"event":"fault","device":"F1","reason":"no signal "`)
   expect replay(platform(), log).faults["F1"].reason == "no signal "

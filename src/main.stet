@@ -74,9 +74,12 @@ fn load(rules: cli.File, log: cli.FileOrDash, at: time.Timestamp?) -> (Register,
     fail BadInput { message: "{log}: {e.text()}" }
   }
 
+  // A failed export would otherwise read as a platform with nothing out.
+  latest = replayed.last_logged else fail BadInput { message: "{log}: it has no entries" }
+
   // A later entry may be a fault that was logged by a clock that runs fast.
   now = as_of else Clock.now()
-  if replayed.last_logged is some(latest) and latest > now {
+  if latest > now {
     when = wording.moment(latest)
     if as_of is none {
       fail BadInput { message: "{log}: its last entry is in the future, at {when}" }

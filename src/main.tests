@@ -102,7 +102,7 @@ test "check permits an override that the rules allow" with scenarios {
 
     expect run_command(
       "check rules - SD-401 --for 90m --role OIM --at 2027-01-06T06:00:00Z",
-      input: "",
+      input: deck.line("06:00", "Ann", "handover", `"to":"Ben","acknowledged":[]`),
     ) == CommandResult { stdout: "Permitted: SD-401 can be overridden until 2027-01-06 07:30Z.\n" }
   })
 }

@@ -37,6 +37,10 @@ diff "$example/ahead.txt" out
 expect_exit 2 show rules.json missing
 [ ! -s out ]
 
+expect_exit 2 check rules.json - FD-303 --for 8h --role operator < /dev/null
+[ ! -s out ]
+grep -q 'it has no entries$' err
+
 # A permission that nobody could read mustn't look like one that was given.
 if [ -w /dev/full ]; then
   code=0
