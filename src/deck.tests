@@ -65,6 +65,11 @@ pub fn override(
   line(clock, by, "override", "\"device\":\"{device}\",{terms}")
 }
 
+pub fn extend(clock: Str, by: Str, device: Str, until: Str) -> Text {
+  terms = "\"until\":\"{at(until)}\",\"role\":\"operator\""
+  line(clock, by, "extend", "\"device\":\"{device}\",{terms}")
+}
+
 pub fn remove(clock: Str, by: Str, device: Str) -> Text {
   line(clock, by, "remove", "\"device\":\"{device}\"")
 }

@@ -1233,3 +1233,72 @@ test "a first line with only a byte-order mark doesn't stop a good log" with sce
   lines: List<Text> = ["\u{feff}\n", deck.override("12:00", "Ann", "SD-1-12", "20:00")]
   expect in_quarters(check_at_half_past_noon("SD-11-2"), lines, site) == last_smoke_detector()
 }
+
+test "a device that's being extended isn't working, though its override was never logged"
+    with scenarios {
+  lines = [deck.extend("12:00", "Ann", "SD-402", "20:00")]
+  expect in_quarters(check_at_half_past_noon("SD-401"), lines) == last_smoke_detector()
+}
+
+test "an extension or a review of no override takes its device out, and a handover's list doesn't"
+    with scenarios {
+  lines = [
+    deck.override("06:00", "Ann", "SD-401", "14:00"),
+    deck.override("07:00", "Ben", "SD-401", "15:00"),
+    deck.remove("07:01", "Ben", "SD-401"),
+    deck.line("09:00", "Sigrid", "review", `"device":"GD-104","role":"supervisor"`),
+    deck.extend("10:00", "Ben", "GD-104", "20:00"),
+    deck.extend("11:00", "Ben", "GD-101", "20:00"),
+    deck.remove("11:05", "Ben", "GD-101"),
+    deck.extend("13:30", "Ann", "SD-401", "18:00"),
+    deck.line("18:00", "Ann", "handover", `"to":"Ben","acknowledged":["GD-102"]`),
+  ]
+
+  expected = """
+    SAFETY OVERRIDE REGISTER at 2026-03-01 18:00Z
+    Ben took over from Ann at 2026-03-01 18:00Z.
+
+    UNPROTECTED GROUPS: none
+
+    OVERDUE FOR REVIEW: none
+
+    OVERRIDES: none
+
+    REFUSED AND NOT REMOVED
+      Device  Age     Asked by  Reason
+      SD-401  12h00m  Ann       (none given)
+      GD-104  9h00m   Sigrid    (none given)
+
+    FAULTS: none
+
+    PATROLS: none
+
+    ALL GROUPS
+      Group   Area             Working  Minimum  State
+      gas     Wellhead deck    2 of 3   2        protected
+      intake  Living quarters  1 of 2   1        protected
+      smoke   Galley           1 of 2   1        protected
+
+    ONE MORE OVERRIDE
+      No: gas would have 1 working, needs 2, and has no valid cover
+        GD-101, GD-102
+      Yes, by operator
+        GD-104
+      No: intake would have 0 working, needs 1, and has no valid cover
+        GD-201
+      Yes, by supervisor
+        SD-401
+      No: smoke would have 0 working, needs 1, and has no valid cover
+        SD-402
+
+    REFUSED ENTRIES
+      At                 By      Entry            Why
+      2026-03-01 07:00Z  Ben     override SD-401  it's already overridden
+      2026-03-01 09:00Z  Sigrid  review GD-104    it isn't overridden
+      2026-03-01 10:00Z  Ben     extend GD-104    it isn't overridden
+      2026-03-01 11:00Z  Ben     extend GD-101    it isn't overridden
+      2026-03-01 13:30Z  Ann     extend SD-401    it isn't overridden
+    """
+
+  expect in_quarters("show rules log --at {deck.at("18:00")}", lines) == printed(expected)
+}
