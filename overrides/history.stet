@@ -4,8 +4,8 @@ import ./patrols { Patrol }
 import ./register { Register }
 import ./site { Group, Label, Site }
 import ./terms {
-  books_second_area, can_spare, has_no_new_override, is_own_entry, is_protected, left_working,
-  may_pass, may_sign_as, on_since, removes, repairs,
+  books_second_area, can_spare, has_no_new_override, implies_override, is_own_entry, is_protected,
+  left_working, may_pass, may_sign_as, on_since, removes, repairs,
 }
 
 // A new register that has been given each entry in turn, or none if any of them is a mistake.
@@ -40,17 +40,16 @@ pub proof fn faults_stay_until_repaired(site: Site, entries: [Entry], device: La
   }
 }
 
-// The log has an override of the device, and no removal after that.
+// The log has an override, an extension or a review of the device, and no removal after that.
 spec fn is_left_on(entries: [Entry], device: Label) -> Bool {
   any index, entry in entries {
-    entry.event is :override(request)
-      and request.device == device
+    implies_override(entry.event, device)
       and every later in index + 1..entries.size { not removes(entries[later].event, device) }
   }
 }
 
-// The log can't say whether an override was applied. So whatever the rules make of one, its device
-// is out until its removal is logged. Only that or a fault takes a device out.
+// The log can't say whether an override is on. So whatever the rules make of an entry that implies
+// one, its device is out until its removal is logged. Only that or a fault takes a device out.
 pub proof fn logged_overrides_are_out(site: Site, entries: [Entry], device: Label) {
   claim if register_after(site, entries) is some(state) {
     state.is_working(device)

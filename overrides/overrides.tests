@@ -35,11 +35,19 @@ fn rank_for(age: Duration) -> Int {
 }
 
 // Returns the last request to override the device if no removal follows it, and when that override
-// or else a new one counts its age from. It makes no difference what was accepted.
+// or else a new one counts its age from. An extension or a review stands in for a request if there
+// is none. It makes no difference what was accepted.
 fn Model.story(self, device: Label, now: Moment) -> (Entry?, Moment) {
   var request: Entry? = none, removed_at: Moment? = none, since = now
   for entry in @log {
-    if entry.event is :override(e) and e.device == device {
+    is_request = match entry.event {
+      :override(e) => e.device == device
+      :extend(e) => e.device == device and request is none
+      :review(e) => e.device == device and request is none
+      else => false
+    }
+
+    if is_request {
       is_quick = removed_at is some(then) and entry.at <= then + 4h
       if request is none and not is_quick { since = entry.at }
       request = entry
@@ -85,12 +93,8 @@ fn Model.rank_needed(self, device: Label, now: Moment) -> Int {
 
 fn Model.assumed(self, device: Label, now: Moment) -> Assumed? {
   (some(request), since) = @story(device, now) else return none
-  :override(e) = request.event else panic("a story ends with a request")
-  if @held(device) is none {
-    Assumed { since, asked_by: request.by, reason: e.reason }
-  } else {
-    none
-  }
+  reason: Text = if request.event is :override(e) { e.reason } else { "" }
+  if @held(device) is none { Assumed { since, asked_by: request.by, reason } } else { none }
 }
 
 fn Model.fault(self, device: Label) -> Fault? {

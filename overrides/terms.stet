@@ -65,6 +65,16 @@ pub spec fn is_signed_as(state: Register, override: Override, role: Label, now: 
     and is_allowed_at(authority, now - override.since)
 }
 
+// Whoever makes the entry puts an override on the device, or believes that it has one.
+pub spec fn implies_override(event: Event, device: Label) -> Bool {
+  match event {
+    :override(request) => request.device == device
+    :extend(extension) => extension.device == device
+    :review(review) => review.device == device
+    else => false
+  }
+}
+
 pub spec fn removes(event: Event, device: Label) -> Bool {
   event is :remove(removal) and removal.device == device
 }
