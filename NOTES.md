@@ -10,7 +10,7 @@ None.
 4. Nobody signs for an override that's older than their authority allows, and one that outgrows its signature is shown as overdue.
 5. A fault is never turned away, and its device counts as out until it's repaired.
 6. When the register says that one more override is permissible, it would be granted, and when it says not, it wouldn't.
-7. Whatever the rules say, a device with an `override` in the log, and no `remove` after it, is on the register and never counts as working.
+7. Whatever the rules say, a device with an `override`, `extend` or `review` in the log, and no `remove` after it, is on the register and never counts as working.
 8. A patrol in doubt is never cover.
 9. Nobody has patrols booked in two areas at once.
 10. If things go as `ahead` assumes, then throughout its period `show` has a group unprotected, or an override overdue, exactly from the time that `ahead` gave, and never if it gave none.
@@ -29,7 +29,7 @@ None.
 - An expired override can be extended. A review doesn't cure its expiry.
 - When cover is judged, devices that are out are taken to stay out, whatever their expiry.
 - A refused override's age starts as a granted one's would have, and is kept through further refusals, a grant, and a removal with a quick reapplication. It can't be extended or reviewed, and a handover neither marks nor clears it. However old it is, it's never under OVERDUE FOR REVIEW or FALLING DUE.
-- REFUSED AND NOT REMOVED is ordered as OVERRIDES is, oldest first and then by name, and shows the latest refused request's person and reason. Its devices keep their answers under ONE MORE OVERRIDE.
+- REFUSED AND NOT REMOVED is ordered as OVERRIDES is, oldest first and then by name, and shows the latest refused `override`'s person and reason, or else the person whose `extend` or `review` put the device there. Its devices keep their answers under ONE MORE OVERRIDE.
 - A device that's both faulty and overridden is out once, and until both are cleared. Overriding it is refused like any other if its group is short.
 - A fault that's reported again keeps its first time, and takes the new reason.
 - Booking a patrol counts as its first round, and replaces that person's booking for the group. A late patrol is cover again from its next round. One patrol has to last until the expiry, and a second adds no more cover.

@@ -79,6 +79,8 @@ An entry that the rules refuse is listed on the register, and changes nothing ex
 
 **A refused override is assumed to be on,** since the log can't say whether it was applied. Its device counts as out, and is shown under REFUSED AND NOT REMOVED, until a `remove` is logged for it or an override of it is granted. **Log a `remove` only when the device has no override on it at all, anyone's.** So if you never applied a refused override, make sure of that before you clear it. A refusal with "it's already overridden" needs no `remove`.
 
+**An `extend` or a `review` that's refused with "it isn't overridden" takes its device out too,** since its override may never have been logged, or been logged as removed by mistake. From then on it counts as a refused override by that person, with a blank reason. If the device is already under REFUSED AND NOT REMOVED, its row is unchanged.
+
 **Passing a patrol on isn't a round.** The patrol becomes `to`'s own, to walk, end, book again or pass on, and `by` keeps only their patrols of other groups. It keeps its end, its last round and its place under PATROLS, so one that's late or in doubt stays so until `to` logs a round or books it again. A `pass_patrol` is refused for the first of these that applies. A booking that's late or in doubt counts, and one that has run out doesn't.
 
 | If | The reason given |
@@ -99,6 +101,7 @@ An override is overdue for review if it has expired, has outgrown the authority 
 - **No other sign that a person has left their area casts doubt on their patrols,** apart from a `patrol` that's refused with "they're patrolling AREA". If Pat logs a `round` of the galley with no booking there, or books a galley group that doesn't accept patrols, that's refused for another reason. Pat's patrol of the deck is then cover until its round is late, and `ahead` counts on it until its booking ends.
 - **A pass is taken on `by`'s word.** Nothing shows that `to` agreed, or is spelled right, so a patrol that's passed to the wrong name is cover until its round is late.
 - **A `remove` clears the device's override, whoever's it is.** The log can't say whose was meant. If Ben logs one for his refused request while Ann's override is still on, hers leaves the register and the device counts as working.
+- **A handover's list takes nothing out.** A device that's in `acknowledged`, but has no override on the register, still counts as working unless it's faulty. Log an `override` for it.
 - **The log is taken as whole.** The command refuses one with no entries, but a log that was cut at the end of a line still can't be noticed. So `check` may permit what the whole log would refuse.
 
 ## The library
@@ -111,7 +114,7 @@ The proofs hold for any site and any entries. They're about what the log says, j
 - An override or an extension is granted only if each group of its device then has its minimum, or a patrol that has kept to its rounds, isn't in doubt and is booked until the expiry. No override that's granted turns a protected group into an unprotected one.
 - An override is granted, extended or signed for only by a role that may sign at its age. A review keeps the more senior signature, under the name of whoever gave it.
 - An entry of any kind that meets the rules is accepted and takes effect. A fault or a handover is never refused. `Register.check` gives the answer that `Register.record` would.
-- A refused entry is listed. A refused override takes its device out. A refused `end_patrol` or `pass_patrol` puts that group's patrols in doubt, and a booking that's refused for a second area does the same to that person's. No refusal changes anything else.
+- A refused entry is listed. A refused override takes its device out, and so does an extension or a review of a device that has none. A refused `end_patrol` or `pass_patrol` puts that group's patrols in doubt, and a booking that's refused for a second area does the same to that person's. No refusal changes anything else.
 - Apart from being put in doubt, a booked patrol is changed, passed on or ended only by its own person's entries for its own group.
 - A pass is accepted exactly when `by` has a patrol of the group, and `to` has none of it and none in another area. It changes who has that patrol, and nothing else about the booked patrols or their order. So the pass itself never changes whether or until when a group is covered, or when a round is due. Keeping the cover then takes `to`'s rounds, and no longer `by`'s.
 - Nobody has patrols booked in two areas at once.
@@ -123,7 +126,7 @@ The proofs hold for any site and any entries. They're about what the log says, j
 - Every granted override on the register was asked for in the log with the expiry that it has, when its groups could spare it, by a role that could sign. Every patrol's booking and last round were logged by whoever had it at the time, and a pass never counts as either.
 - An override, granted or refused, stays on the register with the same age until its removal is recorded. Reapplying it within the window keeps that age, whatever is logged in between.
 - A patrol that's put in doubt isn't cover until whoever has it logs a round or books it again, even if it's passed on.
-- A device counts as working exactly when it isn't faulty, and every override of it in the log has a `remove` after it. An override with no `remove` after it is on the register, as granted or as refused.
+- A device counts as working exactly when it isn't faulty, and every `override`, `extend` and `review` of it in the log has a `remove` after it. If one has none, the device is on the register, as granted or as refused.
 - A device is faulty exactly when the log has a fault for it, and no repair after that.
 
 **For the report** ([report.stet](overrides/report.stet), [proved.stet](overrides/proved.stet)):

@@ -7,8 +7,8 @@ import ./patrols { Patrol, cover_until }
 import ./site { Authority, Group, Label, Remark, Site }
 import ./terms {
   area_of, attends_to, books_second_area, can_spare, casts_doubt, has_known_names,
-  has_no_new_override, may_pass, may_sign_as, is_allowed_at, is_first_to_sign, is_free_for,
-  is_own_entry, is_protected, is_signed_as, on_since, removes, repairs,
+  has_no_new_override, implies_override, may_pass, may_sign_as, is_allowed_at, is_first_to_sign,
+  is_free_for, is_own_entry, is_protected, is_signed_as, on_since, removes, repairs,
 }
 
 pub data Override {
@@ -30,7 +30,8 @@ pub fn Override.is_escalated(self, now: Moment) -> Bool {
 }
 
 // An override that was refused. The log can't say whether it was applied anyway, so it's assumed to
-// be on. The person and the reason are those of the latest request.
+// be on. So is one that's extended or reviewed when the register has none. The person and the
+// reason are those of the latest request, or else that entry's person and a blank.
 pub data Assumed { since: Moment, asked_by: Label, reason: Remark }
 
 // The last removal of an override from a device, and the `since` that the override had.
@@ -99,15 +100,27 @@ pub fn Register.record(edit self, entry: Entry) -> Refusal? fails Mistake {
   claim if succeeds and result is none { @refused == old @refused }
 
   // **Refused overrides.** One is assumed to be on, unless the device has a granted one. Only a
-  // grant or a removal ends that, and no other entry touches it.
+  // grant or a removal ends that, and no other entry changes it.
   claim if succeeds and entry.event is :override(request) and not @overrides.has(request.device) {
     @assumed.get(request.device) is some(assumed)
       and assumed.asked_by == entry.by
       and assumed.reason == request.reason
   }
 
+  // So is one that's extended or reviewed when the device has none, granted or refused.
+  claim if succeeds and entry.event is :extend(_) | :review(_) {
+    every device: Label {
+      if implies_override(entry.event, device) and on_since(old self, device) is none {
+        @assumed.get(device) is some(assumed)
+          and assumed.asked_by == entry.by
+          and assumed.reason == ""
+      }
+    }
+  }
+
   claim every device: Label {
     (entry.event is :override(request) and request.device == device)
+      or (implies_override(entry.event, device) and on_since(old self, device) is none)
       or removes(entry.event, device)
       or @assumed.get(device) == (old @assumed).get(device)
   }
@@ -171,17 +184,16 @@ pub fn Register.record(edit self, entry: Entry) -> Refusal? fails Mistake {
       or @removals.get(device) == (old @removals).get(device)
   }
 
-  // An override that's applied soon after a removal starts from that time, granted or not.
-  claim if succeeds
-      and entry.event is :override(request)
-      and on_since(old self, request.device) is none {
-    on_since(self, request.device)
-      == if @removals.get(request.device) is some(last)
-          and entry.at - last.at <= @site.reapply_window {
-            last.since
-          } else {
-            entry.at
-          }
+  // An override that's applied soon after a removal starts from that time, granted or assumed.
+  claim every device: Label {
+    if succeeds and implies_override(entry.event, device) and on_since(old self, device) is none {
+      on_since(self, device)
+        == if @removals.get(device) is some(last) and entry.at - last.at <= @site.reapply_window {
+          last.since
+        } else {
+          entry.at
+        }
+    }
   }
 
   // **Authority.** An override appears or has its expiry moved only by an accepted request that's
@@ -585,11 +597,13 @@ fn Register.group_refusal(
 fn Register.refuse(edit self, entry: Entry, refusal: Refusal) {
   @refused.push(Refused { entry, refusal })
   if entry.event is :override(request) and not @overrides.has(request.device) {
-    @assumed[request.device] = Assumed {
-      since: @age_starts(request.device, entry.at),
-      asked_by: entry.by,
-      reason: request.reason,
-    }
+    @assume_on(request.device, entry, request.reason)
+  }
+
+  // Its override may never have been logged, or been logged as removed by mistake.
+  if entry.event is :extend(Extension { device, .. }) | :review(Review { device, .. })
+      and not @has_override_on(device) {
+    @assume_on(device, entry, "")
   }
 
   // Someone may have walked off, and the entry can't be trusted to say who.
@@ -605,6 +619,12 @@ fn Register.refuse(edit self, entry: Entry, refusal: Refusal) {
       if patrol.by == entry.by { patrol.is_in_doubt = true }
     }
   }
+}
+
+fn Register.assume_on(edit self, device: Label, entry: Entry, reason: Remark) {
+  proved require not @overrides.has(device)
+
+  @assumed[device] = Assumed { since: @age_starts(device, entry.at), asked_by: entry.by, reason }
 }
 
 fn Register.apply(edit self, entry: Entry) {

@@ -181,3 +181,16 @@ test "a refused override keeps its age once the window has passed, until it's re
   expect removed.check(override(24h, "G1", 30h)) == :needs_authority("supervisor")
   expect removed.check(override(24h + 1us, "G1", 30h)) is none
 }
+
+test "an extension or a review of no override is assumed on, with the age that a request would have" {
+  (elapsed, since) = each((5h, 0h), (5h + 1us, 5h + 1us))
+  stray = Entry { ..each(extend(elapsed, "G1", 0h), review(elapsed, "G1")), by: "Ben" }
+  register = after_trying([override(0h, "G1", 8h), remove(1h, "G1"), stray])
+  expect register.assumed["G1"] == Assumed { since: at(since), asked_by: "Ben", reason: "" }
+}
+
+test "an extension or a review leaves a refused override's row as it was" {
+  refused = [override(1h, "G1", 0h)]
+  stray = Entry { ..each(extend(9h, "G1", 20h), review(9h, "G1")), by: "Ben" }
+  expect after_trying(refused + [stray]).assumed == after_trying(refused).assumed
+}
