@@ -1302,3 +1302,11 @@ test "an extension or a review of no override takes its device out, and a handov
 
   expect in_quarters("show rules log --at {deck.at("18:00")}", lines) == printed(expected)
 }
+
+test "rules that spell a shared device without its dash are refused" with scenarios {
+  name = each("GD104", "GD\u{ad}104", "GD 104", "GD_104")
+  site = deck.quarters_rules.replace(`"GD-104", "GD-201"`, "\"{name}\", \"GD-201\"")
+  lines = [deck.override("12:00", "Ann", "GD-104", "20:00")]
+  expect in_quarters(check_at_half_past_noon("GD-201"), lines, site)
+    == complaint("rules: {name} in intake looks like the device GD-104, but isn't spelled the same")
+}
