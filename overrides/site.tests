@@ -55,18 +55,55 @@ const rings: List<Str> = ["Å", "å", "A\u{30a}", "\u{212b}"]
 const spaces: List<Str> = [" ", "  ", "\u{a0}", "\u{202f}", " \u{200b} "]
 const tags: List<Str> = ["GD", "gd", "Gd", "\u{ff27}\u{ff24}"]
 const dashes: List<Str> = ["-", "\u{2010}", "\u{2011}", "\u{2013}", "\u{2212}"]
+const underscores: List<Str> = ["_", "\u{ff3f}"]
 const unseen: List<Str> = ["", "", "\u{200b}", "\u{ad}", "\u{feff}", "\u{2060}", "\u{fe0f}"]
 
-// These all differ to a reader, though some differ only in where their dashes are.
-const numbers: List<Str> = ["1", "11", "1-11", "11-1", "1 11", "111", "1A", "1Å"]
+// These all differ to a reader, though some differ only in where their digits are parted. A dash
+// stands for a gap that has to be there, and a dot for one that may be. The last two have
+// Arabic-Indic digits.
+const numbers: List<Str> = [
+  "1",
+  "11",
+  "1-11",
+  "11-1",
+  "1-1-1",
+  "111",
+  "1.A",
+  "1.A.1",
+  "1.Å",
+  "\u{661}-\u{661}",
+  "\u{661}\u{661}",
+]
 
-fn any_spelling(edit rng: random.Rng, number: Str) -> Label {
-  var name = ""
-  for choices in [unseen, rings, unseen, spaces, tags, dashes, unseen] {
-    name.add(choices[rng.below(choices.size)])
+fn one_of(edit rng: random.Rng, choices: [Str]) -> Text { choices[rng.below(choices.size)] }
+
+// Returns a run of at least that many dashes, spaces and underscores.
+fn any_gap(edit rng: random.Rng, at_least: Int) -> Text {
+  var gap = one_of(edit rng, unseen)
+  for _ in 0..at_least + rng.below(3) {
+    gap.add(one_of(edit rng, spaces + dashes + underscores))
+    gap.add(one_of(edit rng, unseen))
   }
 
-  name + number + unseen[rng.below(unseen.size)]
+  gap
+}
+
+fn any_spelling(edit rng: random.Rng, number: Str) -> Label {
+  var name = one_of(edit rng, ["", "", "-", "_ "]) + one_of(edit rng, unseen)
+  for choices in [rings, tags] {
+    name.add(one_of(edit rng, choices))
+    name.add(any_gap(edit rng, 0))
+  }
+
+  for c in number.chars {
+    name.add(match c {
+      '-' => any_gap(edit rng, 1)
+      '.' => any_gap(edit rng, 0)
+      else => "{c}" + one_of(edit rng, unseen)
+    })
+  }
+
+  name + one_of(edit rng, ["", "", "-", " _"])
 }
 
 fn is_accepted(take groups: List<Group>) -> Bool {
@@ -77,7 +114,7 @@ fn is_accepted(take groups: List<Group>) -> Bool {
 test "a site is refused exactly when it spells one device in two ways" (seed: u32) {
   var rng = random.new(seed)
   number = numbers[rng.below(numbers.size)]
-  other_number = each(number, numbers[rng.below(numbers.size)])
+  other_number = numbers[each(0..numbers.size)]
   name = any_spelling(edit rng, number)
   other = any_spelling(edit rng, other_number)
   is_ambiguous = number == other_number and name != other
