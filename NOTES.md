@@ -1,7 +1,7 @@
 # Notes
 
 ## Open questions about the spec
-None.
+1. **Should a soft hyphen (U+00AD) between two digits count as a dash?** The ticket on lookalike names keeps the rule that characters which can't be seen are ignored, and a soft hyphen is one. So GD-104 with one for its dash is refused. But SD-1-12 with one for its last dash clashes with SD-112, and not with SD-1-12, so it makes a second device.
 
 ## Rules that must always hold
 1. No override is granted or extended if that leaves one of the device's groups below its minimum without valid cover.
@@ -39,7 +39,7 @@ None.
 - Once a patrol is passed on, a `round`, an `end_patrol` or a second pass of it from the person who had it is refused, and the last two put it in doubt. They're free to book another area if they have no patrol left in this one.
 - A lapsed patrol or a new fault removes no override. The group is shown as unprotected.
 - A handover is never refused, and neither ends a patrol nor passes one on. An override that it leaves out stays marked until it's reviewed, extended, removed or acknowledged at a later handover.
-- Names are matched exactly, including their case. So the rules are refused if two devices' names differ only in case, in characters that can't be seen, or in how a letter, a space or a dash is encoded. Other slips, such as O for 0, make a second device.
+- Names are matched exactly, including their case. When devices' names are compared for looking alike, a digit may be of any script, and a space, a dash or an underscore may be in any encoding.
 - A reason that has only spaces and characters that are unsafe to print counts as blank. One that isn't Unicode text, such as half of a surrogate pair, is a line that can't be read.
 - Entries with the same time are taken in the log's order.
 - With `--at`, later entries are checked but not counted. The line that says so is written once the log has been read, so it also comes before a complaint about `check`'s device or role.

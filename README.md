@@ -55,6 +55,8 @@ See [example/rules.json](example/rules.json). Lengths of time are written as `30
 | `authorities` | Roles from junior to senior. Each may sign for an override until it's `up_to` old. The most senior has no `up_to`. |
 | `reapply_window` | An override that's reapplied within this long of its removal keeps its age. |
 
+The rules are refused if two devices' names look alike. That's when they differ only in case, in characters that can't be seen, in how a letter is encoded, or in their dashes, spaces and underscores. A run of those counts as one dash between two digits, and as nothing elsewhere. So GD104, GD 104 and GD_104 each clash with GD-104, while SD-1-12 and SD-11-2 don't clash.
+
 ## The log
 One JSON object on each line, in time order, as in [example/log.jsonl](example/log.jsonl). Each has `at` (an RFC 3339 time), `by` (a person) and `event`. Blank lines aren't entries, and nor is a first line with only a byte-order mark.
 
@@ -102,6 +104,7 @@ An override is overdue for review if it has expired, has outgrown the authority 
 - **A pass is taken on `by`'s word.** Nothing shows that `to` agreed, or is spelled right, so a patrol that's passed to the wrong name is cover until its round is late.
 - **A `remove` clears the device's override, whoever's it is.** The log can't say whose was meant. If Ben logs one for his refused request while Ann's override is still on, hers leaves the register and the device counts as working.
 - **A handover's list takes nothing out.** A device that's in `acknowledged`, but has no override on the register, still counts as working unless it's faulty. Log an `override` for it.
+- **Other slips in a device's name still make a second device,** such as O for 0, or SD-112 for SD-1-12. That device counts as working while the real one is out.
 - **The log is taken as whole.** The command refuses one with no entries, but a log that was cut at the end of a line still can't be noticed. So `check` may permit what the whole log would refuse.
 
 ## The library

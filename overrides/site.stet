@@ -166,16 +166,26 @@ fn check_spellings(groups: [Group]) fails SiteError {
   }
 }
 
-// Returns the same text for names that differ only in case, in characters that can't be seen, or in
-// how a letter, a space or a dash is encoded.
+// Returns the same text for names that differ only in case, in characters that can't be seen, in
+// how a letter is encoded, or in their dashes, spaces and underscores. A run of those counts only
+// between two digits, so that SD-1-12 isn't taken for SD-11-2.
 fn likeness(name: Str) -> Text {
-  var seen = ""
+  var seen = "", was_digit = false, is_after_gap = false
   for c in unicode.nfkd(name).chars {
     if unicode.is_default_ignorable(c) { continue }
-    seen.push_char(if is_dash(c) { '-' } else { c })
+    if is_dash(c) or c.is_space() or c == '_' {
+      is_after_gap = true
+      continue
+    }
+
+    is_digit = unicode.is_digit(c)
+    if was_digit and is_after_gap and is_digit { seen.push('-') }
+    seen.push_char(c)
+    was_digit = is_digit
+    is_after_gap = false
   }
 
-  unicode.name_key(unicode.words(seen).join(" "))
+  unicode.name_key(seen)
 }
 
 fn is_dash(c: Char) -> Bool { c == minus_sign or unicode.category(c) == :dash_punctuation }
