@@ -39,7 +39,11 @@ pub data Replayed {
   last_logged: Moment?,  // the time of the whole log's last entry, even if that was left out
 }
 
+// Returns just the register that `read_log` gives.
 pub fn replay(take site: Site, log: [u8], as_of: Moment? = none) -> Register fails BadLine {
+  claim succeeds == (read_log(old site, log, as_of) succeeds)
+  claim if succeeds { identical(result, read_log(old site, log, as_of).register) }
+
   read_log(site, log, as_of).register
 }
 
