@@ -143,7 +143,7 @@ The proofs hold for any site and any entries. They're about what the log says, j
 - An extension logged now by the role named is granted exactly when it's to a future time, later than the present expiry, that the look ahead allows. That role is the most junior that could sign at the period's end.
 - It lists the groups that are short and no others, each with the devices that are out, how many must come back, and whether a patrol is enough. It lists the next rounds that are described above, and no others.
 
-**In the command** ([main.stet](src/main.stet)): it prints no answer from a log with no entries. The register that it loads is the replay's, cut at `--at`. Once it's loaded, a line has been written to standard error exactly if the log goes on past the time that's answered for. Given a register and a time, `check` chooses the exit code 0 exactly when the request would be granted, and `ahead` chooses 1 exactly when a group is unprotected in the period. No input makes it crash, short of using up its memory.
+**In the command** ([main.stet](src/main.stet)): it prints no answer from a log with no entries. The register that it loads is the replay's, cut at `--at`. A load that succeeds warns exactly when the log goes on past the time that's answered for. The warning's words are only tested. Given a register and a time, `check` chooses the exit code 0 exactly when the request would be granted, and `ahead` chooses 1 exactly when a group is unprotected in the period. No input makes it crash, short of using up its memory.
 
 ## What's only tested
 - Reading the rules file, when a byte-order mark counts as blank, and turning one line of the log into an entry. The proofs start from the site and the entries that those give.

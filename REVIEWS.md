@@ -1,4 +1,5 @@
 # Reviews
+The owner has since settled gaps 1, 2, 4, 11, 12 and 13, and README.md and NOTES.md say what holds now. The other gaps stand.
 
 ## 2027-01-07, after `pass_patrol` was added
 **No bug found.**
