@@ -101,10 +101,11 @@ An override is overdue for review if it has expired, has outgrown the authority 
 - **Each entry's role is believed.** There's no list of people, so nothing checks that a signer holds the role that they state, and "Pat" and "pat" are two people.
 - **Authority limits an override's age at signing, and not its expiry.** An operator can be granted a year, and the override becomes overdue at the operator's `up_to`. One that the top role signs for ten years doesn't come up for review, so long as handovers acknowledge it.
 - **No other sign that a person has left their area casts doubt on their patrols,** apart from a `patrol` that's refused with "they're patrolling AREA". If Pat logs a `round` of the galley with no booking there, or books a galley group that doesn't accept patrols, that's refused for another reason. Pat's patrol of the deck is then cover until its round is late, and `ahead` counts on it until its booking ends.
+- **`show` doesn't warn of cover that's cut short.** If a patrol is booked again to end before an override that relies on it, nothing is marked until the group is unprotected. `ahead` does warn.
 - **A pass is taken on `by`'s word.** Nothing shows that `to` agreed, or is spelled right, so a patrol that's passed to the wrong name is cover until its round is late.
 - **A `remove` clears the device's override, whoever's it is.** The log can't say whose was meant. If Ben logs one for his refused request while Ann's override is still on, hers leaves the register and the device counts as working.
 - **A handover's list takes nothing out.** A device that's in `acknowledged`, but has no override on the register, still counts as working unless it's faulty. Log an `override` for it.
-- **Other slips in a device's name still make a second device,** such as O for 0, or SD-112 for SD-1-12. That device counts as working while the real one is out.
+- **Other slips in a device's name still make a second device,** such as O for 0, or SD-112 for SD-1-12. So does SD-1-12 with a soft hyphen (U+00AD) for its last dash, since a soft hyphen is ignored even between digits. That device counts as working while the real one is out.
 - **The log is taken as whole.** The command refuses one with no entries, but a log that was cut at the end of a line still can't be noticed. So `check` may permit what the whole log would refuse.
 
 ## The library
