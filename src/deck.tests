@@ -1,5 +1,4 @@
-// A small platform, and lines for its log. Times are given as "08:00", or "08:00+1" on the next
-// day.
+// Small platforms, and a line of their logs for each kind of entry.
 
 // The gas and flame groups are in one area, and the smoke group in another. All accept patrols.
 pub fn rules(gas_minimum: Int) -> Text {
@@ -42,13 +41,15 @@ pub const quarters_rules = """
   }
   """
 
+// A time is given as "08:00", as "08:00+1" on the next day, or in full.
 pub fn at(clock: Str) -> Text {
+  if clock.ends_with("Z") { return clock }
   if clock.strip_suffix("+1") is some(next_day) { return "2026-03-02T{next_day}:00Z" }
   "2026-03-01T{clock}:00Z"
 }
 
 // The fields are JSON, without the braces.
-pub fn line(clock: Str, by: Str, event: Str, fields: Str) -> Text {
+fn line(clock: Str, by: Str, event: Str, fields: Str) -> Text {
   "\{\"at\":\"{at(clock)}\",\"by\":\"{by}\",\"event\":\"{event}\",{fields}}\n"
 }
 
@@ -65,23 +66,44 @@ pub fn override(
   line(clock, by, "override", "\"device\":\"{device}\",{terms}")
 }
 
-pub fn extend(clock: Str, by: Str, device: Str, until: Str) -> Text {
-  terms = "\"until\":\"{at(until)}\",\"role\":\"operator\""
+pub fn extend(clock: Str, by: Str, device: Str, until: Str, role: Str = "operator") -> Text {
+  terms = "\"until\":\"{at(until)}\",\"role\":\"{role}\""
   line(clock, by, "extend", "\"device\":\"{device}\",{terms}")
+}
+
+pub fn review(clock: Str, by: Str, device: Str, role: Str) -> Text {
+  line(clock, by, "review", "\"device\":\"{device}\",\"role\":\"{role}\"")
 }
 
 pub fn remove(clock: Str, by: Str, device: Str) -> Text {
   line(clock, by, "remove", "\"device\":\"{device}\"")
 }
 
-pub fn fault(clock: Str, device: Str, reason: Str) -> Text {
-  line(clock, "Ann", "fault", "\"device\":\"{device}\",\"reason\":\"{reason}\"")
+pub fn fault(clock: Str, by: Str, device: Str, reason: Str = "no signal") -> Text {
+  line(clock, by, "fault", "\"device\":\"{device}\",\"reason\":\"{reason}\"")
+}
+
+pub fn repair(clock: Str, by: Str, device: Str) -> Text {
+  line(clock, by, "repair", "\"device\":\"{device}\"")
 }
 
 pub fn patrol(clock: Str, by: Str, group: Str, until: Str) -> Text {
   line(clock, by, "patrol", "\"group\":\"{group}\",\"until\":\"{at(until)}\"")
 }
 
+pub fn round(clock: Str, by: Str, group: Str) -> Text {
+  line(clock, by, "round", "\"group\":\"{group}\"")
+}
+
+pub fn end_patrol(clock: Str, by: Str, group: Str) -> Text {
+  line(clock, by, "end_patrol", "\"group\":\"{group}\"")
+}
+
 pub fn pass_patrol(clock: Str, by: Str, group: Str, to: Str) -> Text {
   line(clock, by, "pass_patrol", "\"group\":\"{group}\",\"to\":\"{to}\"")
+}
+
+pub fn handover(clock: Str, by: Str, to: Str, acknowledged: [Str]) -> Text {
+  devices = acknowledged.map(device => "\"{device}\"").join(",")
+  line(clock, by, "handover", "\"to\":\"{to}\",\"acknowledged\":[{devices}]")
 }

@@ -21,15 +21,6 @@ fn later_entries(last: Str, source: Str = "log") -> Text {
   "override-register: {source}: later entries aren't counted, the last at {last}\n"
 }
 
-fn fault_line(at: Moment) -> Text {
-  `{"at":"` + time.format(at) + `","by":"Ben","event":"fault","device":"SD-401","reason":"dust"}`
-}
-
-// The rules refuse this, since nothing is overridden.
-fn stray_line(at: Moment) -> Text {
-  `{"at":"` + time.format(at) + `","by":"Ben","event":"remove","device":"SD-402"}`
-}
-
 test "the example's register" with scenarios {
   with_tool(() => {
     expected = CommandResult { stdout: register }
@@ -55,10 +46,13 @@ test "a patrol whose round is late leaves its group unprotected" with scenarios 
 
 test "without --at it answers for now, and won't skip an entry from the future" with scenarios {
   with_tool(() => {
-    expect run_command("show rules -", input: fault_line(Clock.now() - 1h)).stdout.contains("dust")
-    expect run_command("show rules -", input: fault_line(Clock.now())).stdout.contains("dust")
+    for ago in [1h, 0s] {
+      fault = deck.fault("{Clock.now() - ago}", "Ben", "SD-401", "dust")
+      expect run_command("show rules -", input: fault).stdout.contains("dust")
+    }
+
     soon = Clock.now() + each(1s, 1h)
-    expect run_command("show rules -", input: fault_line(soon))
+    expect run_command("show rules -", input: deck.fault("{soon}", "Ben", "SD-401"))
       == complaint("-: its last entry is in the future, at {wording.moment(soon)}")
   })
 }
@@ -102,17 +96,17 @@ test "check permits an override that the rules allow" with scenarios {
 
     expect run_command(
       "check rules - SD-401 --for 90m --role OIM --at 2027-01-06T06:00:00Z",
-      input: deck.line("06:00", "Ann", "handover", `"to":"Ben","acknowledged":[]`),
+      input: deck.handover("06:00", "Ann", "Ben", []),
     ) == CommandResult { stdout: "Permitted: SD-401 can be overridden until 2027-01-06 07:30Z.\n" }
   })
 }
 
 test "check adds nothing to its answer about the log's refusals" with scenarios {
   with_tool(() => {
-    stray = `{"at":"2027-01-05T07:00:00Z","by":"Ann","event":"remove","device":"SD-401"}`
+    stray = deck.remove("2027-01-05T07:00:00Z", "Ann", "SD-401")
     asked = run_command(
       "check rules - SD-401 --for 1h --role OIM --at 2027-01-05T22:00:00Z",
-      input: "{stray}\n{log}",
+      input: stray + log,
     )
     expect asked == CommandResult {
       ..printed("Permitted: SD-401 can be overridden until 2027-01-05 23:00Z."),
@@ -165,27 +159,26 @@ const busy_rules = """
 
 const roles: List<Str> = ["operator", "supervisor", "OIM"]
 
-fn any_line(edit rng: random.Rng, at: Moment) -> Text {
-  device = "\"device\":\"D{1 + rng.below(5)}\""
-  role = "\"role\":\"{roles[rng.below(3)]}\""
-  group = "\"group\":\"{["gas", "intake"][rng.below(2)]}\""
-  until = "\"until\":\"{at + 1h * (1 + rng.below(6))}\""
-  (event, fields) = match rng.below(17) {
-    0..=3 => ("override", "{device},{until},{role},\"reason\":\"service\"")
-    4 => ("extend", "{device},{until},{role}")
-    5 => ("review", "{device},{role}")
-    6..=8 => ("remove", device)
-    9 => ("fault", "{device},\"reason\":\"drift\"")
-    10 => ("repair", device)
-    11 | 12 => ("patrol", "{group},{until}")
-    13 => ("round", group)
-    14 => ("end_patrol", group)
-    15 => ("pass_patrol", "{group},\"to\":\"Ben\"")
-    else => ("handover", "\"to\":\"Ben\",\"acknowledged\":[\"D1\",\"D3\"]")
-  }
-
+fn any_line(edit rng: random.Rng, now: Moment) -> Text {
+  at = "{now}"
   by = if rng.below(4) == 0 { "Ben" } else { "Ann" }
-  "\{\"at\":\"{at}\",\"by\":\"{by}\",\"event\":\"{event}\",{fields}}\n"
+  device = "D{1 + rng.below(5)}"
+  role = roles[rng.below(3)]
+  group = ["gas", "intake"][rng.below(2)]
+  until = "{now + 1h * (1 + rng.below(6))}"
+  match rng.below(17) {
+    0..=3 => deck.override(at, by, device, until, role)
+    4 => deck.extend(at, by, device, until, role)
+    5 => deck.review(at, by, device, role)
+    6..=8 => deck.remove(at, by, device)
+    9 => deck.fault(at, by, device)
+    10 => deck.repair(at, by, device)
+    11 | 12 => deck.patrol(at, by, group, until)
+    13 => deck.round(at, by, group)
+    14 => deck.end_patrol(at, by, group)
+    15 => deck.pass_patrol(at, by, group, "Ben")
+    else => deck.handover(at, by, "Ben", ["D1", "D3"])
+  }
 }
 
 // Says whether a reader would take the sheet's answer as leave for that role and that expiry.
@@ -302,15 +295,15 @@ test "an override that's still on stays on the sheet when its group's minimum is
 
 test "an override that an earlier fault makes refused is out until it's removed" with scenarios {
   lines = [
-    deck.fault("07:50", "G2", "no signal"),
+    deck.fault("07:50", "Ann", "G2"),
     deck.override("08:00", "Ann", "G1", "12:00"),
-    deck.line("08:30", "Ann", "repair", `"device":"G2"`),
+    deck.repair("08:30", "Ann", "G2"),
   ]
 
   asking = "check rules - G3 --for 1h --role operator"
   expect on_deck(asking, "09:00", lines)
     == refused("gas would have 1 working, needs 2, and has no valid cover")
-  expect on_deck(asking, "09:00", lines + [deck.line("08:45", "Ann", "remove", `"device":"G1"`)])
+  expect on_deck(asking, "09:00", lines + [deck.remove("08:45", "Ann", "G1")])
     == printed("Permitted: G3 can be overridden until 2026-03-01 10:00Z.")
 }
 
@@ -318,9 +311,9 @@ test "a refused override's age lasts through refusals, a removal and a grant" wi
   lines = [
     deck.override("01:00", "Ann", "F1", "04:00"),
     deck.override("01:30", "Ann", "S2", "04:00"),
-    deck.line("02:00", "Ann", "review", `"device":"S2","role":"OIM"`),
-    deck.line("06:00", "Ann", "remove", `"device":"F1"`),
-    deck.line("06:00", "Ann", "handover", `"to":"Ben","acknowledged":["S2"]`),
+    deck.review("02:00", "Ann", "S2", "OIM"),
+    deck.remove("06:00", "Ann", "F1"),
+    deck.handover("06:00", "Ann", "Ben", ["S2"]),
     deck.override("07:00", "Ben", "S2", "09:00", reason: "fryer cleaning"),
     deck.patrol("12:50", "Pat", "flame", "18:00"),
     deck.override("13:00", "Ben", "F1", "16:00"),
@@ -387,7 +380,7 @@ fn doubtful_patrols() -> List<Text> {
     deck.patrol("08:30", "Pat", "flame", "18:00"),
     deck.patrol("08:30", "Kim", "flame", "11:00"),
     deck.patrol("08:30", "Pat", "gas", "18:00"),
-    deck.line("08:40", "Sigrid", "end_patrol", `"group":"flame"`),
+    deck.end_patrol("08:40", "Sigrid", "flame"),
   ]
 }
 
@@ -397,7 +390,7 @@ test "a patrol that someone else has logged as ended isn't cover" with scenarios
 }
 
 test "each patrol of that group is shown as in doubt until its own next round" with scenarios {
-  lines = doubtful_patrols() + [deck.line("08:50", "Kim", "round", `"group":"flame"`)]
+  lines = doubtful_patrols() + [deck.round("08:50", "Kim", "flame")]
   expected = """
     SAFETY OVERRIDE REGISTER at 2026-03-01 09:00Z
     No handover has been logged.
@@ -445,7 +438,7 @@ test "a person can't book a second area until their patrols of the first are ove
     deck.patrol("08:00", "Pat", "gas", "12:00"),
     deck.patrol("08:00", "Kim", "gas", "10:00"),
     deck.patrol("08:05", "Pat", "flame", "12:00"),
-    deck.line("09:40", "Pat", "end_patrol", `"group":"flame"`),
+    deck.end_patrol("09:40", "Pat", "flame"),
     deck.patrol("09:45", "Pat", "smoke", "14:00"),
     deck.patrol("10:00", "Kim", "smoke", "13:00"),
   ]
@@ -499,7 +492,7 @@ test "a refused second area leaves each of that person's patrols in doubt until 
     deck.patrol("08:00", "Kim", "gas", "11:00"),
     deck.override("08:05", "Ann", "F1", "12:00"),
     deck.patrol("08:10", "Pat", "smoke", "12:00"),
-    deck.line("08:20", "Pat", "round", `"group":"gas"`),
+    deck.round("08:20", "Pat", "gas"),
   ]
 
   expected = """
@@ -551,9 +544,9 @@ test "a refused second area leaves each of that person's patrols in doubt until 
 test "a reason that's blank or has a line break still gives a sheet" with scenarios {
   lines = [
     deck.override("08:00", "Ann", "G1", "12:00", reason: `new head\tPTW 4471`),
-    deck.fault("08:10", "F1", `no signal\nwater in the box`),
-    deck.fault("08:20", "S1", ""),
-    deck.fault("08:30", "S2", ` \n`),
+    deck.fault("08:10", "Ann", "F1", `no signal\nwater in the box`),
+    deck.fault("08:20", "Ann", "S1", ""),
+    deck.fault("08:30", "Ann", "S2", ` \n`),
   ]
 
   expected = """
@@ -637,7 +630,7 @@ fn sheet_with_reason(reason: Str) -> CommandResult {
   on_deck("show rules -", "09:00", [
     deck.override("08:00", "Ann", "G1", "12:00", reason: reason),
     deck.override("08:00", "Ann", "F1", "12:00", reason: reason),
-    deck.fault("08:00", "S1", reason),
+    deck.fault("08:00", "Ann", "S1", reason),
   ])
 }
 
@@ -683,8 +676,8 @@ test "ahead shows the cover that ends and the overrides that fall due in the nig
     deck.patrol("17:00", "Kim", "smoke", "23:00"),
     deck.override("17:00", "Ann", "S1", "19:00"),
     deck.patrol("17:45", "Pat", "flame", "18:15"),
-    deck.line("17:50", "Kim", "round", `"group":"smoke"`),
-    deck.line("18:00", "Ann", "handover", `"to":"Ben","acknowledged":["G1","F1","S1"]`),
+    deck.round("17:50", "Kim", "smoke"),
+    deck.handover("18:00", "Ann", "Ben", ["G1", "F1", "S1"]),
   ]
 
   expected = """
@@ -743,9 +736,9 @@ test "ahead includes both ends of its period" with scenarios {
 test "ahead shows what's already overdue as due now" with scenarios {
   lines = [
     deck.override("01:00", "Ann", "G3", "05:00"),
-    deck.line("04:00", "Ann", "remove", `"device":"G3"`),
+    deck.remove("04:00", "Ann", "G3"),
     deck.override("09:00", "Ann", "G3", "12:00"),
-    deck.line("14:00", "Ann", "handover", `"to":"Ben","acknowledged":[]`),
+    deck.handover("14:00", "Ann", "Ben", []),
   ]
 
   expected = """
@@ -770,14 +763,14 @@ test "ahead counts no patrol that's late, in doubt or not enough" with scenarios
   lines = [
     deck.patrol("06:00", "Lee", "smoke", "20:00"),
     deck.override("06:00", "Ann", "S2", "12:00"),
-    deck.fault("06:30", "S2", "no signal"),
+    deck.fault("06:30", "Ann", "S2"),
     deck.patrol("07:30", "Pat", "flame", "20:00"),
-    deck.fault("07:35", "F2", "no signal"),
+    deck.fault("07:35", "Ann", "F2"),
     deck.override("07:40", "Ann", "F1", "09:00"),
     deck.patrol("07:40", "Kim", "gas", "20:00"),
-    deck.fault("07:45", "G3", "no signal"),
-    deck.fault("07:45", "G1", "no signal"),
-    deck.line("07:50", "Sigrid", "end_patrol", `"group":"gas"`),
+    deck.fault("07:45", "Ann", "G3"),
+    deck.fault("07:45", "Ann", "G1"),
+    deck.end_patrol("07:50", "Sigrid", "gas"),
   ]
 
   expected = """
@@ -806,8 +799,8 @@ test "ahead exits with 0 if cover outlasts the period, and ignores later entries
     deck.patrol("07:10", "Kim", "flame", "10:00"),
     deck.patrol("07:20", "Lee", "flame", "08:20"),
     deck.override("07:30", "Ann", "F1", "11:00"),
-    deck.line("07:40", "Pat", "round", `"group":"flame"`),
-    deck.line("08:30", "Pat", "end_patrol", `"group":"flame"`),
+    deck.round("07:40", "Pat", "flame"),
+    deck.end_patrol("08:30", "Pat", "flame"),
   ]
 
   expected = """
@@ -846,7 +839,7 @@ test "ahead starts from now without --at, and takes bad input as check does" wit
     expect outcome.exit_code == 1
 
     soon = Clock.now() + 1h
-    expect run_command("ahead rules - --for 12h", input: fault_line(soon))
+    expect run_command("ahead rules - --for 12h", input: deck.fault("{soon}", "Ben", "SD-401"))
       == complaint("-: its last entry is in the future, at {wording.moment(soon)}")
     expect run_command("ahead rules - --for 12h", input: log.replace("FD-302", "FD-320"))
       == complaint("-: line 7: no group has a device named FD-320")
@@ -858,7 +851,7 @@ fn before_shift_change() -> List<Text> {
   [
     deck.patrol("16:10", "Pat", "flame", "22:00"),
     deck.override("16:15", "Ann", "F1", "22:00"),
-    deck.line("17:05", "Pat", "round", `"group":"flame"`),
+    deck.round("17:05", "Pat", "flame"),
   ]
 }
 
@@ -888,8 +881,8 @@ test "a patrol that's passed on is the relief's to walk, and keeps its place" wi
   lines = before_shift_change() + [
     deck.patrol("17:30", "Pat", "gas", "20:00"),
     deck.pass_patrol("18:00", "Pat", "flame", "Kim"),
-    deck.line("18:04", "Kim", "round", `"group":"flame"`),
-    deck.line("18:06", "Pat", "round", `"group":"flame"`),
+    deck.round("18:04", "Kim", "flame"),
+    deck.round("18:06", "Pat", "flame"),
   ]
 
   expected = """
@@ -950,7 +943,7 @@ test "a patrol can go to someone whose booking has run out, and be passed on aga
 test "a patrol that's late or in doubt is still so after it's passed on" with scenarios {
   lines = before_shift_change() + [
     deck.patrol("17:40", "Pat", "gas", "20:00"),
-    deck.line("17:50", "Sigrid", "end_patrol", `"group":"gas"`),
+    deck.end_patrol("17:50", "Sigrid", "gas"),
     deck.pass_patrol("18:10", "Pat", "flame", "Kim"),
     deck.pass_patrol("18:10", "Pat", "gas", "Kim"),
   ]
@@ -1055,7 +1048,7 @@ test "a pass to someone who already patrols the group is refused" with scenarios
   lines = before_shift_change() + [
     deck.patrol("17:30", "Kim", "flame", "20:00"),
     deck.pass_patrol("17:55", "Pat", "flame", "Kim"),
-    deck.line("18:00", "Kim", "round", `"group":"flame"`),
+    deck.round("18:00", "Kim", "flame"),
   ]
 
   expected = """
@@ -1120,7 +1113,7 @@ test "a pass to someone who's booked in another area is refused" with scenarios 
 
 test "a pass to nobody, or of an unknown group, stops the replay" with scenarios {
   bad = each(
-    deck.line("18:00", "Pat", "pass_patrol", `"group":"flame"`),
+    deck.pass_patrol("18:00", "Pat", "flame", "Kim").replace(`,"to":"Kim"`, ""),
     deck.pass_patrol("18:00", "Pat", "flames", "Kim"),
   )
 
@@ -1163,7 +1156,7 @@ test "a second request for a device needs no remove, and one would clear the fir
 test "an entry from the future is bad input, with no advice to leave it out" with scenarios {
   lines = [
     deck.override("12:00", "Ann", "GD-101", "20:00"),
-    deck.fault("12:32", "SD-402", "no signal").replace("2026-03-01", "2999-01-01"),
+    deck.fault("2999-01-01T12:32:00Z", "Ann", "SD-402"),
   ]
 
   expect in_quarters("check rules log SD-401 --for 8h --role operator", lines)
@@ -1171,7 +1164,7 @@ test "an entry from the future is bad input, with no advice to leave it out" wit
 }
 
 test "check says so when --at leaves a fault out" with scenarios {
-  lines = [deck.fault("12:32", "SD-402", "no signal"), deck.fault("12:40", "GD-101", "no signal")]
+  lines = [deck.fault("12:32", "Ann", "SD-402"), deck.fault("12:40", "Ann", "GD-101")]
   expect in_quarters(check_at_half_past_noon("SD-401"), lines) == CommandResult {
     stdout: "Permitted: SD-401 can be overridden until 2026-03-01 20:30Z.\n",
     stderr: later_entries("2026-03-01 12:40Z"),
@@ -1200,8 +1193,13 @@ test "any command says when it leaves an entry out, and only then" (
     var source = "", last = now
     for (steps, is_refused) in (rest + [first]).sorted() {
       last = now + step * steps
-      line = if is_refused { stray_line(last) } else { fault_line(last) }
-      source.add("{line}\n")
+      source.add(
+        if is_refused {
+          deck.remove("{last}", "Ben", "SD-402")  // Nothing is overridden.
+        } else {
+          deck.fault("{last}", "Ben", "SD-401")
+        }
+      )
     }
 
     scenarios.write_file("log", source)
@@ -1246,12 +1244,12 @@ test "an extension or a review of no override takes its device out, and a handov
     deck.override("06:00", "Ann", "SD-401", "14:00"),
     deck.override("07:00", "Ben", "SD-401", "15:00"),
     deck.remove("07:01", "Ben", "SD-401"),
-    deck.line("09:00", "Sigrid", "review", `"device":"GD-104","role":"supervisor"`),
+    deck.review("09:00", "Sigrid", "GD-104", "supervisor"),
     deck.extend("10:00", "Ben", "GD-104", "20:00"),
     deck.extend("11:00", "Ben", "GD-101", "20:00"),
     deck.remove("11:05", "Ben", "GD-101"),
     deck.extend("13:30", "Ann", "SD-401", "18:00"),
-    deck.line("18:00", "Ann", "handover", `"to":"Ben","acknowledged":["GD-102"]`),
+    deck.handover("18:00", "Ann", "Ben", ["GD-102"]),
   ]
 
   expected = """
