@@ -1,7 +1,7 @@
 // Small platforms, and a line of their logs for each kind of entry.
 
 // The gas and flame groups are in one area, and the smoke group in another. All accept patrols.
-pub fn rules(gas_minimum: Int) -> Text {
+pub fn rules(gas_minimum: Int = 2) -> Text {
   """
     \{
       "reapply_window": "480m",
@@ -21,7 +21,7 @@ pub fn rules(gas_minimum: Int) -> Text {
 // The same, with a supervisor between the operator and the OIM.
 pub fn supervised_rules() -> Text {
   top = `{"role": "OIM"}`
-  rules(2).replace(top, `{"role": "supervisor", "up_to": "1440m"}, ` + top)
+  rules().replace(top, `{"role": "supervisor", "up_to": "1440m"}, ` + top)
 }
 
 // Another platform, where one detector is in two groups and the galley can spare just one.

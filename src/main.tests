@@ -5,13 +5,32 @@ import server/scenarios { CommandResult, run_command }
 import ./deck
 import ./reading { answers, first_cells, rows_under }
 
-const rules: Str = embed "../example/rules.json"
-const log: Str = embed "../example/log.jsonl"
-const register: Str = embed "../example/register.txt"
+const example_rules: Str = embed "../example/rules.json"
+const example_log: Str = embed "../example/log.jsonl"
+const example_register: Str = embed "../example/register.txt"
 
-fn with_tool(scene: fn()) {
+// Plays the scene on a machine that has the files "rules" and "log".
+fn with_files(rules: Str, log: Str, scene: fn()) {
   scenarios.run(main, autostart: false, files: [("rules", rules), ("log", log)], scene)
 }
+
+fn with_example(scene: fn()) { with_files(example_rules, example_log, scene) }
+
+// Runs one command. The lines are its input if it names "-", and else they're the file "log".
+fn run_on(rules: Str, lines: [Text], command: Str, at: Str? = none) -> CommandResult {
+  arguments = if at is some(clock) { "{command} --at {deck.at(clock)}" } else { "{command}" }
+  source = lines.join("")
+  (log, input) = if command.words().has("-") { ("", source[..]) } else { (source[..], "") }
+  var outcome = CommandResult {}
+  with_files(rules, log, () => outcome = run_command(arguments, input))
+  outcome
+}
+
+fn printed(text: Str, exit_code: u8 = 0) -> CommandResult {
+  CommandResult { exit_code, stdout: "{text}\n" }
+}
+
+fn refused(reason: Str) -> CommandResult { printed("Refused: {reason}.", exit_code: 1) }
 
 fn complaint(message: Str) -> CommandResult {
   CommandResult { exit_code: 2, stderr: "override-register: {message}\n" }
@@ -22,22 +41,23 @@ fn later_entries(last: Str, source: Str = "log") -> Text {
 }
 
 test "the example's register" with scenarios {
-  with_tool(() => {
-    expected = CommandResult { stdout: register }
+  with_example(() => {
+    expected = CommandResult { stdout: example_register }
     expect run_command("show rules log --at 2027-01-06T06:00:00Z") == expected
-    expect run_command("show rules - --at 2027-01-06T07:00:00+01:00", input: log) == expected
+    expect run_command("show rules - --at 2027-01-06T07:00:00+01:00", input: example_log)
+      == expected
   })
 }
 
 test "a register from before the log began is empty" with scenarios {
-  with_tool(() => {
+  with_example(() => {
     shown = run_command("show rules log --at 2027-01-01T00:00:00Z").stdout
     expect shown.contains("No handover has been logged.") and shown.contains("\nOVERRIDES: none\n")
   })
 }
 
 test "a patrol whose round is late leaves its group unprotected" with scenarios {
-  with_tool(() => {
+  with_example(() => {
     shown = run_command("show rules log --at 2027-01-06T07:00:00Z").stdout
     expect shown.contains("2 of 4   3        UNPROTECTED")
     expect shown.contains("05:45Z (LATE, so not cover)")
@@ -45,7 +65,7 @@ test "a patrol whose round is late leaves its group unprotected" with scenarios 
 }
 
 test "without --at it answers for now, and won't skip an entry from the future" with scenarios {
-  with_tool(() => {
+  with_example(() => {
     for ago in [1h, 0s] {
       fault = deck.fault("{Clock.now() - ago}", "Ben", "SD-401", "dust")
       expect run_command("show rules -", input: fault).stdout.contains("dust")
@@ -58,7 +78,7 @@ test "without --at it answers for now, and won't skip an entry from the future" 
 }
 
 test "without --at, time runs on after the log's last entry" with scenarios {
-  with_tool(() => {
+  with_example(() => {
     shown = run_command("show rules log").stdout
     expect shown.starts_with("SAFETY OVERRIDE REGISTER at {wording.moment(Clock.now())}\n")
     expect first_cells(shown, "OVERDUE FOR REVIEW") == ["GD-101", "FD-301", "GD-102"]
@@ -68,12 +88,12 @@ test "without --at, time runs on after the log's last entry" with scenarios {
 }
 
 test "bad input gives no register" with scenarios {
-  with_tool(() => {
+  with_example(() => {
     expect run_command("show rules gone") == complaint(`"gone": no such file or folder`)
-    expect run_command("show rules -", input: log.replace("FD-302", "FD-320"))
+    expect run_command("show rules -", input: example_log.replace("FD-302", "FD-320"))
       == complaint("-: line 7: no group has a device named FD-320")
 
-    scenarios.write_file("rules", rules.replace(`"minimum": 3`, `"minimum": 5`))
+    scenarios.write_file("rules", example_rules.replace(`"minimum": 3`, `"minimum": 5`))
     expect run_command("show rules log")
       == complaint("rules: the minimum of wellhead-gas is more than its number of devices")
   })
@@ -83,14 +103,8 @@ fn ask(arguments: Str) -> CommandResult {
   run_command("check rules log {arguments} --at 2027-01-06T06:00:00Z")
 }
 
-fn printed(text: Str) -> CommandResult { CommandResult { stdout: "{text}\n" } }
-
-fn refused(reason: Str) -> CommandResult {
-  CommandResult { exit_code: 1, stdout: "Refused: {reason}.\n" }
-}
-
 test "check permits an override that the rules allow" with scenarios {
-  with_tool(() => {
+  with_example(() => {
     expect ask("GD-103 --for 4h --role operator")
       == printed("Permitted: GD-103 can be overridden until 2027-01-06 10:00Z.")
 
@@ -102,11 +116,11 @@ test "check permits an override that the rules allow" with scenarios {
 }
 
 test "check adds nothing to its answer about the log's refusals" with scenarios {
-  with_tool(() => {
+  with_example(() => {
     stray = deck.remove("2027-01-05T07:00:00Z", "Ann", "SD-401")
     asked = run_command(
       "check rules - SD-401 --for 1h --role OIM --at 2027-01-05T22:00:00Z",
-      input: stray + log,
+      input: stray + example_log,
     )
     expect asked == CommandResult {
       ..printed("Permitted: SD-401 can be overridden until 2027-01-05 23:00Z."),
@@ -116,7 +130,7 @@ test "check adds nothing to its answer about the log's refusals" with scenarios 
 }
 
 test "check says why it refuses" with scenarios {
-  with_tool(() => {
+  with_example(() => {
     expect ask("GD-103 --for 5h --role OIM")
       == refused("the cover for wellhead-gas ends first, at 2027-01-06 10:00Z")
     expect ask("FD-303 --for 1h --role OIM")
@@ -131,7 +145,7 @@ test "check says why it refuses" with scenarios {
 }
 
 test "check gives no answer to a question that makes no sense" with scenarios {
-  with_tool(() => {
+  with_example(() => {
     expect ask("GD-999 --for 1h --role OIM") == complaint("no group has a device named GD-999")
     expect ask("GD-103 --for 1h --role cook") == complaint("there's no role named cook")
     expect ask("GD-103 --for 0s --role OIM").exit_code == 2
@@ -206,7 +220,7 @@ test "on any log, the sheet at a time ignores what came later, and check keeps i
     if now <= cut { so_far.add(line) }
   }
 
-  scenarios.run(main, autostart: false, files: [("rules", busy_rules), ("log", whole[..])], () => {
+  with_files(busy_rules, whole, () => {
     shown = run_command("show rules log --at {cut}").stdout
     expect run_command("show rules - --at {cut}", input: so_far) == CommandResult { stdout: shown }
 
@@ -233,17 +247,6 @@ test "on any log, the sheet at a time ignores what came later, and check keeps i
       expect asked.exit_code == if has_leave { 0 } else { 1 }
     }
   })
-}
-
-// Runs a command on the deck's rules, with those lines as its log.
-fn on_deck(command: Str, clock: Str, lines: [Text], gas_minimum: Int = 2) -> CommandResult {
-  var outcome = CommandResult {}
-  site = deck.rules(gas_minimum)
-  scenarios.run(main, autostart: false, files: [("rules", site[..])], () => {
-    outcome = run_command("{command} --at {deck.at(clock)}", input: lines.join(""))
-  })
-
-  outcome
 }
 
 test "an override that's still on stays on the sheet when its group's minimum is raised"
@@ -290,7 +293,7 @@ test "an override that's still on stays on the sheet when its group's minimum is
       2026-03-01 08:00Z  Ann  override G1  gas would have 2 working, needs 3, and has no valid cover
     """
 
-  expect on_deck("show rules -", "13:00", lines, gas_minimum: 3) == printed(expected)
+  expect run_on(deck.rules(gas_minimum: 3), lines, "show rules -", at: "13:00") == printed(expected)
 }
 
 test "an override that an earlier fault makes refused is out until it's removed" with scenarios {
@@ -301,9 +304,9 @@ test "an override that an earlier fault makes refused is out until it's removed"
   ]
 
   asking = "check rules - G3 --for 1h --role operator"
-  expect on_deck(asking, "09:00", lines)
+  expect run_on(deck.rules(), lines, asking, at: "09:00")
     == refused("gas would have 1 working, needs 2, and has no valid cover")
-  expect on_deck(asking, "09:00", lines + [deck.remove("08:45", "Ann", "G1")])
+  expect run_on(deck.rules(), lines + [deck.remove("08:45", "Ann", "G1")], asking, at: "09:00")
     == printed("Permitted: G3 can be overridden until 2026-03-01 10:00Z.")
 }
 
@@ -371,7 +374,7 @@ test "a refused override's age lasts through refusals, a removal and a grant" wi
       2026-03-01 13:20Z  Ben  override F1  it's already overridden
     """
 
-  expect on_deck("show rules -", "13:30", lines) == printed(expected)
+  expect run_on(deck.rules(), lines, "show rules -", at: "13:30") == printed(expected)
 }
 
 // Sigrid, who has no patrol, logs the end of one on the group that Pat and Kim are walking.
@@ -385,8 +388,8 @@ fn doubtful_patrols() -> List<Text> {
 }
 
 test "a patrol that someone else has logged as ended isn't cover" with scenarios {
-  expect on_deck("check rules - F1 --for 8h --role operator", "09:00", doubtful_patrols())
-    == refused("flame would have 1 working, needs 2, and has no valid cover")
+  asking = "check rules - F1 --for 8h --role operator"
+  expect run_on(deck.rules(), doubtful_patrols(), asking, at: "09:00") == refused("flame would have 1 working, needs 2, and has no valid cover")
 }
 
 test "each patrol of that group is shown as in doubt until its own next round" with scenarios {
@@ -430,7 +433,7 @@ test "each patrol of that group is shown as in doubt until its own next round" w
       2026-03-01 08:40Z  Sigrid  end_patrol flame  they have no patrol booked there
     """
 
-  expect on_deck("show rules -", "09:00", lines) == printed(expected)
+  expect run_on(deck.rules(), lines, "show rules -", at: "09:00") == printed(expected)
 }
 
 test "a person can't book a second area until their patrols of the first are over" with scenarios {
@@ -481,7 +484,7 @@ test "a person can't book a second area until their patrols of the first are ove
       2026-03-01 09:45Z  Pat  patrol smoke  they're patrolling Wellhead deck
     """
 
-  expect on_deck("show rules -", "10:15", lines) == printed(expected)
+  expect run_on(deck.rules(), lines, "show rules -", at: "10:15") == printed(expected)
 }
 
 test "a refused second area leaves each of that person's patrols in doubt until its own round"
@@ -538,7 +541,7 @@ test "a refused second area leaves each of that person's patrols in doubt until 
       2026-03-01 08:10Z  Pat  patrol smoke  they're patrolling Wellhead deck
     """
 
-  expect on_deck("show rules -", "08:30", lines) == printed(expected)
+  expect run_on(deck.rules(), lines, "show rules -", at: "08:30") == printed(expected)
 }
 
 test "a reason that's blank or has a line break still gives a sheet" with scenarios {
@@ -593,7 +596,7 @@ test "a reason that's blank or has a line break still gives a sheet" with scenar
     REFUSED ENTRIES: none
     """
 
-  expect on_deck("show rules -", "09:00", lines) == printed(expected)
+  expect run_on(deck.rules(), lines, "show rules -", at: "09:00") == printed(expected)
 }
 
 // A reason is drawn in parts, so that the test knows how each should be printed.
@@ -627,26 +630,14 @@ test "a reason changes nothing on the sheet but its own cell" (parts: List<Reaso
 
 // The reason is given for a granted override, a refused one and a fault.
 fn sheet_with_reason(reason: Str) -> CommandResult {
-  on_deck("show rules -", "09:00", [
+  lines = [
     deck.override("08:00", "Ann", "G1", "12:00", reason: reason),
     deck.override("08:00", "Ann", "F1", "12:00", reason: reason),
     deck.fault("08:00", "Ann", "S1", reason),
-  ])
+  ]
+
+  run_on(deck.rules(), lines, "show rules -", at: "09:00")
 }
-
-// Looks ahead on the deck, with those lines as its log.
-fn ahead_on_deck(length: Str, clock: Str, lines: [Text]) -> CommandResult {
-  var outcome = CommandResult {}
-  site = deck.supervised_rules()
-  scenarios.run(main, autostart: false, files: [("rules", site[..])], () => {
-    outcome =
-      run_command("ahead rules - --for {length} --at {deck.at(clock)}", input: lines.join(""))
-  })
-
-  outcome
-}
-
-fn warned(text: Str) -> CommandResult { CommandResult { ..printed(text), exit_code: 1 } }
 
 test "ahead has nothing to say of a quiet shift" with scenarios {
   lines = [
@@ -665,7 +656,8 @@ test "ahead has nothing to say of a quiet shift" with scenarios {
     FALLING DUE: none
     """
 
-  expect ahead_on_deck("12h", "06:00", lines) == printed(expected)
+  expect run_on(deck.supervised_rules(), lines, "ahead rules - --for 12h", at: "06:00")
+    == printed(expected)
 }
 
 test "ahead shows the cover that ends and the overrides that fall due in the night" with scenarios {
@@ -703,7 +695,8 @@ test "ahead shows the cover that ends and the overrides that fall due in the nig
       2026-03-02 06:00Z  G1      expires                 supervisor  Yes
     """
 
-  expect ahead_on_deck("12h", "18:00", lines) == warned(expected)
+  expect run_on(deck.supervised_rules(), lines, "ahead rules - --for 12h", at: "18:00")
+    == printed(expected, exit_code: 1)
 }
 
 test "ahead includes both ends of its period" with scenarios {
@@ -730,7 +723,8 @@ test "ahead includes both ends of its period" with scenarios {
       2026-03-01 18:00Z  F2      outgrows its signature  supervisor  -
     """
 
-  expect ahead_on_deck("11h", "07:00", lines) == warned(expected)
+  expect run_on(deck.supervised_rules(), lines, "ahead rules - --for 11h", at: "07:00")
+    == printed(expected, exit_code: 1)
 }
 
 test "ahead shows what's already overdue as due now" with scenarios {
@@ -756,7 +750,8 @@ test "ahead shows what's already overdue as due now" with scenarios {
       now   G3      missed at handover      OIM    -
     """
 
-  expect ahead_on_deck("12h", "14:00", lines) == printed(expected)
+  expect run_on(deck.supervised_rules(), lines, "ahead rules - --for 12h", at: "14:00")
+    == printed(expected)
 }
 
 test "ahead counts no patrol that's late, in doubt or not enough" with scenarios {
@@ -790,7 +785,8 @@ test "ahead counts no patrol that's late, in doubt or not enough" with scenarios
       2026-03-01 12:00Z  S2      expires  operator  No: smoke would have 1 working, needs 2, and has no valid cover
     """
 
-  expect ahead_on_deck("4h", "08:00", lines) == warned(expected)
+  expect run_on(deck.supervised_rules(), lines, "ahead rules - --for 4h", at: "08:00")
+    == printed(expected, exit_code: 1)
 }
 
 test "ahead exits with 0 if cover outlasts the period, and ignores later entries" with scenarios {
@@ -821,19 +817,19 @@ test "ahead exits with 0 if cover outlasts the period, and ignores later entries
       2026-03-01 11:00Z  F1      expires  operator  Yes, to 2026-03-01 16:00Z at the latest
     """
 
-  expect ahead_on_deck("6h", "08:00", lines)
+  expect run_on(deck.supervised_rules(), lines, "ahead rules - --for 6h", at: "08:00")
     == CommandResult { ..printed(expected), stderr: later_entries("2026-03-01 08:30Z", "-") }
 }
 
 test "ahead needs a length that's more than zero" with scenarios {
-  with_tool(() => {
+  with_example(() => {
     outcome = run_command("ahead rules log " + each("--for 0h", "--for=-1h", "--for soon", ""))
     expect outcome.exit_code == 2 and outcome.stdout == "" and outcome.stderr.contains("--for")
   })
 }
 
 test "ahead starts from now without --at, and takes bad input as check does" with scenarios {
-  with_tool(() => {
+  with_example(() => {
     outcome = run_command("ahead rules log --for 12h")
     expect outcome.stdout.starts_with("LOOK AHEAD from {wording.moment(Clock.now())} to ")
     expect outcome.exit_code == 1
@@ -841,7 +837,7 @@ test "ahead starts from now without --at, and takes bad input as check does" wit
     soon = Clock.now() + 1h
     expect run_command("ahead rules - --for 12h", input: deck.fault("{soon}", "Ben", "SD-401"))
       == complaint("-: its last entry is in the future, at {wording.moment(soon)}")
-    expect run_command("ahead rules - --for 12h", input: log.replace("FD-302", "FD-320"))
+    expect run_command("ahead rules - --for 12h", input: example_log.replace("FD-302", "FD-320"))
       == complaint("-: line 7: no group has a device named FD-320")
   })
 }
@@ -874,7 +870,8 @@ test "passing a patrol on doesn't put its next round off" with scenarios {
       2026-03-01 22:00Z  F1      expires  operator  No: the cover for flame ends first, at 2026-03-01 22:00Z
     """
 
-  expect ahead_on_deck("6h", "18:00", lines) == warned(expected)
+  expect run_on(deck.supervised_rules(), lines, "ahead rules - --for 6h", at: "18:00")
+    == printed(expected, exit_code: 1)
 }
 
 test "a patrol that's passed on is the relief's to walk, and keeps its place" with scenarios {
@@ -925,7 +922,7 @@ test "a patrol that's passed on is the relief's to walk, and keeps its place" wi
       2026-03-01 18:06Z  Pat  round flame  they have no patrol booked there
     """
 
-  expect on_deck("show rules -", "18:10", lines) == printed(expected)
+  expect run_on(deck.rules(), lines, "show rules -", at: "18:10") == printed(expected)
 }
 
 test "a patrol can go to someone whose booking has run out, and be passed on again" with scenarios {
@@ -936,7 +933,7 @@ test "a patrol can go to someone whose booking has run out, and be passed on aga
     deck.pass_patrol("18:10", "Kim", "flame", "Lee"),
   ]
 
-  expect on_deck("check rules - F1 --for 3h --role operator", "18:30", lines)
+  expect run_on(deck.rules(), lines, "check rules - F1 --for 3h --role operator", at: "18:30")
     == printed("Permitted: F1 can be overridden until 2026-03-01 21:30Z.")
 }
 
@@ -990,7 +987,7 @@ test "a patrol that's late or in doubt is still so after it's passed on" with sc
       2026-03-01 17:50Z  Sigrid  end_patrol gas  they have no patrol booked there
     """
 
-  expect on_deck("show rules -", "18:15", lines) == printed(expected)
+  expect run_on(deck.rules(), lines, "show rules -", at: "18:15") == printed(expected)
 }
 
 test "a pass by someone with no patrol there puts the group's in doubt" with scenarios {
@@ -1041,7 +1038,7 @@ test "a pass by someone with no patrol there puts the group's in doubt" with sce
       2026-03-01 18:00Z  pat  pass_patrol flame  they have no patrol booked there
     """
 
-  expect on_deck("show rules -", "18:00", lines) == printed(expected)
+  expect run_on(deck.rules(), lines, "show rules -", at: "18:00") == printed(expected)
 }
 
 test "a pass to someone who already patrols the group is refused" with scenarios {
@@ -1091,7 +1088,7 @@ test "a pass to someone who already patrols the group is refused" with scenarios
       2026-03-01 17:55Z  Pat  pass_patrol flame  Kim already patrols that group
     """
 
-  expect on_deck("show rules -", "18:00", lines) == printed(expected)
+  expect run_on(deck.rules(), lines, "show rules -", at: "18:00") == printed(expected)
 }
 
 test "a pass to someone who's booked in another area is refused" with scenarios {
@@ -1101,7 +1098,7 @@ test "a pass to someone who's booked in another area is refused" with scenarios 
     deck.pass_patrol("18:00", "Pat", "flame", "Kim"),
   ]
 
-  shown = on_deck("show rules -", "18:00", lines).stdout
+  shown = run_on(deck.rules(), lines, "show rules -", at: "18:00").stdout
   expect rows_under(shown, "REFUSED ENTRIES")
     == ["2026-03-01 18:00Z | Pat | pass_patrol flame | Kim is patrolling Galley"]
   expect rows_under(shown, "PATROLS") == [
@@ -1117,27 +1114,8 @@ test "a pass to nobody, or of an unknown group, stops the replay" with scenarios
     deck.pass_patrol("18:00", "Pat", "flames", "Kim"),
   )
 
-  outcome = on_deck("show rules -", "18:00", before_shift_change() + [bad])
+  outcome = run_on(deck.rules(), before_shift_change() + [bad], "show rules -", at: "18:00")
   expect outcome.exit_code == 2 and outcome.stdout == "" and outcome.stderr.contains("line 4")
-}
-
-// Runs a command beside the files "rules" and "log".
-fn in_quarters(command: Str, lines: [Text], site: Str = deck.quarters_rules) -> CommandResult {
-  var outcome = CommandResult {}
-  source = lines.join("")
-  scenarios.run(main, autostart: false, files: [("rules", site), ("log", source[..])], () => {
-    outcome = run_command(command)
-  })
-
-  outcome
-}
-
-fn check_at_half_past_noon(device: Str) -> Text {
-  "check rules log {device} --for 8h --role operator --at {deck.at("12:30")}"
-}
-
-fn last_smoke_detector() -> CommandResult {
-  refused("smoke would have 0 working, needs 1, and has no valid cover")
 }
 
 test "a second request for a device needs no remove, and one would clear the first's override"
@@ -1147,10 +1125,12 @@ test "a second request for a device needs no remove, and one would clear the fir
     deck.override("12:10", "Ben", "SD-401", "20:00"),
   ]
 
-  asking = check_at_half_past_noon("SD-402")
-  expect in_quarters(asking, lines) == last_smoke_detector()
-  expect in_quarters(asking, lines + [deck.remove("12:20", each("Ann", "Ben"), "SD-401")])
-    == printed("Permitted: SD-402 can be overridden until 2026-03-01 20:30Z.")
+  asking = "check rules log SD-402 --for 8h --role operator"
+  expect run_on(deck.quarters_rules, lines, asking, at: "12:30")
+    == refused("smoke would have 0 working, needs 1, and has no valid cover")
+
+  removed = lines + [deck.remove("12:20", each("Ann", "Ben"), "SD-401")]
+  expect run_on(deck.quarters_rules, removed, asking, at: "12:30") == printed("Permitted: SD-402 can be overridden until 2026-03-01 20:30Z.")
 }
 
 test "an entry from the future is bad input, with no advice to leave it out" with scenarios {
@@ -1159,16 +1139,17 @@ test "an entry from the future is bad input, with no advice to leave it out" wit
     deck.fault("2999-01-01T12:32:00Z", "Ann", "SD-402"),
   ]
 
-  expect in_quarters("check rules log SD-401 --for 8h --role operator", lines)
+  expect run_on(deck.quarters_rules, lines, "check rules log SD-401 --for 8h --role operator")
     == complaint("log: its last entry is in the future, at 2999-01-01 12:32Z")
 }
 
 test "check says so when --at leaves a fault out" with scenarios {
   lines = [deck.fault("12:32", "Ann", "SD-402"), deck.fault("12:40", "Ann", "GD-101")]
-  expect in_quarters(check_at_half_past_noon("SD-401"), lines) == CommandResult {
-    stdout: "Permitted: SD-401 can be overridden until 2026-03-01 20:30Z.\n",
-    stderr: later_entries("2026-03-01 12:40Z"),
-  }
+  asking = "check rules log SD-401 --for 8h --role operator"
+  expect run_on(deck.quarters_rules, lines, asking, at: "12:30") == CommandResult {
+      stdout: "Permitted: SD-401 can be overridden until 2026-03-01 20:30Z.\n",
+      stderr: later_entries("2026-03-01 12:40Z"),
+    }
 }
 
 const commands: List<Str> = [
@@ -1187,7 +1168,7 @@ test "any command says when it leaves an entry out, and only then" (
 ) with scenarios {
   set_time_limit(120s)
   command = commands[each(0..commands.size)]
-  scenarios.run(main, autostart: false, files: [("rules", rules)], () => {
+  with_files(example_rules, "", () => {
     // Without --at, the clock runs on while the command starts.
     (now, step) = (Clock.now(), if has_at { each(1us, 1h) } else { 1h })
     var source = "", last = now
@@ -1215,12 +1196,12 @@ test "any command says when it leaves an entry out, and only then" (
 
 test "a log with no entries is bad input" with scenarios {
   command = commands[each(0..commands.size)] + each("", " --at {deck.at("12:30")}")
-  expect in_quarters(command, [each("", "\n", " \r\n\t\n", "\u{feff}", "\u{feff}\n\n")])
-    == complaint("log: it has no entries")
+  blank: Text = each("", "\n", " \r\n\t\n", "\u{feff}", "\u{feff}\n\n")
+  expect run_on(deck.quarters_rules, [blank], command) == complaint("log: it has no entries")
 }
 
 test "an empty pipe isn't taken for a platform with nothing out" with scenarios {
-  with_tool(() => {
+  with_example(() => {
     asking = "check rules - FD-303 --for 8h --role operator --at 2027-01-06T06:00:00Z"
     expect run_command(asking, input: "") == complaint("-: it has no entries")
   })
@@ -1229,13 +1210,15 @@ test "an empty pipe isn't taken for a platform with nothing out" with scenarios 
 test "a first line with only a byte-order mark doesn't stop a good log" with scenarios {
   site = deck.quarters_rules.replace(`"SD-401", "SD-402"`, `"SD-1-12", "SD-11-2"`)
   lines: List<Text> = ["\u{feff}\n", deck.override("12:00", "Ann", "SD-1-12", "20:00")]
-  expect in_quarters(check_at_half_past_noon("SD-11-2"), lines, site) == last_smoke_detector()
+  expect run_on(site, lines, "check rules log SD-11-2 --for 8h --role operator", at: "12:30")
+    == refused("smoke would have 0 working, needs 1, and has no valid cover")
 }
 
 test "a device that's being extended isn't working, though its override was never logged"
     with scenarios {
   lines = [deck.extend("12:00", "Ann", "SD-402", "20:00")]
-  expect in_quarters(check_at_half_past_noon("SD-401"), lines) == last_smoke_detector()
+  asking = "check rules log SD-401 --for 8h --role operator"
+  expect run_on(deck.quarters_rules, lines, asking, at: "12:30") == refused("smoke would have 0 working, needs 1, and has no valid cover")
 }
 
 test "an extension or a review of no override takes its device out, and a handover's list doesn't"
@@ -1298,13 +1281,13 @@ test "an extension or a review of no override takes its device out, and a handov
       2026-03-01 13:30Z  Ann     extend SD-401    it isn't overridden
     """
 
-  expect in_quarters("show rules log --at {deck.at("18:00")}", lines) == printed(expected)
+  expect run_on(deck.quarters_rules, lines, "show rules log", at: "18:00") == printed(expected)
 }
 
 test "rules that spell a shared device without its dash are refused" with scenarios {
   name = each("GD104", "GD\u{ad}104", "GD 104", "GD_104")
   site = deck.quarters_rules.replace(`"GD-104", "GD-201"`, "\"{name}\", \"GD-201\"")
   lines = [deck.override("12:00", "Ann", "GD-104", "20:00")]
-  expect in_quarters(check_at_half_past_noon("GD-201"), lines, site)
+  expect run_on(site, lines, "check rules log GD-201 --for 8h --role operator", at: "12:30")
     == complaint("rules: {name} in intake looks like the device GD-104, but isn't spelled the same")
 }
