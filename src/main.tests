@@ -389,7 +389,8 @@ fn doubtful_patrols() -> List<Text> {
 
 test "a patrol that someone else has logged as ended isn't cover" with scenarios {
   asking = "check rules - F1 --for 8h --role operator"
-  expect run_on(deck.rules(), doubtful_patrols(), asking, at: "09:00") == refused("flame would have 1 working, needs 2, and has no valid cover")
+  expect run_on(deck.rules(), doubtful_patrols(), asking, at: "09:00")
+    == refused("flame would have 1 working, needs 2, and has no valid cover")
 }
 
 test "each patrol of that group is shown as in doubt until its own next round" with scenarios {
@@ -1129,8 +1130,9 @@ test "a second request for a device needs no remove, and one would clear the fir
   expect run_on(deck.quarters_rules, lines, asking, at: "12:30")
     == refused("smoke would have 0 working, needs 1, and has no valid cover")
 
-  removed = lines + [deck.remove("12:20", each("Ann", "Ben"), "SD-401")]
-  expect run_on(deck.quarters_rules, removed, asking, at: "12:30") == printed("Permitted: SD-402 can be overridden until 2026-03-01 20:30Z.")
+  removed = lines[..] + [deck.remove("12:20", each("Ann", "Ben"), "SD-401")]
+  expect run_on(deck.quarters_rules, removed, asking, at: "12:30")
+    == printed("Permitted: SD-402 can be overridden until 2026-03-01 20:30Z.")
 }
 
 test "an entry from the future is bad input, with no advice to leave it out" with scenarios {
@@ -1147,9 +1149,9 @@ test "check says so when --at leaves a fault out" with scenarios {
   lines = [deck.fault("12:32", "Ann", "SD-402"), deck.fault("12:40", "Ann", "GD-101")]
   asking = "check rules log SD-401 --for 8h --role operator"
   expect run_on(deck.quarters_rules, lines, asking, at: "12:30") == CommandResult {
-      stdout: "Permitted: SD-401 can be overridden until 2026-03-01 20:30Z.\n",
-      stderr: later_entries("2026-03-01 12:40Z"),
-    }
+    stdout: "Permitted: SD-401 can be overridden until 2026-03-01 20:30Z.\n",
+    stderr: later_entries("2026-03-01 12:40Z"),
+  }
 }
 
 const commands: List<Str> = [
@@ -1218,7 +1220,8 @@ test "a device that's being extended isn't working, though its override was neve
     with scenarios {
   lines = [deck.extend("12:00", "Ann", "SD-402", "20:00")]
   asking = "check rules log SD-401 --for 8h --role operator"
-  expect run_on(deck.quarters_rules, lines, asking, at: "12:30") == refused("smoke would have 0 working, needs 1, and has no valid cover")
+  expect run_on(deck.quarters_rules, lines, asking, at: "12:30")
+    == refused("smoke would have 0 working, needs 1, and has no valid cover")
 }
 
 test "an extension or a review of no override takes its device out, and a handover's list doesn't"
