@@ -1,5 +1,4 @@
 // These tests run the real main on a simulated machine.
-import json
 import random
 import server/scenarios { CommandResult, run_command }
 import ./deck
@@ -30,7 +29,7 @@ pub fn printed(text: Str, exit_code: u8 = 0) -> CommandResult {
   CommandResult { exit_code, stdout: "{text}\n" }
 }
 
-fn refused(reason: Str) -> CommandResult { printed("Refused: {reason}.", exit_code: 1) }
+pub fn refused(reason: Str) -> CommandResult { printed("Refused: {reason}.", exit_code: 1) }
 
 pub fn complaint(message: Str) -> CommandResult {
   CommandResult { exit_code: 2, stderr: "override-register: {message}\n" }
@@ -53,14 +52,6 @@ test "a register from before the log began is empty" with scenarios {
   with_example(() => {
     shown = run_command("show rules log --at 2027-01-01T00:00:00Z").stdout
     expect shown.contains("No handover has been logged.") and shown.contains("\nOVERRIDES: none\n")
-  })
-}
-
-test "a patrol whose round is late leaves its group unprotected" with scenarios {
-  with_example(() => {
-    shown = run_command("show rules log --at 2027-01-06T07:00:00Z").stdout
-    expect shown.contains("2 of 4   3        UNPROTECTED")
-    expect shown.contains("05:45Z (LATE, so not cover)")
   })
 }
 
@@ -375,269 +366,6 @@ test "a refused override's age lasts through refusals, a removal and a grant" wi
     """
 
   expect run_on(deck.rules(), lines, "show rules -", at: "13:30") == printed(expected)
-}
-
-// Sigrid, who has no patrol, logs the end of one on the group that Pat and Kim are walking.
-fn doubtful_patrols() -> List<Text> {
-  [
-    deck.patrol("08:30", "Pat", "flame", "18:00"),
-    deck.patrol("08:30", "Kim", "flame", "11:00"),
-    deck.patrol("08:30", "Pat", "gas", "18:00"),
-    deck.end_patrol("08:40", "Sigrid", "flame"),
-  ]
-}
-
-test "a patrol that someone else has logged as ended isn't cover" with scenarios {
-  asking = "check rules - F1 --for 8h --role operator"
-  expect run_on(deck.rules(), doubtful_patrols(), asking, at: "09:00")
-    == refused("flame would have 1 working, needs 2, and has no valid cover")
-}
-
-test "each patrol of that group is shown as in doubt until its own next round" with scenarios {
-  lines = doubtful_patrols() + [deck.round("08:50", "Kim", "flame")]
-  expected = """
-    SAFETY OVERRIDE REGISTER at 2026-03-01 09:00Z
-    No handover has been logged.
-
-    UNPROTECTED GROUPS: none
-
-    OVERDUE FOR REVIEW: none
-
-    OVERRIDES: none
-
-    REFUSED AND NOT REMOVED: none
-
-    FAULTS: none
-
-    PATROLS
-      Group  By   Until              Last round
-      flame  Pat  2026-03-01 18:00Z  2026-03-01 08:30Z (IN DOUBT, so not cover)
-      flame  Kim  2026-03-01 11:00Z  2026-03-01 08:50Z
-      gas    Pat  2026-03-01 18:00Z  2026-03-01 08:30Z
-
-    ALL GROUPS
-      Group  Area           Working  Minimum  State
-      gas    Wellhead deck  3 of 3   2        protected
-      flame  Wellhead deck  2 of 2   2        protected
-      smoke  Galley         2 of 2   2        protected
-
-    ONE MORE OVERRIDE
-      Yes, by operator
-        G1, G2, G3
-      Yes, by operator, under patrol and to 2026-03-01 11:00Z at the latest
-        F1, F2
-      No: smoke would have 1 working, needs 2, and has no valid cover
-        S1, S2
-
-    REFUSED ENTRIES
-      At                 By      Entry             Why
-      2026-03-01 08:40Z  Sigrid  end_patrol flame  they have no patrol booked there
-    """
-
-  expect run_on(deck.rules(), lines, "show rules -", at: "09:00") == printed(expected)
-}
-
-test "a person can't book a second area until their patrols of the first are over" with scenarios {
-  lines = [
-    deck.patrol("08:00", "Pat", "gas", "12:00"),
-    deck.patrol("08:00", "Kim", "gas", "10:00"),
-    deck.patrol("08:05", "Pat", "flame", "12:00"),
-    deck.end_patrol("09:40", "Pat", "flame"),
-    deck.patrol("09:45", "Pat", "smoke", "14:00"),
-    deck.patrol("10:00", "Kim", "smoke", "13:00"),
-  ]
-
-  expected = """
-    SAFETY OVERRIDE REGISTER at 2026-03-01 10:15Z
-    No handover has been logged.
-
-    UNPROTECTED GROUPS: none
-
-    OVERDUE FOR REVIEW: none
-
-    OVERRIDES: none
-
-    REFUSED AND NOT REMOVED: none
-
-    FAULTS: none
-
-    PATROLS
-      Group  By   Until              Last round
-      gas    Pat  2026-03-01 12:00Z  2026-03-01 08:00Z (LATE, so not cover)
-      smoke  Kim  2026-03-01 13:00Z  2026-03-01 10:00Z
-
-    ALL GROUPS
-      Group  Area           Working  Minimum  State
-      gas    Wellhead deck  3 of 3   2        protected
-      flame  Wellhead deck  2 of 2   2        protected
-      smoke  Galley         2 of 2   2        protected
-
-    ONE MORE OVERRIDE
-      Yes, by operator
-        G1, G2, G3
-      No: flame would have 1 working, needs 2, and has no valid cover
-        F1, F2
-      Yes, by operator, under patrol and to 2026-03-01 13:00Z at the latest
-        S1, S2
-
-    REFUSED ENTRIES
-      At                 By   Entry         Why
-      2026-03-01 09:45Z  Pat  patrol smoke  they're patrolling Wellhead deck
-    """
-
-  expect run_on(deck.rules(), lines, "show rules -", at: "10:15") == printed(expected)
-}
-
-test "a refused second area leaves each of that person's patrols in doubt until its own round"
-    with scenarios {
-  lines = [
-    deck.patrol("08:00", "Pat", "gas", "12:00"),
-    deck.patrol("08:00", "Pat", "flame", "12:00"),
-    deck.patrol("08:00", "Kim", "gas", "11:00"),
-    deck.override("08:05", "Ann", "F1", "12:00"),
-    deck.patrol("08:10", "Pat", "smoke", "12:00"),
-    deck.round("08:20", "Pat", "gas"),
-  ]
-
-  expected = """
-    SAFETY OVERRIDE REGISTER at 2026-03-01 08:30Z
-    No handover has been logged.
-
-    UNPROTECTED GROUPS
-      Group  Area           Working  Minimum  State
-      flame  Wellhead deck  1 of 2   2        UNPROTECTED
-
-    OVERDUE FOR REVIEW: none
-
-    OVERRIDES
-      Device  Age    Expires            Signed by       Reason
-      F1      0h25m  2026-03-01 12:00Z  Ann (operator)  service
-
-    REFUSED AND NOT REMOVED: none
-
-    FAULTS: none
-
-    PATROLS
-      Group  By   Until              Last round
-      gas    Pat  2026-03-01 12:00Z  2026-03-01 08:20Z
-      flame  Pat  2026-03-01 12:00Z  2026-03-01 08:00Z (IN DOUBT, so not cover)
-      gas    Kim  2026-03-01 11:00Z  2026-03-01 08:00Z
-
-    ALL GROUPS
-      Group  Area           Working  Minimum  State
-      gas    Wellhead deck  3 of 3   2        protected
-      flame  Wellhead deck  1 of 2   2        UNPROTECTED
-      smoke  Galley         2 of 2   2        protected
-
-    ONE MORE OVERRIDE
-      Yes, by operator
-        G1, G2, G3
-      No: flame would have 0 working, and needs 1 even with a patrol
-        F2
-      No: smoke would have 1 working, needs 2, and has no valid cover
-        S1, S2
-
-    REFUSED ENTRIES
-      At                 By   Entry         Why
-      2026-03-01 08:10Z  Pat  patrol smoke  they're patrolling Wellhead deck
-    """
-
-  expect run_on(deck.rules(), lines, "show rules -", at: "08:30") == printed(expected)
-}
-
-test "a reason that's blank or has a line break still gives a sheet" with scenarios {
-  lines = [
-    deck.override("08:00", "Ann", "G1", "12:00", reason: `new head\tPTW 4471`),
-    deck.fault("08:10", "Ann", "F1", `no signal\nwater in the box`),
-    deck.fault("08:20", "Ann", "S1", ""),
-    deck.fault("08:30", "Ann", "S2", ` \n`),
-  ]
-
-  expected = """
-    SAFETY OVERRIDE REGISTER at 2026-03-01 09:00Z
-    No handover has been logged.
-
-    UNPROTECTED GROUPS
-      Group  Area           Working  Minimum  State
-      flame  Wellhead deck  1 of 2   2        UNPROTECTED
-      smoke  Galley         0 of 2   2        UNPROTECTED
-
-    OVERDUE FOR REVIEW: none
-
-    OVERRIDES
-      Device  Age    Expires            Signed by       Reason
-      G1      1h00m  2026-03-01 12:00Z  Ann (operator)  new head PTW 4471
-
-    REFUSED AND NOT REMOVED: none
-
-    FAULTS
-      Device  Since              Reason
-      F1      2026-03-01 08:10Z  no signal water in the box
-      S1      2026-03-01 08:20Z  (none given)
-      S2      2026-03-01 08:30Z  (none given)
-
-    PATROLS: none
-
-    ALL GROUPS
-      Group  Area           Working  Minimum  State
-      gas    Wellhead deck  2 of 3   2        protected
-      flame  Wellhead deck  1 of 2   2        UNPROTECTED
-      smoke  Galley         0 of 2   2        UNPROTECTED
-
-    ONE MORE OVERRIDE
-      No: gas would have 1 working, needs 2, and has no valid cover
-        G2, G3
-      No: flame would have 1 working, needs 2, and has no valid cover
-        F1
-      No: flame would have 0 working, and needs 1 even with a patrol
-        F2
-      No: smoke would have 0 working, and needs 1 even with a patrol
-        S1, S2
-
-    REFUSED ENTRIES: none
-    """
-
-  expect run_on(deck.rules(), lines, "show rules -", at: "09:00") == printed(expected)
-}
-
-// A reason is drawn in parts, so that the test knows how each should be printed.
-type ReasonPart = word | space | tab | line_break | escape | separator | direction_mark
-
-table typed(part: ReasonPart) -> Str {
-  :word           => "Bjørn"
-  :space          => " "
-  :tab            => "\t"
-  :line_break     => "\n"
-  :escape         => "\u{1b}"
-  :separator      => "\u{2028}"
-  :direction_mark => "\u{202e}"
-}
-
-test "a reason changes nothing on the sheet but its own cell" (parts: List<ReasonPart>)
-    with scenarios {
-  set_time_limit(120s)
-  quoted = json.encode(parts.map(part => "{typed(part)}").join(""))
-  reason = quoted.trim_prefix(`"`).trim_suffix(`"`)
-  cell = if parts.has(:word) {
-    parts.map(part => if part == :word { "Bjørn" } else { " " }).join("")
-  } else {
-    "(none given)"
-  }
-
-  plain = sheet_with_reason("REASON").stdout
-  expect plain.count("REASON") == 3
-  expect sheet_with_reason(reason) == CommandResult { stdout: plain.replace("REASON", cell) }
-}
-
-// The reason is given for a granted override, a refused one and a fault.
-fn sheet_with_reason(reason: Str) -> CommandResult {
-  lines = [
-    deck.override("08:00", "Ann", "G1", "12:00", reason: reason),
-    deck.override("08:00", "Ann", "F1", "12:00", reason: reason),
-    deck.fault("08:00", "Ann", "S1", reason),
-  ]
-
-  run_on(deck.rules(), lines, "show rules -", at: "09:00")
 }
 
 test "a second request for a device needs no remove, and one would clear the first's override"
