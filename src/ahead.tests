@@ -206,3 +206,29 @@ test "ahead starts from now without --at, and takes bad input as check does" wit
       == complaint("-: line 7: no group has a device named FD-320")
   })
 }
+
+test "a senior's override falls due after a junior's extension, and not after a review"
+    with scenarios {
+  lines = [
+    deck.override("06:00", "Olga", "GD-101", "22:00", "OIM"),
+    deck.override("06:00", "Olga", "SD-401", "22:00", "OIM"),
+    deck.review("07:00", "Ann", "GD-101", "operator"),
+    deck.extend("07:00", "Ann", "SD-401", "23:00"),
+  ]
+
+  expected = """
+    LOOK AHEAD from 2026-03-01 08:00Z to 2026-03-01 20:00Z
+    Assumes that nothing is removed or repaired, and that rounds are kept.
+
+    SHORT GROUPS: none
+
+    NEXT ROUNDS: none
+
+    FALLING DUE
+      From               Device  Why                     Needs       Extension
+      2026-03-01 18:00Z  SD-401  outgrows its signature  supervisor  -
+    """
+
+  expect run_on(deck.quarters_rules, lines, "ahead rules log --for 12h", at: "08:00")
+    == printed(expected)
+}

@@ -42,3 +42,14 @@ test "a first line with only a byte-order mark doesn't stop a good log" with sce
   expect run_on(site, lines, "check rules log SD-11-2 --for 8h --role operator", at: "12:30")
     == refused("smoke would have 0 working, needs 1, and has no valid cover")
 }
+
+test "a line that's out of order is bad input, even after --at" with scenarios {
+  lines = [
+    deck.handover("06:00", "Ann", "Ben", []),
+    deck.fault("12:10", "Ann", "GD-101"),
+    deck.fault("12:09", "Ann", "SD-402"),
+  ]
+
+  expect run_on(deck.quarters_rules, lines, "show rules log", at: "07:00")
+    == complaint("log: line 3: that time is before the entry that was logged last")
+}

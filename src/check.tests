@@ -3,7 +3,9 @@ import overrides
 import random
 import server/scenarios { CommandResult, run_command }
 import ./deck
-import ./main { complaint, example_log, later_entries, printed, refused, with_example, with_files }
+import ./main {
+  complaint, example_log, later_entries, printed, refused, run_on, with_example, with_files,
+}
 import ./reading { answers, first_cells, rows_under }
 import ./wording
 
@@ -59,6 +61,27 @@ test "check gives no answer to a question that makes no sense" with scenarios {
     expect ask("GD-103 --for 0s --role OIM").exit_code == 2
     expect ask("GD-103 --role OIM").exit_code == 2
   })
+}
+
+test "check refuses even the top role an override that would outlast its cover" with scenarios {
+  lines = [
+    deck.override("08:00", "Ann", "GD-101", "20:00"),
+    deck.patrol("11:30", "Pat", "gas", "15:00"),
+  ]
+
+  asking = "check rules log GD-102 --for 4h --role OIM"
+  expect run_on(deck.quarters_rules, lines, asking, at: "12:00")
+    == refused("the cover for gas ends first, at 2026-03-01 15:00Z")
+}
+
+test "check keeps a removed override's age to the very end of the window" with scenarios {
+  lines = [deck.override("00:00", "Ann", "SD-401", "08:00"), deck.remove("06:00", "Ann", "SD-401")]
+
+  asking = "check rules log SD-401 --for 1h --role operator"
+  expect run_on(deck.quarters_rules, lines, asking, at: "14:00")
+    == refused("at its age it needs supervisor")
+  expect run_on(deck.quarters_rules, lines, asking, at: "14:01")
+    == printed("Permitted: SD-401 can be overridden until 2026-03-01 15:01Z.")
 }
 
 // Two groups share D3 and both accept patrols. The smoke group's devices fill more than a line.

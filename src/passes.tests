@@ -279,3 +279,50 @@ test "a pass to nobody, or of an unknown group, stops the replay" with scenarios
   outcome = run_on(deck.rules(), before_shift_change() + [bad], "show rules -", at: "18:00")
   expect outcome.exit_code == 2 and outcome.stdout == "" and outcome.stderr.contains("line 4")
 }
+
+test "a relief who's refused for being in another area is still cover there" with scenarios {
+  galley = `["SD-401", "SD-402"], "minimum": 1`
+  site =
+    deck.quarters_rules.replace(galley, galley + `, "patrol": {"minimum": 0, "round_every": "60m"}`)
+  lines = [
+    deck.patrol("17:30", "Pat", "gas", "22:00"),
+    deck.patrol("17:30", "Kim", "smoke", "20:00"),
+    deck.pass_patrol("18:00", "Pat", "gas", "Kim"),
+  ]
+
+  expected = """
+    SAFETY OVERRIDE REGISTER at 2026-03-01 18:00Z
+    No handover has been logged.
+
+    UNPROTECTED GROUPS: none
+
+    OVERDUE FOR REVIEW: none
+
+    OVERRIDES: none
+
+    REFUSED AND NOT REMOVED: none
+
+    FAULTS: none
+
+    PATROLS
+      Group  By   Until              Last round
+      gas    Pat  2026-03-01 22:00Z  2026-03-01 17:30Z (IN DOUBT, so not cover)
+      smoke  Kim  2026-03-01 20:00Z  2026-03-01 17:30Z
+
+    ALL GROUPS
+      Group   Area             Working  Minimum  State
+      gas     Wellhead deck    3 of 3   2        protected
+      intake  Living quarters  2 of 2   1        protected
+      smoke   Galley           2 of 2   1        protected
+
+    ONE MORE OVERRIDE
+      Yes, by operator
+        GD-101, GD-102, GD-104, GD-201, SD-401, SD-402
+
+    REFUSED ENTRIES
+      At                 By   Entry            Why
+      2026-03-01 18:00Z  Pat  pass_patrol gas  Kim is patrolling Galley
+    """
+
+  expect run_on(site, lines, "show rules log", at: "18:00") == printed(expected)
+}

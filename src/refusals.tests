@@ -217,3 +217,55 @@ test "an extension or a review of no override takes its device out, and a handov
 
   expect run_on(deck.quarters_rules, lines, "show rules log", at: "18:00") == printed(expected)
 }
+
+test "entries that don't fit are listed with their reasons, and change nothing" with scenarios {
+  lines = [
+    deck.override("08:00", "Ann", "GD-101", "12:00"),
+    deck.extend("09:00", "Ann", "GD-101", "12:00"),
+    deck.repair("09:10", "Ann", "GD-102"),
+    deck.patrol("09:20", "Pat", "smoke", "12:00"),
+    deck.patrol("09:30", "Pat", "gas", "09:30"),
+    deck.remove("09:40", "Ben", "SD-402"),
+  ]
+
+  expected = """
+    SAFETY OVERRIDE REGISTER at 2026-03-01 10:00Z
+    No handover has been logged.
+
+    UNPROTECTED GROUPS: none
+
+    OVERDUE FOR REVIEW: none
+
+    OVERRIDES
+      Device  Age    Expires            Signed by       Reason
+      GD-101  2h00m  2026-03-01 12:00Z  Ann (operator)  service
+
+    REFUSED AND NOT REMOVED: none
+
+    FAULTS: none
+
+    PATROLS: none
+
+    ALL GROUPS
+      Group   Area             Working  Minimum  State
+      gas     Wellhead deck    2 of 3   2        protected
+      intake  Living quarters  2 of 2   1        protected
+      smoke   Galley           2 of 2   1        protected
+
+    ONE MORE OVERRIDE
+      No: gas would have 1 working, needs 2, and has no valid cover
+        GD-102, GD-104
+      Yes, by operator
+        GD-201, SD-401, SD-402
+
+    REFUSED ENTRIES
+      At                 By   Entry          Why
+      2026-03-01 09:00Z  Ann  extend GD-101  that's no later than it already expires
+      2026-03-01 09:10Z  Ann  repair GD-102  it has no fault
+      2026-03-01 09:20Z  Pat  patrol smoke   that group doesn't accept patrols
+      2026-03-01 09:30Z  Pat  patrol gas     it would already have ended
+      2026-03-01 09:40Z  Ben  remove SD-402  it isn't overridden
+    """
+
+  expect run_on(deck.quarters_rules, lines, "show rules log", at: "10:00") == printed(expected)
+}
