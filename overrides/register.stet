@@ -596,28 +596,30 @@ fn Register.group_refusal(
 // Lists the entry, and stops counting on any protection that it may have taken away.
 fn Register.refuse(edit self, entry: Entry, refusal: Refusal) {
   @refused.push(Refused { entry, refusal })
-  if entry.event is :override(request) and not @overrides.has(request.device) {
-    @assume_on(request.device, entry, request.reason)
-  }
-
-  // Its override may never have been logged, or been logged as removed by mistake.
-  if entry.event is :extend(Extension { device, .. }) | :review(Review { device, .. })
-      and not @has_override_on(device) {
-    @assume_on(device, entry, "")
-  }
-
-  // Someone may have walked off, and the entry can't be trusted to say who.
-  if entry.event is :end_patrol(OnGroup { group }) | :pass_patrol(Pass { group, .. }) {
-    for edit patrol in @patrols {
-      if patrol.group == group { patrol.is_in_doubt = true }
+  match entry.event {
+    // It may have been applied anyway.
+    :override(request) if not @overrides.has(request.device) => {
+      @assume_on(request.device, entry, request.reason)
     }
-  }
-
-  // They may have walked off to the other area anyway.
-  if refusal is :patrolling_elsewhere(_) {
-    for edit patrol in @patrols {
-      if patrol.by == entry.by { patrol.is_in_doubt = true }
+    // Its override may never have been logged, or been logged as removed by mistake.
+    :extend(Extension { device, .. }) | :review(Review { device, .. }) => {
+      if not @has_override_on(device) { @assume_on(device, entry, "") }
     }
+    // Someone may have walked off, and the entry can't be trusted to say who.
+    :end_patrol(OnGroup { group }) | :pass_patrol(Pass { group, .. }) => {
+      @put_in_doubt(patrol => patrol.group == group)
+    }
+    // They may have walked off to the other area anyway.
+    :patrol(_) if refusal is :patrolling_elsewhere(_) => {
+      @put_in_doubt(patrol => patrol.by == entry.by)
+    }
+    else => {}
+  }
+}
+
+fn Register.put_in_doubt(edit self, may_have_stopped: fn(Patrol) -> Bool) {
+  for edit patrol in @patrols {
+    if may_have_stopped(patrol) { patrol.is_in_doubt = true }
   }
 }
 
