@@ -1,4 +1,5 @@
 // The state of a platform's overrides, and the rules for changing it.
+import ./effects
 import ./entries {
   Booking, Entry, Event, Extension, Mistake, OnGroup, Pass, Refusal, Request, Review, Shortfall,
   Whereabouts,
@@ -6,9 +7,9 @@ import ./entries {
 import ./patrols { Patrol, cover_until }
 import ./site { Authority, Group, Label, Remark, Site }
 import ./terms {
-  area_of, attends_to, books_second_area, can_spare, casts_doubt, has_known_names,
-  has_no_new_override, implies_override, may_pass, may_sign_as, is_allowed_at, is_first_to_sign,
-  is_free_for, is_own_entry, is_protected, is_signed_as, on_since, removes, repairs,
+  area_of, attends_to, books_second_area, can_spare, has_known_names, is_allowed_at,
+  is_first_to_sign, is_free_for, is_own_entry, is_protected, may_pass, may_sign_as, on_since,
+  removes,
 }
 
 pub data Override {
@@ -78,299 +79,34 @@ pub fn Register.record(edit self, entry: Entry) -> Refusal? fails Mistake {
   claim succeeds == ((old self).check(entry) succeeds)
   claim if succeeds { result == (old self).check(entry) and @latest == entry.at }
 
-  // A refused entry is listed, and changes nothing else but what's assumed and which patrols are in
-  // doubt. An accepted one isn't listed.
+  // A refused entry is listed. It may take a device out or put patrols in doubt, and that's all.
   claim if succeeds and result is some(refusal) {
-    @refused == old @refused + [Refused { entry, refusal }] and identical(self, Register {
-      ..old self,
-      latest: @latest,
-      refused: @refused,
-      assumed: @assumed,
-      patrols: @patrols,
-    })
-  }
-
-  claim if succeeds and result is not none {
-    @patrols.size == (old @patrols).size and every index, was in old @patrols {
-      @patrols[index]
-        == Patrol { ..was, is_in_doubt: was.is_in_doubt or casts_doubt(old self, entry, was) }
-    }
-  }
-
-  claim if succeeds and result is none { @refused == old @refused }
-
-  // **Refused overrides.** One is assumed to be on, unless the device has a granted one. Only a
-  // grant or a removal ends that, and no other entry changes it.
-  claim if succeeds and entry.event is :override(request) and not @overrides.has(request.device) {
-    @assumed.get(request.device) is some(assumed)
-      and assumed.asked_by == entry.by
-      and assumed.reason == request.reason
-  }
-
-  // So is one that's extended or reviewed when the device has none, granted or refused.
-  claim if succeeds and entry.event is :extend(_) | :review(_) {
-    every device: Label {
-      if implies_override(entry.event, device) and on_since(old self, device) is none {
-        @assumed.get(device) is some(assumed)
-          and assumed.asked_by == entry.by
-          and assumed.reason == ""
-      }
-    }
-  }
-
-  claim every device: Label {
-    (entry.event is :override(request) and request.device == device)
-      or (implies_override(entry.event, device) and on_since(old self, device) is none)
-      or removes(entry.event, device)
-      or @assumed.get(device) == (old @assumed).get(device)
-  }
-
-  // **Protection.** Once an override is granted or extended, each group of its device is protected.
-  claim if succeeds and result is none and entry.event is :override(request) {
-    @overrides.has(request.device) and every group in @site.groups {
-      if group.devices.has(request.device) {
-        is_protected(self, group, none, entry.at, request.until)
-      }
-    }
-  }
-
-  claim if succeeds and result is none and entry.event is :extend(extension) {
-    @overrides.has(extension.device) and every group in @site.groups {
-      if group.devices.has(extension.device) {
-        is_protected(self, group, none, entry.at, extension.until)
-      }
-    }
-  }
-
-  // No request for an override takes protection away from any group on the site, except that one
-  // which is refused and newly assumed to be on may do so in its device's own groups.
-  claim if entry.event is :override(request) {
-    is_newly_assumed = @assumed.has(request.device) and not (old @assumed).has(request.device)
-    every group in @site.groups {
-      if is_protected(old self, group, none, entry.at, entry.at) {
-        is_protected(self, group, none, entry.at, entry.at)
-          or (is_newly_assumed and group.devices.has(request.device))
-      }
-    }
-  }
-
-  // No entry of any kind puts a new override on a group that's then unprotected.
-  claim every group in @site.groups {
-    is_protected(self, group, none, entry.at, entry.at)
-      or has_no_new_override(old self, self, group)
-  }
-
-  // **Age.** An override stays, with the same starting time, until its removal is recorded.
-  claim every device, was in old @overrides {
-    removes(entry.event, device)
-      or (@overrides.get(device) is some(kept) and kept.since == was.since)
-  }
-
-  // A refused one keeps its time too, through further refusals and a grant.
-  claim every device, was in old @assumed {
-    removes(entry.event, device) or on_since(self, device) == was.since
-  }
-
-  // Its removal remembers that time, and nothing but the next removal disturbs the memory.
-  claim if succeeds
-      and entry.event is :remove(removal)
-      and on_since(old self, removal.device) is some(since) {
-    on_since(self, removal.device) is none
-      and @removals.get(removal.device) == Removal { at: entry.at, since }
-  }
-
-  claim every device: Label {
-    (removes(entry.event, device) and on_since(old self, device) is not none)
-      or @removals.get(device) == (old @removals).get(device)
-  }
-
-  // An override that's applied soon after a removal starts from that time, granted or assumed.
-  claim every device: Label {
-    if succeeds and implies_override(entry.event, device) and on_since(old self, device) is none {
-      on_since(self, device)
-        == if @removals.get(device) is some(last) and entry.at - last.at <= @site.reapply_window {
-          last.since
-        } else {
-          entry.at
-        }
-    }
-  }
-
-  // **Authority.** An override appears or has its expiry moved only by an accepted request that's
-  // signed by a role which may sign at its age.
-  claim every device, override in @overrides {
-    (old @overrides).get(device)?.until == override.until
-      or (succeeds and result is none and match entry.event {
-        :override(request) => request.device == device
-          and request.until == override.until
-          and is_signed_as(self, override, request.role, entry.at)
-        :extend(extension) => extension.device == device
-          and extension.until == override.until
-          and is_signed_as(self, override, extension.role, entry.at)
-        else => false
+    @refused == old @refused + [Refused { entry, refusal }]
+      and effects.assumes_overrides(old self, self, entry)
+      and effects.doubts_patrols(old self, self, entry)
+      and identical(self, Register {
+        ..old self,
+        latest: @latest,
+        refused: @refused,
+        assumed: @assumed,
+        patrols: @patrols,
       })
   }
 
-  claim if entry.event is :review(review) {
-    every device, override in @overrides {
-      (old @overrides).get(device) == override
-        or (device == review.device and is_signed_as(self, override, review.role, entry.at))
-    }
+  // An accepted one isn't listed, and takes effect.
+  claim if succeeds and result is none {
+    @refused == old @refused and effects.takes_effect(old self, self, entry)
   }
 
-  // What's granted is what was asked for, under the name of whoever signed.
-  claim if succeeds and result is none and entry.event is :override(request) {
-    granted = @overrides[request.device]
-    granted.until == request.until
-      and granted.reason == request.reason
-      and granted.signature.by == entry.by
-  }
+  // No granted override leaves a group without protection.
+  claim if succeeds and result is none { effects.protects_until_expiry(self, entry) }
+  claim effects.overrides_no_unprotected_group(old self, self, entry.at)
+  claim effects.request_keeps_protection(old self, self, entry)
 
-  claim if succeeds and result is none and entry.event is :extend(extension) {
-    extended = @overrides[extension.device]
-    extended.until == extension.until
-      and extended.signature.by == entry.by
-      and extended.reason == (old @overrides)[extension.device].reason
-  }
-
-  claim if entry.event is :extend(extension) {
-    every device, was in old @overrides {
-      device == extension.device or @overrides.get(device) == was
-    }
-  }
-
-  // After a review, the signature is good for as long as the old one or the reviewer's would be.
-  claim if succeeds and result is none and entry.event is :review(review) {
-    was = (old @overrides)[review.device]
-    reviewed = @overrides[review.device]
-    reviewed.reason == was.reason and every age: Duration {
-      is_allowed_at(reviewed.signature.authority, age)
-        == (is_allowed_at(was.signature.authority, age) or may_sign_as(@site, review.role, age))
-    }
-  }
-
-  // It's in the reviewer's name and role, unless the old one was good for longer and stays whole.
-  claim if succeeds and result is none and entry.event is :review(review) {
-    was = (old @overrides)[review.device].signature
-    signed = @overrides[review.device].signature
-    was_more_senior = any age: Duration {
-      is_allowed_at(was.authority, age) and not may_sign_as(@site, review.role, age)
-    }
-
-    if was_more_senior {
-      signed == was
-    } else {
-      signed.by == entry.by and signed.authority.role == review.role
-    }
-  }
-
-  // No other entry touches a signature, or anything else about an override that stays.
-  claim if entry.event is not :extend(_) | :review(_) {
-    every device, was in old @overrides {
-      removes(entry.event, device) or @overrides.get(device) == was
-    }
-  }
-
-  // **Handovers.** A handover marks exactly the overrides that it doesn't acknowledge.
-  claim if succeeds and entry.event is :handover(handover) {
-    every device: Label {
-      @missed.has(device) == (@overrides.has(device) and not handover.acknowledged.has(device))
-    }
-  }
-
-  claim if succeeds and entry.event is :handover(handover) {
-    @shift == Shift { since: entry.at, from: entry.by, lead: handover.to }
-  }
-
-  // The shift and the marks then stay, until an override's own review, extension or removal.
-  claim if succeeds and result is none and entry.event is not :handover(_) {
-    @shift == old @shift and every device: Label {
-      @missed.has(device) == ((old @missed).has(device) and not attends_to(entry.event, device))
-    }
-  }
-
-  // **Faults.** A fault is never refused, and stays until it's repaired.
-  claim if succeeds and entry.event is :fault(report) {
-    result is none and @faults.has(report.device)
-  }
-
-  claim every device, _ in old @faults { repairs(entry.event, device) or @faults.has(device) }
-
-  // A repair clears a fault, and only a fault's own entry makes or changes one.
-  claim if succeeds {
-    every device: Label {
-      @faults.get(device)
-        == if entry.event is :fault(report) and report.device == device {
-          Fault { since: (old @faults).get(device)?.since else entry.at, reason: report.reason }
-        } else if repairs(entry.event, device) {
-          none
-        } else {
-          (old @faults).get(device)
-        }
-    }
-  }
-
-  // **Patrols.** Only a patrol's own entries can book it, log its round, clear its doubt or pass it
-  // on.
-  claim every patrol in @patrols {
-    (old @patrols).has(patrol)
-      or (casts_doubt(old self, entry, patrol)
-        and (old @patrols).any(was => patrol == Patrol { ..was, is_in_doubt: true }))
-      or (entry.event is :pass_patrol(pass)
-        and may_pass(old self, entry)
-        and (old @patrols).any(
-          was => is_own_entry(entry, was) and patrol == Patrol { ..was, by: pass.to }
-        ))
-      or (patrol.by == entry.by and patrol.last_round == entry.at and match entry.event {
-        :patrol(booking) => patrol.group == booking.group and patrol.until == booking.until
-        :round(on) => patrol.group == on.group
-          and (old @patrols).any(
-            was => is_own_entry(entry, was) and entry.at < was.until and was.until == patrol.until
-          )
-        else => false
-      })
-  }
-
-  claim if succeeds and entry.event is :end_patrol(_) {
-    not @patrols.any(patrol => entry.at < patrol.until and is_own_entry(entry, patrol))
-  }
-
-  // A patrol that's still booked is left alone by other people's entries, and by its own person's
-  // entries for other groups, unless they put it in doubt.
-  claim every was in old @patrols {
-    if entry.at < was.until and not is_own_entry(entry, was) {
-      @patrols.has(was) or casts_doubt(old self, entry, was)
-    }
-  }
-
-  // A booking takes the place of that person's old one, and a round is logged on it. Either ends
-  // any doubt.
-  claim if succeeds and result is none and entry.event is :patrol(booking) {
-    @patrols.any(patrol => is_own_entry(entry, patrol)) and every patrol in @patrols {
-      if is_own_entry(entry, patrol) {
-        patrol.until == booking.until and patrol.last_round == entry.at and not patrol.is_in_doubt
-      }
-    }
-  }
-
-  claim if succeeds and entry.event is :round(_) {
-    every was in old @patrols {
-      if entry.at < was.until and is_own_entry(entry, was) {
-        @patrols.has(Patrol { ..was, last_round: entry.at, is_in_doubt: false })
-      }
-    }
-  }
-
-  // A pass changes who has that one patrol. All that are still booked keep their order.
-  claim if succeeds and result is none and entry.event is :pass_patrol(pass) {
-    booked = (old @patrols).filter(was => entry.at < was.until)
-    @patrols.size == booked.size and every index, was in booked {
-      @patrols[index] == if is_own_entry(entry, was) { Patrol { ..was, by: pass.to } } else { was }
-    }
-  }
+  // Nobody signs for an override that's older than their authority allows.
+  claim effects.signs_within_authority(old self, self, entry)
 
   verdict = @check(entry)
-  @latest = entry.at
   if verdict is some(refusal) { @refuse(entry, refusal) } else { @apply(entry) }
 
   verdict
@@ -595,6 +331,7 @@ fn Register.group_refusal(
 
 // Lists the entry, and stops counting on any protection that it may have taken away.
 fn Register.refuse(edit self, entry: Entry, refusal: Refusal) {
+  @latest = entry.at
   @refused.push(Refused { entry, refusal })
   match entry.event {
     // It may have been applied anyway.
@@ -631,6 +368,7 @@ fn Register.assume_on(edit self, device: Label, entry: Entry, reason: Remark) {
 
 fn Register.apply(edit self, entry: Entry) {
   proved require has_known_names(@site, entry.event)
+  proved require if entry.event is :override(request) { not @overrides.has(request.device) }
   proved require every device: Label {
     if attends_to(entry.event, device) {
       @overrides.has(device) or (removes(entry.event, device) and @assumed.has(device))
@@ -643,7 +381,18 @@ fn Register.apply(edit self, entry: Entry) {
 
   proved require if entry.event is :pass_patrol(_) { may_pass(self, entry) }
 
+  claim effects.takes_effect(old self, self, entry) by {
+    prove effects.changes_own_override(old self, self, entry)
+    prove effects.keeps_senior_signature(old self, self, entry)
+    prove effects.leaves_other_overrides(old self, self, entry)
+    prove effects.changes_own_patrol(old self, self, entry)
+    prove effects.leaves_other_patrols(old self, self, entry)
+    prove effects.changes_faults(old self, self, entry)
+    prove effects.changes_shift(old self, self, entry)
+  }
+
   now = entry.at
+  @latest = now
   match entry.event {
     :override(request) => {
       granted = Override {
