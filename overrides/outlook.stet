@@ -1,10 +1,11 @@
 // What the register will come to over a period, if nothing more is logged except that each patrol
 // that's cover now keeps to its rounds until its booking ends.
 import ./entries { Mistake, Refusal }
-import ./patrols { Patrol, cover_until }
+import ./patrols { Patrol }
 import ./register { Override, Register }
 import ./report { Overdue, OverrideRow, group_row, is_by, is_row_at, latest_expiry, override_rows }
 import ./site { Group, Label }
+import ./standing { standing }
 import ./terms {
   can_spare, is_cover, is_first_to_sign, is_overdue, left_working, on_since, stays_protected,
 }
@@ -97,12 +98,11 @@ fn short_group(register: Register, group: Group, now: Moment, end: Moment) -> Sh
   claim if now <= end and result is some(row) { describes_group(row, register, group, now, end) }
 
   working = register.working(group)
-  if working >= group.minimum { return none }
-  is_patrol_enough = group.patrol is some(terms) and working >= terms.minimum
-  cover_ends = if is_patrol_enough {
-    cover_until(register.patrols, group, now) else now
-  } else {
-    now
+  (is_patrol_enough, cover_ends) = match standing(group, working, register.patrols, now) {
+    :enough_devices => return none
+    :covered(ends) => (true, ends)
+    :needs_cover => (true, now)
+    :too_few_for_patrol(_) | :accepts_no_patrol => (false, now)
   }
 
   ShortGroup {

@@ -4,8 +4,9 @@ import ./entries {
   Booking, Entry, Event, Extension, Mistake, OnGroup, Pass, Refusal, Request, Review, Shortfall,
   Whereabouts,
 }
-import ./patrols { Patrol, cover_until }
+import ./patrols { Patrol }
 import ./site { Authority, Group, Label, Remark, Site }
+import ./standing { standing }
 import ./terms {
   area_of, attends_to, books_second_area, can_spare, has_known_names, is_allowed_at,
   is_first_to_sign, is_free_for, is_own_entry, is_protected, may_pass, may_sign_as, on_since,
@@ -318,15 +319,17 @@ fn Register.group_refusal(
   claim (result is none) == is_protected(self, group, device, now, until)
 
   working = @working_without(group, device)
-  if working >= group.minimum { return none }
-  if group.patrol is some(terms) and working < terms.minimum {
-    return :below_patrol_minimum(Shortfall { group: group.name, working, minimum: terms.minimum })
+  match standing(group, working, @patrols, now) {
+    :enough_devices => none
+    :covered(ends) if until <= ends => none
+    :covered(ends) => :cover_ends_first(Booking { group: group.name, until: ends })
+    :too_few_for_patrol(minimum) => {
+      :below_patrol_minimum(Shortfall { group: group.name, working, minimum })
+    }
+    :needs_cover | :accepts_no_patrol => {
+      :below_minimum(Shortfall { group: group.name, working, minimum: group.minimum })
+    }
   }
-
-  cover_ends = cover_until(@patrols, group, now)
-    else return :below_minimum(Shortfall { group: group.name, working, minimum: group.minimum })
-  if cover_ends >= until { return none }
-  :cover_ends_first(Booking { group: group.name, until: cover_ends })
 }
 
 // Lists the entry, and stops counting on any protection that it may have taken away.

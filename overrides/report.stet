@@ -1,8 +1,9 @@
 // The handover register: what's out, what's overdue for review, and what else could be overridden.
 import ./entries { Mistake, Refusal }
-import ./patrols { Patrol, cover_until }
+import ./patrols { Patrol }
 import ./register { Assumed, Fault, Override, Refused, Register, Shift }
 import ./site { Group, Label }
+import ./standing { Standing, standing }
 import ./terms {
   can_spare, is_allowed_at, is_first_to_sign, is_in_time, is_overdue, is_protected, left_working,
 }
@@ -239,15 +240,14 @@ internal fn group_row(register: Register, group: Group, now: Moment) -> GroupRow
     devices: group.devices.size,
     working,
     minimum: group.minimum,
-    protection: protection(group, working, register.patrols, now),
+    protection: protection(standing(group, working, register.patrols, now)),
   }
 }
 
-fn protection(group: Group, working: Size, patrols: [Patrol], now: Moment) -> Protection {
-  if working >= group.minimum { return :enough_devices }
-  terms = group.patrol else return :unprotected
-  is_covered = working >= terms.minimum and cover_until(patrols, group, now) is not none
-  if is_covered { :patrolled } else { :unprotected }
+table protection(stands: Standing) -> Protection {
+  :enough_devices => :enough_devices
+  :covered(_)     => :patrolled
+  :needs_cover or :too_few_for_patrol(_) or :accepts_no_patrol => :unprotected
 }
 
 fn permission(register: Register, device: Label, now: Moment) -> Permission {
@@ -284,6 +284,6 @@ fn cover_relied_on(register: Register, group: Group, device: Label, now: Moment)
   }
 
   if not group.devices.has(device) { return none }
-  if register.working_without(group, device) >= group.minimum { return none }
-  cover_until(register.patrols, group, now)
+  working = register.working_without(group, device)
+  if standing(group, working, register.patrols, now) is :covered(ends) { ends } else { none }
 }
