@@ -167,7 +167,7 @@ fn next_round(patrol: Patrol, patrolled: [Group], now: Moment, end: Moment) -> N
 
   group = try patrolled.first_where(each => patrol.covers(each, now))
   due = patrol.last_round + (try group.patrol).round_every
-  if due > end or due >= patrol.until { return none }
+  if due > end or not patrol.is_still_booked(due) { return none }
   NextRound { due, group: patrol.group, by: patrol.by }
 }
 

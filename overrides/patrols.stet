@@ -11,8 +11,11 @@ pub data Patrol {
   is_in_doubt: Bool = false,
 }
 
+// A booking has run out at its `until`.
+internal fn Patrol.is_still_booked(self, now: Moment) -> Bool { now < @until }
+
 pub fn Patrol.is_booked(self, group: Str, by: Str, now: Moment) -> Bool {
-  @group == group and @by == by and now < @until
+  @group == group and @by == by and @is_still_booked(now)
 }
 
 // A patrol is cover for its group while it's booked, keeps to its rounds and isn't in doubt.
@@ -22,7 +25,7 @@ pub fn Patrol.covers(self, group: Group, now: Moment) -> Bool {
 
 internal fn Patrol.keeps_to_rounds(self, group: Group, now: Moment) -> Bool {
   terms = group.patrol else return false
-  @group == group.name and now < @until and now - @last_round <= terms.round_every
+  @group == group.name and @is_still_booked(now) and now - @last_round <= terms.round_every
 }
 
 // Returns when the last of the patrols that cover the group ends, or none if none does.

@@ -285,7 +285,7 @@ fn Register.is_booked(self, group: Str, by: Str, now: Moment) -> Bool {
 fn Register.other_area(self, by: Label, area: Label, now: Moment) -> Label? {
   claim (result is none) == is_free_for(self, by, area, now)
 
-  booked = try @patrols.first_where(patrol => patrol.by == by and now < patrol.until)
+  booked = try @patrols.first_where(patrol => patrol.by == by and patrol.is_still_booked(now))
   group = @site.group(booked.group) else panic("a patrol's group is one of the site's")
   if group.area == area { none } else { group.area }
 }
@@ -455,7 +455,7 @@ fn Register.apply(edit self, entry: Entry) {
     :end_patrol(on) => @end_patrol(on.group, entry.by, now)
     :pass_patrol(pass) => {
       // The relief may have a booking in another area that has run out.
-      @patrols.retain(patrol => now < patrol.until)
+      @patrols.retain(patrol => patrol.is_still_booked(now))
       for edit patrol in @patrols {
         if patrol.is_booked(pass.group, entry.by, now) { patrol.by = pass.to }
       }
@@ -475,7 +475,7 @@ fn Register.signature(self, by: Label, role: Label) -> Signature {
 
 // This also forgets the patrols whose bookings have run out.
 fn Register.end_patrol(edit self, group: Str, by: Str, now: Moment) {
-  @patrols.retain(patrol => now < patrol.until and not patrol.is_booked(group, by, now))
+  @patrols.retain(patrol => patrol.is_still_booked(now) and not patrol.is_booked(group, by, now))
 }
 
 // Returns the time from which a new override of the device would count its age.

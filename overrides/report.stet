@@ -226,7 +226,7 @@ fn fault_rows(register: Register) -> List<FaultRow> {
 }
 
 fn patrol_rows(register: Register, now: Moment) -> List<PatrolRow> {
-  register.patrols.filter(patrol => now < patrol.until).map(patrol => PatrolRow {
+  register.patrols.filter(patrol => patrol.is_still_booked(now)).map(patrol => PatrolRow {
     patrol,
     is_round_late: not register.site.groups.any(group => patrol.keeps_to_rounds(group, now)),
   })
