@@ -4,8 +4,8 @@ import ./patrols { Patrol }
 import ./register { Register }
 import ./site { Group, Label, Site }
 import ./terms {
-  books_second_area, can_spare, has_no_new_override, implies_override, is_own_entry, is_protected,
-  left_working, may_pass, may_sign_as, on_since, removes, repairs,
+  can_spare, casts_doubt, has_no_new_override, implies_override, is_protected, left_working,
+  may_pass, may_sign_as, on_since, removes, repairs,
 }
 
 // A new register that has been given each entry in turn, or none if any of them is a mistake.
@@ -268,8 +268,8 @@ pub proof fn every_patrol_was_logged(site: Site, entries: [Entry]) {
   }
 }
 
-// If ending or passing on a patrol of a group is refused, any of its patrols may have stopped. So
-// none of them is cover until whoever has it has logged a round or booked it since.
+// A patrol that an entry casts doubt on may have stopped. So it isn't cover until whoever has it
+// has logged a round of it or booked it since, even if it's passed on.
 pub proof fn doubted_patrols_are_not_cover(
   site: Site,
   entries: [Entry],
@@ -279,47 +279,11 @@ pub proof fn doubted_patrols_are_not_cover(
 ) {
   require partway < entries.size
 
-  spec leaving = entries[partway]
-
   claim if register_after(site, entries[..partway]) is some(before)
-      and match leaving.event {
-        :end_patrol(on) => on.group == group.name
-          and not before.patrols.any(own => is_own_entry(leaving, own) and leaving.at < own.until)
-        :pass_patrol(pass) => pass.group == group.name and not may_pass(before, leaving)
-        else => false
-      }
       and register_after(site, entries) is some(state) {
     every patrol in state.patrols {
-      if patrol.covers(group, now) { is_renewed_after(site, entries, partway, patrol) }
-    }
-  }
-
-  last = entries.size - 1
-  if partway < last {
-    doubted_patrols_are_not_cover(site, entries[..last], partway, group, now)
-    step_back(site, entries)
-    if register_after(site, entries[..last]) is some(before) {
-      patrols_carry_over(before, entries[last])
-    }
-  }
-}
-
-// Someone who's refused a second area may have gone there anyway. So none of the patrols that they
-// had then is cover until whoever has it has logged a round of it or booked it since.
-pub proof fn patrols_left_for_another_area_are_not_cover(
-  site: Site,
-  entries: [Entry],
-  partway: Size,
-  group: Group,
-  now: Moment,
-) {
-  require partway < entries.size
-
-  claim if register_after(site, entries[..partway]) is some(before)
-      and books_second_area(before, entries[partway])
-      and register_after(site, entries) is some(state) {
-    every patrol in state.patrols {
-      if walker_at(site, entries, partway, patrol.group, patrol.by) == entries[partway].by
+      walker = walker_at(site, entries, partway, patrol.group, patrol.by)
+      if casts_doubt(before, entries[partway], Patrol { ..patrol, by: walker })
           and patrol.covers(group, now) {
         is_renewed_after(site, entries, partway, patrol)
       }
@@ -328,7 +292,7 @@ pub proof fn patrols_left_for_another_area_are_not_cover(
 
   last = entries.size - 1
   if partway < last {
-    patrols_left_for_another_area_are_not_cover(site, entries[..last], partway, group, now)
+    doubted_patrols_are_not_cover(site, entries[..last], partway, group, now)
     step_back(site, entries)
     if register_after(site, entries[..last]) is some(before) {
       patrols_carry_over(before, entries[last])
