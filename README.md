@@ -114,7 +114,7 @@ An override is overdue for review if it has expired, has outgrown the authority 
 ## What's proved
 The proofs hold for any site and any entries. They're about what the log says, judged by the rules that are given now. So a role is the one that an entry states, and a person is a name as it's spelled (see Limits).
 
-**For one entry** ([register.stet](overrides/register.stet), [proved.stet](overrides/proved.stet)):
+**For one entry** ([register.stet](overrides/register.stet), [predictions.stet](overrides/predictions.stet)):
 - An override or an extension is granted only if each group of its device then has its minimum, or a patrol that has kept to its rounds, isn't in doubt and is booked until the expiry. No override that's granted turns a protected group into an unprotected one.
 - An override is granted, extended or signed for only by a role that may sign at its age. A review keeps the more senior signature, under the name of whoever gave it.
 - An entry of any kind that meets the rules is accepted and takes effect. A fault or a handover is never refused. `Register.check` gives the answer that `Register.record` would.
@@ -133,13 +133,13 @@ The proofs hold for any site and any entries. They're about what the log says, j
 - A device counts as working exactly when it isn't faulty, and every `override`, `extend` and `review` of it in the log has a `remove` after it. If one has none, the device is on the register, as granted or as refused.
 - A device is faulty exactly when the log has a fault for it, and no repair after that.
 
-**For the report** ([report.stet](overrides/report.stet), [proved.stet](overrides/proved.stet)):
+**For the report** ([report.stet](overrides/report.stet), [predictions.stet](overrides/predictions.stet)):
 - It lists each granted or refused override once until it's removed, and each fault once until it's repaired. It lists every group, and the patrols that are still booked.
 - It marks a granted override as expired, escalated or missed at handover, a patrol as late, and a group as unprotected, exactly when it is. A refused override gets no such mark.
 - It counts each group's working devices correctly, and names the most junior role that could sign for each granted override.
 - It has an answer for every device that has no granted override. A request is granted exactly when that answer is yes, the role is the one named or one listed after it, and the expiry is in the future and no later than the answer allows.
 
-**For the look ahead** ([outlook.stet](overrides/outlook.stet), [proved.stet](overrides/proved.stet)):
+**For the look ahead** ([outlook.stet](overrides/outlook.stet), [predictions.stet](overrides/predictions.stet)):
 - Suppose that nothing changes, except that each patrol that's cover now keeps to its rounds. Then throughout the period, the report has a group unprotected, or an override overdue, exactly from the time that the look ahead gave, and never if it gave none. That logging those rounds keeps things as supposed is only tested.
 - An extension logged now by the role named is granted exactly when it's to a future time, later than the present expiry, that the look ahead allows. That role is the most junior that could sign at the period's end.
 - It lists the groups that are short and no others, each with the devices that are out, how many must come back, and whether a patrol is enough. It lists the next rounds that are described above, and no others.

@@ -4,8 +4,8 @@ import ./patrols { Patrol }
 import ./register { Register }
 import ./site { Group, Label, Site }
 import ./terms {
-  can_spare, casts_doubt, has_no_new_override, implies_override, is_protected, left_working,
-  may_pass, may_sign_as, on_since, removes, repairs,
+  can_spare, casts_doubt, has_no_new_override, implies_override, is_cover, is_protected,
+  left_working, may_pass, may_sign_as, on_since, removes, repairs,
 }
 
 // A new register that has been given each entry in turn, or none if any of them is a mistake.
@@ -175,6 +175,56 @@ spec fn allows(
   }
 
   can_spare(before, device, entry.at, until) and may_sign_as(before.site, role, entry.at - since)
+}
+
+// An accepted pass changes who walks, and never whether or until when a group is covered, or when a
+// round is due.
+pub proof fn passing_changes_only_who_walks(
+  before: Register,
+  entry: Entry,
+  group: Group,
+  now: Moment,
+  until: Moment,
+) {
+  require entry.event is :pass_patrol(_) and entry.at <= now
+
+  spec is_accepted = (before.check(entry) succeeds) and before.check(entry) is none
+
+  claim if is_accepted and recorded(before, entry) is some(state) {
+    is_protected(state, group, none, now, until) == is_protected(before, group, none, now, until)
+  }
+
+  claim if is_accepted and recorded(before, entry) is some(state) {
+    every last_round: Moment {
+      has_cover(state, group, now, until, last_round)
+        == has_cover(before, group, now, until, last_round)
+    }
+  }
+
+  if is_accepted and recorded(before, entry) is some(state) {
+    prove every device: Label {
+      state.overrides.has(device) == before.overrides.has(device)
+        and state.assumed.has(device) == before.assumed.has(device)
+        and state.faults.has(device) == before.faults.has(device)
+    }
+
+    prove left_working(state, group, none) == left_working(before, group, none)
+  }
+}
+
+// A patrol is cover for the group, has that end, and has its next round due from that last one.
+spec fn has_cover(
+  state: Register,
+  group: Group,
+  now: Moment,
+  until: Moment,
+  last_round: Moment,
+) -> Bool {
+  state.patrols.any(
+    patrol => is_cover(patrol, group, now)
+      and patrol.until == until
+      and patrol.last_round == last_round
+  )
 }
 
 // Follows the walker's patrol of a group back through the passes that were accepted, and returns

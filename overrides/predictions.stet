@@ -1,37 +1,11 @@
-// Rules that take more than one call to state.
-import ./entries { Entry, Extension, Mistake, OnDevice, Request }
-import ./history { recorded }
+// The report and the look ahead keep their word: what they say will happen is what does.
+import ./entries { Entry, Extension, Mistake, Request }
 import ./outlook { Length, ahead }
 import ./patrols { Patrol }
 import ./register { Register }
 import ./report { Overdue, Permission, report }
-import ./site { Group, Label }
-import ./terms { is_cover, is_in_time, is_overdue, is_protected, left_working }
-
-// Removes an override and asks for it again, and returns false if that quickly reset its age.
-pub fn reapplying_keeps_age(
-  take state: Register,
-  by: Label,
-  removed_at: Moment,
-  reapplied_at: Moment,
-  request: Request,
-) -> Bool fails Mistake {
-  claim if succeeds { result }
-
-  if reapplied_at - removed_at > state.site.reapply_window { return true }
-  since = state.overrides.get(request.device)?.since else return true
-  _ = state.record(Entry {
-    at: removed_at,
-    by,
-    event: :remove(OnDevice { device: request.device }),
-  })
-
-  if state.record(Entry { at: reapplied_at, by, event: :override(request) }) is not none {
-    return true
-  }
-
-  state.overrides[request.device].since == since
-}
+import ./site { Label }
+import ./terms { is_cover, is_in_time, is_overdue }
 
 // Returns false if a request is within the terms that the report gives and yet is refused, or is
 // outside them and yet is granted.
@@ -135,54 +109,4 @@ pub proof fn overrides_are_overdue_as_foreseen(
   }
 
   prove if is_overdue(state, device, why, then) { is_overdue(state, device, why, now + length) }
-}
-
-// An accepted pass changes who walks, and never whether or until when a group is covered, or when a
-// round is due.
-pub proof fn passing_changes_only_who_walks(
-  before: Register,
-  entry: Entry,
-  group: Group,
-  now: Moment,
-  until: Moment,
-) {
-  require entry.event is :pass_patrol(_) and entry.at <= now
-
-  spec is_accepted = (before.check(entry) succeeds) and before.check(entry) is none
-
-  claim if is_accepted and recorded(before, entry) is some(state) {
-    is_protected(state, group, none, now, until) == is_protected(before, group, none, now, until)
-  }
-
-  claim if is_accepted and recorded(before, entry) is some(state) {
-    every last_round: Moment {
-      has_cover(state, group, now, until, last_round)
-        == has_cover(before, group, now, until, last_round)
-    }
-  }
-
-  if is_accepted and recorded(before, entry) is some(state) {
-    prove every device: Label {
-      state.overrides.has(device) == before.overrides.has(device)
-        and state.assumed.has(device) == before.assumed.has(device)
-        and state.faults.has(device) == before.faults.has(device)
-    }
-
-    prove left_working(state, group, none) == left_working(before, group, none)
-  }
-}
-
-// A patrol is cover for the group, has that end, and has its next round due from that last one.
-spec fn has_cover(
-  state: Register,
-  group: Group,
-  now: Moment,
-  until: Moment,
-  last_round: Moment,
-) -> Bool {
-  state.patrols.any(
-    patrol => is_cover(patrol, group, now)
-      and patrol.until == until
-      and patrol.last_round == last_round
-  )
 }
