@@ -1,48 +1,59 @@
 // The report and the look ahead keep their word: what they say will happen is what does.
-import ./entries { Entry, Extension, Mistake, Request }
-import ./outlook { Length, ahead }
+import ./entries { Entry, Extension, Request }
+import ./outlook { FallingDue, Length, ahead }
 import ./patrols { Patrol }
 import ./register { Register }
-import ./report { Overdue, Permission, report }
-import ./site { Label }
+import ./report { Overdue, is_by, report }
+import ./site { Label, Site }
 import ./terms { is_cover, is_in_time, is_overdue }
 
-// Returns false if a request is within the terms that the report gives and yet is refused, or is
-// outside them and yet is granted.
-pub fn report_agrees_with_check(state: Register, by: Label, now: Moment, request: Request) -> Bool
-    fails Mistake {
-  claim if succeeds { result }
+// A request is granted exactly when it's within the terms that the report gives for its device.
+pub proof fn report_agrees_with_check(state: Register, by: Label, now: Moment, request: Request) {
+  spec entry = Entry { at: now, by, event: :override(request) }
 
-  next = report(state, now).next_overrides.first_where(each => each.device == request.device)
-  is_granted = state.check(Entry { at: now, by, event: :override(request) }) is none
-  :permitted(terms) = (next else return not is_granted).permission else return not is_granted
-  if terms.latest_expiry is some(latest) and request.until > latest { return not is_granted }
-  ladder = state.site.authorities
-  asked = ladder.find_where(authority => authority.role == request.role) else return false
-  needed = ladder.find_where(authority => authority.role == terms.needs) else return false
-  is_granted == (request.until > now and asked >= needed)
+  claim if (report(state, now) succeeds) and (state.check(entry) succeeds) {
+    next = report(state, now).next_overrides.first_where(each => each.device == request.device)
+    (state.check(entry) is none)
+      == (next?.permission is some(:permitted(terms))
+        and request.until > now
+        and is_by(request.until, terms.latest_expiry)
+        and is_listed_from(state.site, request.role, terms.needs))
+  }
 }
 
-// Returns false if the look ahead says that an extension by the role it names would be granted and
-// it's refused, or the other way round.
-pub fn outlook_agrees_with_check(
+// The role is that one, or is after it on the site's list.
+spec fn is_listed_from(site: Site, role: Label, first: Label) -> Bool {
+  rank = site.authorities.find_where(authority => authority.role == role) else return false
+  needed = site.authorities.find_where(authority => authority.role == first) else return false
+  rank >= needed
+}
+
+// Each expiry in the look ahead says whether it could be extended. An extension by the role that's
+// named is granted exactly when it's to a later time that this answer allows.
+pub proof fn outlook_agrees_with_check(
   state: Register,
   by: Label,
   now: Moment,
   length: Length,
-  row_index: Size,
+  row: FallingDue,
   until: Moment,
-) -> Bool fails Mistake {
-  claim if succeeds { result }
+) {
+  spec extension = Extension { device: row.device, until, role: row.needs }
+  spec entry = Entry { at: now, by, event: :extend(extension) }
 
-  outlook = ahead(state, now, length)
-  row = outlook.falling_due.get(row_index) else return true
-  answer = row.extension else return row.why != :expired
-  expiry = state.overrides.get(row.device)?.until else return false
-  extension = Extension { device: row.device, until, role: row.needs }
-  is_granted = state.check(Entry { at: now, by, event: :extend(extension) }) is none
-  is_allowed = answer is :permitted(latest) and until <= (latest else until)
-  is_granted == (until > now and until > expiry and is_allowed)
+  claim if (ahead(state, now, length) succeeds)
+      and ahead(state, now, length).falling_due.has(row)
+      and (row.why == :expired or row.extension is not none) {
+    row.extension is some(answer)
+      and state.overrides.get(row.device) is some(override)
+      and if state.check(entry) succeeds {
+        (state.check(entry) is none)
+          == (until > now
+            and until > override.until
+            and answer is :permitted(latest)
+            and is_by(until, latest))
+      }
+  }
 }
 
 // `later` is what the register comes to by `then` if things go as a look ahead from `now` assumes.
