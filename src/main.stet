@@ -6,11 +6,13 @@ must not panic
 
 import cli
 import io
-import overrides { Entry, Label, Length, Register, Request }
+import overrides { Entry, Label, Length, Register, Replayed, Request, Site }
 import system
 import time
 import ./sheet { outlook_sheet, sheet }
 import ./wording
+
+const program_name = "override-register"
 
 // No answer is ever given from a log with no entries.
 claim before io.write_stdout(_) {
@@ -46,53 +48,58 @@ data BadInput { message: Text }
 
 type Answer { text: Text, exit_code: u8 = 0 }
 
-// Returns the register, and the time to answer for.
-fn load(rules: cli.File, log: cli.FileOrDash, at: time.Timestamp?) -> (Register, Moment) {
+// The register, and the time to answer for.
+type Loaded { register: Register, now: Moment }
+
+fn load(rules: cli.File, log: cli.FileOrDash, at: time.Timestamp?) -> Loaded {
   // The register is the replay's own, cut at the very time that's answered for.
   claim if succeeds {
     last overrides.read_log(_, _, cut) returned replayed
-      and identical(result.0, replayed.register)
-      and cut == if at is none { none } else { result.1 }
+      and identical(result.register, replayed.register)
+      and cut == if at is none { none } else { result.now }
   }
 
-  claim if succeeds and at is some(asked) { result.1 == asked.moment() }
+  claim if succeeds and at is some(asked) { result.now == asked.moment() }
 
   // It warns exactly when the log goes on past that time.
   claim if succeeds {
     last overrides.read_log(_, _, _) returned replayed
-      and (Log.line called) == (replayed.last_logged is some(latest) and latest > result.1)
+      and (Log.line called) == (replayed.last_logged is some(latest) and latest > result.now)
   }
 
-  rules_source = io.read(rules.path())
-  site = overrides.read_site(rules_source) catch e {
-    fail BadInput { message: "{rules}: {e.text()}" }
-  }
-
-  log_source = io.reader_or_stdin(log.path()).read_all()
   as_of = at?.moment()
-  replayed = overrides.read_log(site, log_source, as_of) catch e {
-    fail BadInput { message: "{log}: {e.text()}" }
-  }
+  replayed = replay_log(read_rules(rules), log, as_of)
 
   // A failed export would otherwise read as a platform with nothing out.
   latest = replayed.last_logged else fail BadInput { message: "{log}: it has no entries" }
-
-  // A later entry may be a fault that was logged by a clock that runs fast.
   now = as_of else Clock.now()
   if latest > now {
-    when = wording.moment(latest)
-    if as_of is none {
-      fail BadInput { message: "{log}: its last entry is in the future, at {when}" }
-    }
-
-    warn("{log}: later entries aren't counted, the last at {when}")
+    flag_later_entries(log, latest, was_time_chosen: as_of is not none)
   }
 
-  (replayed.register, now)
+  Loaded { register: replayed.register, now }
 }
 
-fn warn(message: Str) {
-  Log.line("override-register: {system.unquoted_line(message)}")
+fn read_rules(rules: cli.File) -> Site {
+  source = io.read(rules.path())
+  overrides.read_site(source) catch e { fail BadInput { message: "{rules}: {e.text()}" } }
+}
+
+fn replay_log(take site: Site, log: cli.FileOrDash, as_of: Moment?) -> Replayed {
+  source = io.reader_or_stdin(log.path()).read_all()
+  overrides.read_log(site, source, as_of) catch e { fail BadInput { message: "{log}: {e.text()}" } }
+}
+
+// A later entry may be a fault that was logged by a clock that runs fast. So it's bad input unless
+// the user chose the time, and even then they're told.
+fn flag_later_entries(log: cli.FileOrDash, latest: Moment, was_time_chosen: Bool) {
+  when = wording.moment(latest)
+  if not was_time_chosen {
+    fail BadInput { message: "{log}: its last entry is in the future, at {when}" }
+  }
+
+  warning = "{log}: later entries aren't counted, the last at {when}"
+  Log.line(with_name(system.unquoted_line(warning)))
 }
 
 fn check(register: Register, device: Label, proposal: Proposal, now: Moment) -> Answer {
@@ -138,24 +145,20 @@ fn ahead(register: Register, period: Period, now: Moment) -> Answer {
 }
 
 fn run(options: Options) -> Answer {
+  :show(rules, log) | :check(rules, log, _, _) | :ahead(rules, log, _) = options.command
+  Loaded { register, now } = load(rules, log, options.at)
   match options.command {
-    :show(rules, log) => {
-      (register, now) = load(rules, log, options.at)
-      Answer { text: sheet(overrides.report(register, now)) }
-    }
-    :check(rules, log, device, proposal) => {
-      (register, now) = load(rules, log, options.at)
-      check(register, device, proposal, now)
-    }
-    :ahead(rules, log, period) => {
-      (register, now) = load(rules, log, options.at)
-      ahead(register, period, now)
-    }
+    :show(_, _) => Answer { text: sheet(overrides.report(register, now)) }
+    :check(_, _, device, proposal) => check(register, device, proposal, now)
+    :ahead(_, _, period) => ahead(register, period, now)
   }
 }
 
+// Each line on standard error starts with the program's name.
+fn with_name(message: LogLine) -> LogLine { "{system.unquoted_line(program_name)}: {message}" }
+
 fn main() -> u8 {
-  options = cli.read<Options>("override-register") catch e { return cli.report(e) }
+  options = cli.read<Options>(program_name) catch e { return cli.report(e) }
   answer = run(options) catch e {
     message = match e {
       BadInput(bad) => bad.message
@@ -163,12 +166,10 @@ fn main() -> u8 {
       io.Error(error) => "{error}"
     }
 
-    return io.report(2, "override-register: {system.unquoted_line(message)}")
+    return io.report(2, with_name(system.unquoted_line(message)))
   }
 
-  io.write_stdout(answer.text) catch e {
-    return io.report(3, "override-register: output was lost: {e}")
-  }
+  io.write_stdout(answer.text) catch e { return io.report(3, with_name("output was lost: {e}")) }
 
   answer.exit_code
 }
