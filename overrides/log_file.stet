@@ -39,14 +39,6 @@ pub data Replayed {
   last_logged: Moment?,  // the time of the whole log's last entry, even if that was left out
 }
 
-// Returns just the register that `read_log` gives.
-pub fn replay(take site: Site, log: [u8], as_of: Moment? = none) -> Register fails BadLine {
-  claim succeeds == (read_log(old site, log, as_of) succeeds)
-  claim if succeeds { identical(result, read_log(old site, log, as_of).register) }
-
-  read_log(site, log, as_of).register
-}
-
 // Gives the register after the whole log, or after its entries up to and including `as_of`. The
 // rest is still checked, since an entry that's out of order there may belong before that time.
 pub fn read_log(take site: Site, log: [u8], as_of: Moment? = none) -> Replayed fails BadLine {

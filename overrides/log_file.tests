@@ -2,6 +2,7 @@ import ./fixtures {
   after, at, end_patrol, extend, fault, handover, override, pass_patrol, patrol, platform, remove,
   repair, review, round,
 }
+import ./overrides { replay }
 
 fn line(clock: Str, fields: Str, by: Str = "Ann") -> Text {
   `{"at":"1970-01-01T` + clock + `:00Z","by":"` + by + `",` + fields + "}\n"

@@ -82,10 +82,12 @@ pub fn read_site(source: [u8]) -> Site fails BadRules { site_file.read_site(sour
 
 // Replays a log of JSON lines: all of it, or up to and including `as_of`.
 pub fn replay(take rules: Site, log: [u8], as_of: Moment? = none) -> Register fails BadLine {
-  claim succeeds == (log_file.replay(old rules, log, as_of) succeeds)
-  claim if succeeds { identical(result, log_file.replay(old rules, log, as_of)) }
+  claim succeeds == (log_file.read_log(old rules, log, as_of) succeeds)
+  claim if succeeds {
+    identical(result, log_file.read_log(old rules, log, as_of).register)
+  }
 
-  log_file.replay(rules, log, as_of)
+  log_file.read_log(rules, log, as_of).register
 }
 
 // The same, with the time of the log's last entry, which shows whether `as_of` left any out.
