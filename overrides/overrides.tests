@@ -11,13 +11,23 @@ const devices: List<Label> = ["G1", "G2", "G3", "G4", "F1", "F2"]
 const roles: List<Label> = ["operator", "supervisor", "manager"]
 const walkers: List<Label> = ["Pat", "Sam", "Kim"]
 
-// The groups that patrol entries name, the commonest first. Fire doesn't accept patrols.
-const beats: List<Label> = ["gas", "gas", "gas", "intake", "intake", "fire"]
+// With a third person, few rounds would find their booking.
+const two_walkers: List<Label> = ["Pat", "Sam"]
 
-// These land on the platform's limits, and on either side of them.
-const gaps: List<Duration> = [0s, 0s, 0s, 0s, 1us, 30m, 30m, 1h, 1h, 4h, 11h]
-const lengths: List<Duration> = [0s, 1h, 4h, 8h, 100h]
-const periods: List<Length> = [1us, 1h, 4h, 12h, 72h]
+// The groups that patrol entries name. Here and below, a choice is repeated to make it commoner.
+const patrollable_beats: List<Label> = ["gas", "gas", "gas", "intake", "intake"]
+const beats: List<Label> = patrollable_beats + ["fire"]
+
+// The time between entries. These land on the platform's limits, and on either side of them.
+const gaps_within_a_round: List<Duration> = [0s, 0s, 0s, 0s, 1us, 30m]
+const gaps_up_to_a_round: List<Duration> = gaps_within_a_round + [30m, 1h]
+const gaps: List<Duration> = gaps_up_to_a_round + [1h, 4h, 11h]
+
+// How long an override or a patrol is asked for, and how far to look ahead.
+const lengths_up_to_a_shift: List<Duration> = [0s, 1h, 4h, 8h]
+const lengths: List<Duration> = lengths_up_to_a_shift + [100h]
+const periods_up_to_a_shift: List<Length> = [1us, 1h, 4h, 12h]
+const periods: List<Length> = periods_up_to_a_shift + [72h]
 
 type Model {
   has_two_areas: Bool,  // whether gas and intake are in different ones
@@ -362,7 +372,7 @@ fn pick<T: Copy>(edit rng: random.Rng, choices: [T]) -> T { choices[rng.below(ch
 fn any_entry(edit rng: random.Rng, elapsed: Duration) -> Entry {
   device = pick(edit rng, devices)
   role = pick(edit rng, roles)
-  walker = pick(edit rng, walkers[..2])  // With a third, few rounds would find their booking.
+  walker = pick(edit rng, two_walkers)
   beat = pick(edit rng, beats)
   until = elapsed + pick(edit rng, lengths)
   match rng.below(26) {
@@ -378,7 +388,7 @@ fn any_entry(edit rng: random.Rng, elapsed: Duration) -> Entry {
     15..=18 => patrol(elapsed, until, walker, beat)
     19 | 20 => round(elapsed, walker, beat)
     21 | 22 => end_patrol(elapsed, walker, beat)
-    23 | 24 => pass_patrol(elapsed, pick(edit rng, walkers[..2]), walker, beat)
+    23 | 24 => pass_patrol(elapsed, pick(edit rng, two_walkers), walker, beat)
     else => handover(elapsed, devices.filter(_ => rng.below(2) == 0))
   }
 }
@@ -418,9 +428,9 @@ test "the register and its report agree with a model that rereads the log" (
 
 fn any_patrol_entry(edit rng: random.Rng, elapsed: Duration) -> Entry {
   walker = pick(edit rng, walkers)
-  beat = pick(edit rng, beats[..5])
+  beat = pick(edit rng, patrollable_beats)
   match rng.below(10) {
-    0..=2 => patrol(elapsed, elapsed + pick(edit rng, lengths[..4]), walker, beat)
+    0..=2 => patrol(elapsed, elapsed + pick(edit rng, lengths_up_to_a_shift), walker, beat)
     3 | 4 => round(elapsed, walker, beat)
     5 => end_patrol(elapsed, walker, beat)
     else => pass_patrol(elapsed, pick(edit rng, walkers), walker, beat)
@@ -458,7 +468,7 @@ test "patrols change hands as the model says, and a pass changes nothing but who
       }
     }
 
-    elapsed += pick(edit rng, gaps[..8])
+    elapsed += pick(edit rng, gaps_up_to_a_round)
     model.expect_patrol_rows(report(state, at(elapsed)))
     model.expect_short_groups(ahead(state, at(elapsed), 12h))
   }
@@ -471,7 +481,7 @@ fn any_register(edit rng: random.Rng) -> (Register, Duration) {
   var elapsed = 0s
   for left in reverse 0..30 {
     _ = state.record(any_entry(edit rng, elapsed))
-    elapsed += pick(edit rng, if left < 15 { gaps[..6] } else { gaps[..] })
+    elapsed += pick(edit rng, if left < 15 { gaps_within_a_round } else { gaps })
   }
 
   (state, elapsed)
@@ -496,7 +506,7 @@ test "if the rounds are kept, the register comes to just what the look ahead sai
   set_time_limit(120s)
   var rng = random.new(seed)
   (start, elapsed) = any_register(edit rng)
-  outlook = ahead(start, at(elapsed), pick(edit rng, periods[..4]))
+  outlook = ahead(start, at(elapsed), pick(edit rng, periods_up_to_a_shift))
   keeping = report(start, outlook.now).patrols
     .filter(row => not row.is_round_late and not row.patrol.is_in_doubt)
     .map(row => row.patrol)
