@@ -29,6 +29,41 @@ const lengths: List<Duration> = lengths_up_to_a_shift + [100h]
 const periods_up_to_a_shift: List<Length> = [1us, 1h, 4h, 12h]
 const periods: List<Length> = periods_up_to_a_shift + [72h]
 
+data ModelGroup { name: Label, devices: List<Label>, minimum: Int, rounds: Rounds? = none }
+
+// The devices that must work under a patrol, and how often it has to walk.
+data Rounds { minimum: Int, interval: Duration }
+
+const site_groups: List<ModelGroup> = [
+  ModelGroup {
+    name: "gas",
+    devices: ["G1", "G2", "G3"],
+    minimum: 2,
+    rounds: Rounds { minimum: 1, interval: 1h },
+  },
+  ModelGroup {
+    name: "intake",
+    devices: ["G3", "G4"],
+    minimum: 1,
+    rounds: Rounds { minimum: 0, interval: 4h },
+  },
+  ModelGroup { name: "fire", devices: ["F1", "F2"], minimum: 1 },
+]
+
+// Returns none if the group doesn't accept patrols.
+fn rounds_of(beat: Label) -> Rounds? {
+  site_groups.first_where(group => group.name == beat)?.rounds
+}
+
+fn next_round_due(walked: Patrol) -> Moment {
+  rounds = rounds_of(walked.group) else panic("only a group that accepts patrols has one booked")
+  walked.last_round + rounds.interval
+}
+
+fn ModelGroup.is_patrol_enough(self, working: Int) -> Bool {
+  @rounds is some(rounds) and working >= rounds.minimum
+}
+
 type Model {
   has_two_areas: Bool,  // whether gas and intake are in different ones
   log: List<Entry> = [],
@@ -136,7 +171,7 @@ fn beat_of(event: Event) -> Label? {
 // could have refused.
 fn raises_doubt(refused: Entry, walker: Label, beat: Label) -> Bool {
   match refused.event {
-    :patrol(e) => refused.by == walker and e.group != "fire" and e.until > refused.at
+    :patrol(e) => refused.by == walker and rounds_of(e.group) is not none and e.until > refused.at
     :end_patrol(_) | :pass_patrol(_) => beat_of(refused.event) == beat
     else => false
   }
@@ -159,10 +194,8 @@ fn Model.booking(self, walker: Label, beat: Label, now: Moment) -> PatrolRow? {
       :round(_) => latest_round = latest_round else entry.at
       :patrol(e) if now < e.until => {
         last_round = latest_round else entry.at
-        return PatrolRow {
-          patrol: Patrol { group: beat, by: walker, until: e.until, last_round, is_in_doubt },
-          is_round_late: now > last_round + if beat == "gas" { 1h } else { 4h },
-        }
+        walked = Patrol { group: beat, by: walker, until: e.until, last_round, is_in_doubt }
+        return PatrolRow { patrol: walked, is_round_late: now > next_round_due(walked) }
       }
       else => return none
     }
@@ -171,13 +204,12 @@ fn Model.booking(self, walker: Label, beat: Label, now: Moment) -> PatrolRow? {
   none
 }
 
-fn Model.is_patrolled(self, beat: Label, now: Moment, until: Moment) -> Bool {
-  walkers.any(
-    walker => @booking(walker, beat, now) is some(row)
-      and row.patrol.until >= until
-      and not row.is_round_late
-      and not row.patrol.is_in_doubt
-  )
+// Returns the patrols of that group that are cover now.
+fn Model.cover(self, beat: Label, now: Moment) -> List<Patrol> {
+  walkers
+    .filter_map(walker => @booking(walker, beat, now))
+    .filter(row => not row.is_round_late and not row.patrol.is_in_doubt)
+    .map(row => row.patrol)
 }
 
 fn Model.working(self, members: List<Label>, spared: Label?, now: Moment) -> Int {
@@ -186,28 +218,23 @@ fn Model.working(self, members: List<Label>, spared: Label?, now: Moment) -> Int
   )
 }
 
-// Says whether gas, intake and fire would each be protected without that device.
-fn Model.protected(self, spared: Label?, now: Moment, until: Moment) -> List<Bool> {
-  gas = @working(["G1", "G2", "G3"], spared, now)
-  [
-    gas >= 2 or (gas == 1 and @is_patrolled("gas", now, until)),
-    @working(["G3", "G4"], spared, now) >= 1 or @is_patrolled("intake", now, until),
-    @working(["F1", "F2"], spared, now) >= 1,
-  ]
+// Says whether the group would be protected until then without that device.
+fn Model.is_protected(self, group: ModelGroup, spared: Label?, now: Moment, until: Moment) -> Bool {
+  working = @working(group.devices, spared, now)
+  if working >= group.minimum { return true }
+  group.is_patrol_enough(working) and @cover(group.name, now).any(walked => walked.until >= until)
 }
 
 fn Model.can_spare(self, device: Label, now: Moment, until: Moment) -> Bool {
-  protected = @protected(device, now, until)
-  until > now and match device {
-    "G1" | "G2" => protected[0]
-    "G3" => protected[0] and protected[1]
-    "G4" => protected[1]
-    else => protected[2]
-  }
+  own_groups = site_groups.filter(group => group.devices.has(device))
+  until > now and own_groups.all(group => @is_protected(group, device, now, until))
 }
 
 fn Model.is_elsewhere(self, walker: Label, beat: Label, now: Moment) -> Bool {
-  @has_two_areas and beats.any(other => other != beat and @booking(walker, other, now) is not none)
+  @has_two_areas
+    and site_groups.any(
+      other => other.name != beat and @booking(walker, other.name, now) is not none
+    )
 }
 
 fn Model.accepts(self, entry: Entry) -> Bool {
@@ -225,7 +252,8 @@ fn Model.accepts(self, entry: Entry) -> Bool {
     :review(e) => @held(e.device) is not none and rank_of(e.role) >= @rank_needed(e.device, now)
     :remove(e) => @story(e.device, now).0 is not none
     :repair(e) => @is_faulty(e.device)
-    :patrol(e) => e.group != "fire" and e.until > now and not @is_elsewhere(entry.by, e.group, now)
+    :patrol(e) =>
+      rounds_of(e.group) is not none and e.until > now and not @is_elsewhere(entry.by, e.group, now)
     :round(e) | :end_patrol(e) => @booking(entry.by, e.group, now) is not none
     :pass_patrol(e) => @booking(entry.by, e.group, now) is not none
       and @booking(e.to, e.group, now) is none
@@ -262,8 +290,8 @@ fn Model.expect_override_row(self, shown: Report, device: Label) {
 
 fn Model.expect_patrol_rows(self, shown: Report) {
   var booked = List<PatrolRow>()
-  for beat in Set.of(beats) {
-    booked.append(walkers.filter_map(walker => @booking(walker, beat, shown.at)))
+  for group in site_groups {
+    booked.append(walkers.filter_map(walker => @booking(walker, group.name, shown.at)))
   }
 
   expect shown.patrols.size == booked.size and booked.all(row => shown.patrols.has(row))
@@ -271,16 +299,12 @@ fn Model.expect_patrol_rows(self, shown: Report) {
 
 fn Model.expect_group_rows(self, shown: Report) {
   now = shown.at
-  protected = @protected(none, now, now)
-  expect shown.groups.map(row => (row.devices, row.minimum)) == [(3, 2), (2, 1), (2, 1)]
-  expect shown.groups.map(row => Int(row.working)) == [
-    @working(["G1", "G2", "G3"], none, now),
-    @working(["G3", "G4"], none, now),
-    @working(["F1", "F2"], none, now),
-  ]
-
+  expect shown.groups.size == site_groups.size
   for index, row in shown.groups {
-    expect (row.protection != :unprotected) == protected[index]
+    group = site_groups[index]
+    expect row.devices == group.devices.size and row.minimum == group.minimum
+    expect row.working == @working(group.devices, none, now)
+    expect (row.protection != :unprotected) == @is_protected(group, none, now, now)
     expect (row.protection == :enough_devices) == (row.working >= row.minimum)
   }
 }
@@ -299,30 +323,16 @@ fn Model.expect_permission(self, shown: Report, device: Label, elapsed: Duration
   }
 }
 
-// Each group's name, devices and minimum.
-const site_groups: List<(Label, List<Label>, Int)> = [
-  ("gas", ["G1", "G2", "G3"], 2),
-  ("intake", ["G3", "G4"], 1),
-  ("fire", ["F1", "F2"], 1),
-]
-
-// Returns the patrols of that group that are cover now.
-fn Model.cover(self, beat: Label, now: Moment) -> List<Patrol> {
-  walkers
-    .filter_map(walker => @booking(walker, beat, now))
-    .filter(row => not row.is_round_late and not row.patrol.is_in_doubt)
-    .map(row => row.patrol)
-}
-
 // The order of rows is left to the examples in outlook.tests.
 fn Model.expect_short_groups(self, outlook: Outlook) {
   now = outlook.now
   var short = List<ShortGroup>(), rounds = List<NextRound>()
-  for (name, all, minimum) in site_groups {
-    out = all.filter(device => @working([device], none, now) == 0)
-    working = all.size - out.size
-    if working >= minimum { continue }
-    is_patrol_enough = name == "intake" or (name == "gas" and working == 1)
+  for group in site_groups {
+    name = group.name
+    out = group.devices.filter(device => @working([device], none, now) == 0)
+    working = group.devices.size - out.size
+    if working >= group.minimum { continue }
+    is_patrol_enough = group.is_patrol_enough(working)
     cover = @cover(name, now).filter(_ => is_patrol_enough)
     from = cover.map(walked => walked.until).max() else now
     short.push(ShortGroup {
@@ -330,12 +340,12 @@ fn Model.expect_short_groups(self, outlook: Outlook) {
       name,
       area: if name == "intake" and @has_two_areas { "quarters" } else { "deck" },
       is_patrol_enough,
-      to_restore: minimum - working,
+      to_restore: group.minimum - working,
       out,
     })
 
     for walked in cover {
-      due = walked.last_round + if name == "gas" { 1h } else { 4h }
+      due = next_round_due(walked)
       if due <= outlook.end and due < walked.until {
         rounds.push(NextRound { due, group: name, by: walked.by })
       }
