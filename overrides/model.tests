@@ -2,32 +2,14 @@
 // and answers each question by reading them again. It spells out the rules of the fixtures' twice
 // patrolled platform for itself.
 import random
-import ./fixtures {
-  at, end_patrol, entry, extend, fault, handover, override, pass_patrol, patrol, remove, repair,
-  review, round, twice_patrolled_platform,
+import ./fixtures { at, fault, override, twice_patrolled_platform }
+import ./overrides {
+  Assumed, Entry, Event, Fault, Label, NextRound, Outlook, Overdue, Patrol, PatrolRow, Register,
+  Report, ShortGroup, ahead, report,
 }
-
-const devices: List<Label> = ["G1", "G2", "G3", "G4", "F1", "F2"]
-const roles: List<Label> = ["operator", "supervisor", "manager"]
-const walkers: List<Label> = ["Pat", "Sam", "Kim"]
-
-// With a third person, few rounds would find their booking.
-const two_walkers: List<Label> = ["Pat", "Sam"]
-
-// The groups that patrol entries name. Here and below, a choice is repeated to make it commoner.
-const patrollable_beats: List<Label> = ["gas", "gas", "gas", "intake", "intake"]
-const beats: List<Label> = patrollable_beats + ["fire"]
-
-// The time between entries. These land on the platform's limits, and on either side of them.
-const gaps_within_a_round: List<Duration> = [0s, 0s, 0s, 0s, 1us, 30m]
-const gaps_up_to_a_round: List<Duration> = gaps_within_a_round + [30m, 1h]
-const gaps: List<Duration> = gaps_up_to_a_round + [1h, 4h, 11h]
-
-// How long an override or a patrol is asked for, and how far to look ahead.
-const lengths_up_to_a_shift: List<Duration> = [0s, 1h, 4h, 8h]
-const lengths: List<Duration> = lengths_up_to_a_shift + [100h]
-const periods_up_to_a_shift: List<Length> = [1us, 1h, 4h, 12h]
-const periods: List<Length> = periods_up_to_a_shift + [72h]
+import ./random_logs {
+  any_entry, any_patrol_entry, devices, gaps, gaps_up_to_a_round, periods, pick, roles, walkers,
+}
 
 data ModelGroup { name: Label, devices: List<Label>, minimum: Int, rounds: Rounds? = none }
 
@@ -377,32 +359,6 @@ fn Model.expect_falling_due(self, outlook: Outlook, device: Label) {
   expect rows.all(row => (row.extension is not none) == (row.why == :expired))
 }
 
-fn pick<T: Copy>(edit rng: random.Rng, choices: [T]) -> T { choices[rng.below(choices.size)] }
-
-fn any_entry(edit rng: random.Rng, elapsed: Duration) -> Entry {
-  device = pick(edit rng, devices)
-  role = pick(edit rng, roles)
-  walker = pick(edit rng, two_walkers)
-  beat = pick(edit rng, beats)
-  until = elapsed + pick(edit rng, lengths)
-  match rng.below(26) {
-    0..=4 => {
-      request = Request { device, until: at(until), role, reason: "service {rng.below(9)}" }
-      entry(elapsed, :override(request), by: walker)
-    }
-    5 | 6 => extend(elapsed, device, until, role)
-    7 => review(elapsed, device, role)
-    8..=10 => remove(elapsed, device)
-    11 => entry(elapsed, :fault(FaultReport { device, reason: "drift {rng.below(9)}" }))
-    12..=14 => repair(elapsed, device)
-    15..=18 => patrol(elapsed, until, walker, beat)
-    19 | 20 => round(elapsed, walker, beat)
-    21 | 22 => end_patrol(elapsed, walker, beat)
-    23 | 24 => pass_patrol(elapsed, pick(edit rng, two_walkers), walker, beat)
-    else => handover(elapsed, devices.filter(_ => rng.below(2) == 0))
-  }
-}
-
 test "the register and its report agree with a model that rereads the log" (
   seed: u32,
   has_two_areas: Bool,
@@ -433,17 +389,6 @@ test "the register and its report agree with a model that rereads the log" (
     outlook = ahead(state, at(elapsed), pick(edit rng, periods))
     model.expect_short_groups(outlook)
     model.expect_falling_due(outlook, pick(edit rng, devices))
-  }
-}
-
-fn any_patrol_entry(edit rng: random.Rng, elapsed: Duration) -> Entry {
-  walker = pick(edit rng, walkers)
-  beat = pick(edit rng, patrollable_beats)
-  match rng.below(10) {
-    0..=2 => patrol(elapsed, elapsed + pick(edit rng, lengths_up_to_a_shift), walker, beat)
-    3 | 4 => round(elapsed, walker, beat)
-    5 => end_patrol(elapsed, walker, beat)
-    else => pass_patrol(elapsed, pick(edit rng, walkers), walker, beat)
   }
 }
 
@@ -481,80 +426,5 @@ test "patrols change hands as the model says, and a pass changes nothing but who
     elapsed += pick(edit rng, gaps_up_to_a_round)
     model.expect_patrol_rows(report(state, at(elapsed)))
     model.expect_short_groups(ahead(state, at(elapsed), 12h))
-  }
-}
-
-// Returns the register after a random log whose last entries are close together, so that its
-// patrols are often in time.
-fn any_register(edit rng: random.Rng) -> (Register, Duration) {
-  var state = Register.new(twice_patrolled_platform(pick<Label>(edit rng, ["deck", "quarters"])))
-  var elapsed = 0s
-  for left in reverse 0..30 {
-    _ = state.record(any_entry(edit rng, elapsed))
-    elapsed += pick(edit rng, if left < 15 { gaps_within_a_round } else { gaps })
-  }
-
-  (state, elapsed)
-}
-
-// Expects the report to show just what the outlook gave for that time or an earlier one.
-fn expect_as_foreseen(shown: Report, outlook: Outlook) {
-  for group in shown.groups {
-    expect (group.protection == :unprotected) == outlook.short_groups.any(
-      row => row.name == group.name and row.unprotected_from is some(from) and from <= shown.at
-    )
-  }
-
-  due = outlook.falling_due.filter(row => row.from <= shown.at)
-  expect due.size == shown.overrides.sum(row => row.overdue.size)
-  for row in shown.overrides {
-    expect row.overdue.all(why => due.any(each => each.device == row.device and each.why == why))
-  }
-}
-
-test "if the rounds are kept, the register comes to just what the look ahead said" (seed: u32) {
-  set_time_limit(120s)
-  var rng = random.new(seed)
-  (start, elapsed) = any_register(edit rng)
-  outlook = ahead(start, at(elapsed), pick(edit rng, periods_up_to_a_shift))
-  keeping = report(start, outlook.now).patrols
-    .filter(row => not row.is_round_late and not row.patrol.is_in_doubt)
-    .map(row => row.patrol)
-
-  // It looks every half hour, and on both sides of each time that was given.
-  given = outlook.falling_due.map(row => row.from)
-    + outlook.short_groups.filter_map(row => row.unprotected_from)
-  times = List.filled_by(25, n => outlook.now + 30m * n)
-    + given.flat_map(from => [from - 1us, from])
-    + [outlook.end]
-
-  var state = copy start
-  for time in times.filter(each => outlook.now <= each <= outlook.end).sorted() {
-    for walked in keeping.filter(each => time < each.until) {
-      expect state.record(round(time - at(0s), walked.by, walked.group)) is none
-    }
-
-    expect_as_foreseen(report(state, time), outlook)
-  }
-}
-
-test "an extension by the role named is granted just as the look ahead said" (seed: u32) {
-  set_time_limit(120s)
-  var rng = random.new(seed)
-  (state, elapsed) = any_register(edit rng)
-  now = at(elapsed)
-  for row in ahead(state, now, pick(edit rng, [12h, 100h])).falling_due {
-    answer = row.extension else continue
-    expiry = state.overrides[row.device].until
-    for edge in [now, expiry, now + 900h] + state.patrols.map(walked => walked.until) {
-      for until in [edge, edge + 1us] {
-        verdict = state.check(extend(elapsed, row.device, until - at(0s), row.needs))
-        is_allowed = answer is :permitted(latest) and until <= (latest else until)
-        expect (verdict is none) == (until > now and until > expiry and is_allowed)
-        if answer is :refused(reason) and until == max(now, expiry) + 1us {
-          expect verdict == reason
-        }
-      }
-    }
   }
 }
