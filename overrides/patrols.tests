@@ -73,8 +73,14 @@ test "a doubt lasts until that patrol's own next round or booking" {
   expect after_trying(doubted + [each(round(2m), patrol(2m, 8h))]).check(asking) is none
 }
 
-test "of other people's entries, only a refused end of a patrol on that group casts doubt" {
-  stray = each(round(1m, "Sam"), patrol(1m, 1m, "Sam"), end_patrol(1m, "Sam", "intake"))
+test "of other people's entries, only a refused end or pass of a patrol on that group casts doubt" {
+  stray = each(
+    round(1m, "Sam"),
+    patrol(1m, 1m, "Sam"),
+    end_patrol(1m, "Sam", "intake"),
+    pass_patrol(1m, by: "Sam", group_name: "intake"),
+  )
+
   register = after_trying([fault(0h, "G1"), patrol(0h, 8h), stray])
   expect register.refused.size == 1 and register.check(override(2m, "G2", 8h)) is none
 }
