@@ -98,15 +98,33 @@ An entry that the rules refuse is listed on the register, and changes nothing ex
 An override is overdue for review if it has expired, has outgrown the authority that signed for it, or was left out of the last handover. A refused override never comes up for review.
 
 ## Limits
-- **Each entry's role is believed.** There's no list of people, so nothing checks that a signer holds the role that they state, and "Pat" and "pat" are two people.
-- **Authority limits an override's age at signing, and not its expiry.** An operator can be granted a year, and the override becomes overdue at the operator's `up_to`. One that the top role signs for ten years doesn't come up for review, so long as handovers acknowledge it.
-- **No other sign that a person has left their area casts doubt on their patrols,** apart from a `patrol` that's refused with "they're patrolling AREA". If Pat logs a `round` of the galley with no booking there, or books a galley group that doesn't accept patrols, that's refused for another reason. Pat's patrol of the deck is then cover until its round is late, and `ahead` counts on it until its booking ends.
-- **`show` doesn't warn of cover that's cut short.** If a patrol is booked again to end before an override that relies on it, nothing is marked until the group is unprotected. `ahead` does warn.
-- **A pass is taken on `by`'s word.** Nothing shows that `to` agreed, or is spelled right, so a patrol that's passed to the wrong name is cover until its round is late.
-- **A `remove` clears the device's override, whoever's it is.** The log can't say whose was meant. If Ben logs one for his refused request while Ann's override is still on, hers leaves the register and the device counts as working.
-- **A handover's list takes nothing out.** A device that's in `acknowledged`, but has no override on the register, still counts as working unless it's faulty. Log an `override` for it.
-- **Other slips in a device's name still make a second device,** such as O for 0, or SD-112 for SD-1-12. So does SD-1-12 with a soft hyphen (U+00AD) for its last dash, since a soft hyphen is ignored even between digits. That device counts as working while the real one is out.
-- **The log is taken as whole.** The command refuses one with no entries, but a log that was cut at the end of a line still can't be noticed. So `check` may permit what the whole log would refuse.
+**Authority**
+- Each entry's role is believed. There's no list of people, so nothing checks that a signer holds the role that they state.
+- **A middle role whose `up_to` is left out, or is null, can sign for any age.** The rules are still accepted, and its overrides are never sent to a more senior role.
+- Authority limits an override's age at signing, and not its expiry. An operator can be granted a year, and the override becomes overdue at the operator's `up_to`. One that the top role signs for ten years doesn't come up for review, so long as handovers acknowledge it.
+
+**Devices that count as working when they may not be**
+- A `remove` clears the device's override, whoever's it is. If Ben logs one for his refused request while Ann's override is still on, hers leaves the register.
+- A handover's list takes nothing out. If a device is in `acknowledged` but has no override on the register, log an `override` for it.
+- Slips in a device's name that the rules file isn't checked for make a second device, which counts as working while the real one is out. Examples are O for 0, SD-112 for SD-1-12, and SD-1-12 with a soft hyphen (U+00AD) for its last dash, since a soft hyphen is ignored even between digits.
+- A log that was cut at the end of a line can't be noticed, so `check` may permit what the whole log would refuse.
+
+**Patrols that count as cover when they may not be**
+- No other sign that a patrol has stopped puts it in doubt. Pat may log a `round` of the galley with no booking there, book a galley group that doesn't accept patrols, or try to stop by booking again with an `until` that isn't in the future. Each is refused, but Pat's patrol of the deck is cover until its round is late, and `ahead` counts on it until its booking ends.
+- A pass is taken on `by`'s word. A patrol that's passed to the wrong name, or to someone who never agreed, is cover until its round is late.
+- People's names aren't checked for looking alike. "Pat", "pat" and "Pat" with an unseen character after it are three people, so one person can be cover in two areas.
+
+**What the answers leave unsaid**
+- `check` doesn't say when its yes relies on a patrol, even if a round is due that second. The register does say "under patrol".
+- `show` doesn't warn when a patrol is booked again to end before an override that relies on it. `ahead` does.
+- A group's past hours without cover leave no trace, once a late patrol logs its next round.
+- A fault never comes up for review, and its time adds nothing to an override's age. So swapping an override for a fault, for longer than `reapply_window`, starts the age again.
+- Stricter rules can take an override off OVERDUE FOR REVIEW. It moves to REFUSED AND NOT REMOVED, which doesn't show that it has expired.
+- "Missed at handover" can be cleared without the next shift being told. Whoever left the override out can review it, remove and reapply it, or hand over to themselves. With no handover logged, nothing is ever missed.
+
+**What stops every answer**
+- An entry that's out of order, such as a fault that's logged a minute late, leaves no answer until the log is edited.
+- So does taking a device that the log names out of the rules. If its name is put back, it counts as a working device.
 
 ## The library
 `import overrides`. It uses no files and no clock. [example/library.stet](example/library.stet) is a short program to start from, and [overrides/overrides.stet](overrides/overrides.stet) lists all that's public. Its `report`, `Register.check` and `ahead` give the same answers as the command. `read_log` replays a log as `replay` does, and also gives the time of its last entry, which shows whether any was left out. Both replay a log with no entries, for which that time is none. It returns each reason as it was typed, so clean one before you print it.
