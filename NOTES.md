@@ -15,25 +15,23 @@
 
 ## Other rules
 ### Overrides and faults
-- The spec's "any group" means any group that the device belongs to. A fault in the galley doesn't stop work on the wellheads.
-- The gap before a quick reapplication counts toward the override's age. `reapply_window` has no default.
+- `reapply_window` has no default.
 - When cover is judged, devices that are out are taken to stay out, whatever their expiry.
 - An extension replaces the signature, even with a more junior one, since the senior agreed only to the old expiry. A review keeps the more senior of the two, and the reviewer's if they're equal. A senior's signature counts from the start.
 - An expired override can be extended. A review doesn't cure its expiry.
-- A handover is never refused, and ends no patrol. An override that it leaves out stays marked until it's reviewed, extended, removed or acknowledged at a later handover.
-- A refused override's age starts as a granted one's would have, and is kept through further refusals, a grant, and a removal with a quick reapplication. It can't be extended or reviewed, and a handover neither marks nor clears it.
+- An override that a handover leaves out stays marked until it's reviewed, extended, removed or acknowledged at a later handover.
+- A refused override keeps its age through further refusals and a grant. A handover neither marks nor clears it.
 - A device that's both faulty and overridden is out once, and until both are cleared. Overriding a faulty device is refused like any other if its group is short.
 - A fault that's reported again keeps its first time, and takes the new reason.
 
 ### Patrols
-- The spec's "valid substitute cover" is one patrol of that group which has kept to its rounds, isn't in doubt, and is booked until the override expires. A second patrol adds no more cover.
-- Booking a patrol counts as its first round, and replaces that person's booking for the group. A late patrol is cover again from its next round.
+- A booking replaces that person's old one for the group. A second person's patrol adds no more cover.
 - Only the person who has a patrol now, spelled as in the booking or the latest pass, can log its round, end it or pass it on. Those entries are refused from anyone else, including someone who has passed it on or whose booking has ended or run out.
-- A person may patrol several groups in one area, and is free to book another area once they have no patrol left in this one. An entry that's accepted touches only its own person's patrol of its own group.
+- A person may patrol several groups in one area. An entry that's accepted touches only its own person's patrol of its own group.
 - "They're patrolling AREA" is the last reason that's given for refusing a patrol.
 
 ### Times and names
-- An override has expired at its `until`, and has escalated on reaching its signer's `up_to`. A gap of exactly `reapply_window` is quick, and a round that's exactly `round_every` old is still in time.
+- An override has expired at its `until`, and has escalated on reaching its signer's `up_to`. A gap of exactly `reapply_window` is within it.
 - Entries with the same time are taken in the log's order.
 - With `--at`, later entries are checked but not counted. The line that says so is written once the log has been read, so it also comes before a complaint about `check`'s device or role.
 - Names, including those of areas, are matched exactly, even in their case. When devices' names are compared for looking alike, a digit may be of any script, and a space, a dash or an underscore may be in any encoding.

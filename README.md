@@ -1,21 +1,80 @@
 # Safety Override Register
-Replays a platform's temporary sensor overrides, faults, extensions, patrols and shift handovers into a handover register. The register shows what's out, what's overdue for review, and whether one more override is permissible. It can also look ahead into the coming shift. The library is in overrides/, and the command that drives it is in src/.
+On an offshore platform, operators override detectors for a while so that technicians can service them. This program tells the control room where that leaves the platform. It reads the control room's rules and a log of overrides, faults, patrols and shift handovers. It then prints a register for the handover, which shows what's out, what's overdue for review, and whether one more override is permissible. It changes no file.
 
-## The command
-Build it with `stet build`, which writes tmp/main. Then:
+The library is in overrides/, and the command that drives it is in src/. Read [Limits](#limits) before you rely on an answer.
 
+## Printing the register
+From the top of the project, build the command and run it on the example:
+
+    stet build
     tmp/main show example/rules.json example/log.jsonl --at 2027-01-06T06:00:00Z
+
+It prints:
+
+    SAFETY OVERRIDE REGISTER at 2027-01-06 06:00Z
+    Ann took over from Ben at 2027-01-06 06:00Z.
+
+    UNPROTECTED GROUPS
+      Group          Area          Working  Minimum  State
+      turbine-flame  Turbine hall  1 of 3   2        UNPROTECTED
+
+    OVERDUE FOR REVIEW
+      Device  Age     Needs       Why
+      FD-301  21h00m  supervisor  expired and not removed, outgrew its signature, missed at handover
+
+    OVERRIDES
+      Device  Age     Expires                      Signed by            Reason
+      GD-101  22h00m  2027-01-06 18:00Z            Sigrid (supervisor)  new head drifts
+      FD-301  21h00m  2027-01-05 13:00Z (EXPIRED)  Ann (operator)       clean optics
+      GD-102  1h20m   2027-01-06 09:00Z            Ben (operator)       calibration
+
+    REFUSED AND NOT REMOVED: none
+
+    FAULTS
+      Device  Since              Reason
+      FD-302  2027-01-06 02:00Z  no signal
+
+    PATROLS
+      Group         By   Until              Last round
+      wellhead-gas  Pat  2027-01-06 10:00Z  2027-01-06 05:45Z
+
+    ALL GROUPS
+      Group          Area             Working  Minimum  State
+      wellhead-gas   Wellhead deck    2 of 4   3        covered by patrol
+      hvac-intake    Living quarters  2 of 2   1        protected
+      turbine-flame  Turbine hall     1 of 3   2        UNPROTECTED
+      galley-smoke   Living quarters  2 of 2   1        protected
+
+    ONE MORE OVERRIDE
+      Yes, by operator, under patrol and to 2027-01-06 10:00Z at the latest
+        GD-103, GD-104
+      Yes, by operator
+        GD-201, SD-401, SD-402
+      No: turbine-flame would have 1 working, needs 2, and has no valid cover
+        FD-302
+      No: turbine-flame would have 0 working, needs 2, and has no valid cover
+        FD-303
+
+    REFUSED ENTRIES
+      At                 By   Entry            Why
+      2027-01-05 21:00Z  Ben  override GD-101  at its age it needs supervisor
+      2027-01-06 04:40Z  Ben  override GD-102  wellhead-gas would have 2 working, needs 3, and has no valid cover
+
+## Asking for one more override
+`check` says whether an override would be granted, and if not, why. It logs nothing.
+
     tmp/main check example/rules.json example/log.jsonl GD-103 --for 4h --role operator --at 2027-01-06T06:00:00Z
-    tmp/main ahead example/rules.json example/log.jsonl --for 12h --at 2027-01-06T06:00:00Z
 
-`show` prints [this register](example/register.txt). `check` says whether one more override would be granted, and why not. `ahead` is described below. All three answer for now unless there's an `--at`, and read the log from standard input if it's `-`. None changes a file.
+It prints:
 
-When `--at` leaves entries out, each command writes one line to standard error: "later entries aren't counted, the last at TIME". Its answer and its exit code are still those for `--at`, so they take no account of a fault that a fast clock logged just after it. Without `--at`, an entry in the future is bad input.
-
-The exit code is 0 for a register or a permitted override, 1 for a refused one, 2 for bad input, and 3 if the output was lost. `ahead` exits with 1 if any group is unprotected at any time in its period, and else with 0. It prints everything either way.
+    Permitted: GD-103 can be overridden until 2027-01-06 10:00Z.
 
 ## Looking ahead
-`ahead` covers the period from now, or `--at`, for the length of `--for`, including both ends. The command above prints:
+`ahead` says what the coming shift will have to deal with. Its period runs from now, or `--at`, for the length of `--for`, and includes both ends.
+
+    tmp/main ahead example/rules.json example/log.jsonl --for 12h --at 2027-01-06T06:00:00Z
+
+It prints:
 
     LOOK AHEAD from 2027-01-06 06:00Z to 2027-01-06 18:00Z
     Assumes that nothing is removed or repaired, and that rounds are kept.
@@ -45,8 +104,15 @@ Rows are in time order, and a time that's now or past prints as "now".
 - **NEXT ROUNDS** has the next round of each patrol that's cover for a group that's "covered by patrol", if that's due in the period and before its booking ends.
 - **FALLING DUE** has each way that a granted override is overdue now, or becomes so in the period. Needs is the most junior role whose signature would last to the period's end. Extension says whether that role could extend it now, and how far if that relies on patrols, or why even the shortest extension would be refused.
 
+## Times and exit codes
+Each command answers for now unless there's an `--at`, and reads the log from standard input if it's given as `-`.
+
+When `--at` leaves entries out, each command writes one line to standard error: "later entries aren't counted, the last at TIME". Its answer and its exit code are still those for `--at`, so they take no account of a fault that a fast clock logged just after it. Without `--at`, an entry in the future is bad input.
+
+The exit code is 0 for a register or a permitted override, 1 for a refused one, 2 for bad input, and 3 if the output was lost. `ahead` exits with 1 if any group is unprotected at any time in its period, and else with 0. It prints everything either way.
+
 ## The rules file
-See [example/rules.json](example/rules.json). Lengths of time are written as `30m`, `12h` or `7d`.
+The rules are a JSON file, such as [example/rules.json](example/rules.json). Lengths of time are written as `30m`, `12h` or `7d`.
 
 | Field | Meaning |
 |-|-|
@@ -58,9 +124,7 @@ See [example/rules.json](example/rules.json). Lengths of time are written as `30
 The rules are refused if two devices' names look alike. That's when they differ only in case, in characters that can't be seen, in how a letter is encoded, or in their dashes, spaces and underscores. A run of those counts as one dash between two digits, and as nothing elsewhere. So GD104, GD 104 and GD_104 each clash with GD-104, while SD-1-12 and SD-11-2 don't clash.
 
 ## The log
-One JSON object on each line, in time order, as in [example/log.jsonl](example/log.jsonl). Each has `at` (an RFC 3339 time), `by` (a person) and `event`. Blank lines aren't entries, and nor is a first line with only a byte-order mark.
-
-The command takes a log with no entries as bad input, since that's what a failed export leaves. An entry that's after `--at` is enough. **So begin a new log with a handover,** and log whatever is still out.
+The log has one JSON object on each line, in time order, as in [example/log.jsonl](example/log.jsonl). Each has `at` (an RFC 3339 time), `by` (a person) and `event`. Blank lines aren't entries, and nor is a first line with only a byte-order mark.
 
 | `event` | Other fields | Meaning |
 |-|-|-|
@@ -70,18 +134,38 @@ The command takes a log with no entries as bad input, since that's what a failed
 | `remove` | `device` | The override is off. |
 | `fault` | `device`, `reason` | The device has failed. |
 | `repair` | `device` | The fault is mended. |
-| `patrol` | `group`, `until` | `by` starts to patrol the group. It's refused while they have a booking in another area, even one that's late or in doubt. |
+| `patrol` | `group`, `until` | `by` starts to patrol the group. |
 | `round`, `end_patrol` | `group` | `by` has walked a round, or has stopped. |
-| `pass_patrol` | `group`, `to` | `by` passes their patrol of the group to `to`, as below. |
-| `handover` | `to`, `acknowledged` | `by` hands over, and lists the overridden devices that `to` was told of. It passes no patrol on. |
+| `pass_patrol` | `group`, `to` | `by` passes their patrol of the group to `to`. |
+| `handover` | `to`, `acknowledged` | `by` hands over, and lists the overridden devices that `to` was told of. It neither ends a patrol nor passes one on. |
 
 A `reason` has to be there, and may be any text. The sheet prints each character of it that's unsafe to print, such as a tab or a line break, as one space, and a blank reason as "(none given)".
 
-An entry that the rules refuse is listed on the register, and changes nothing except as below. A line that can't be read, is out of order, or names an unknown device, group or role stops the replay, since no answer could then be trusted.
+A line that can't be read, is out of order, or names an unknown device, group or role is bad input, since no answer could then be trusted. So is a log with no entries, since that's what a failed export leaves, though an entry that's after `--at` is enough. **So begin a new log with a handover,** and log whatever is still out.
 
-**A refused override is assumed to be on,** since the log can't say whether it was applied. Its device counts as out, and is shown under REFUSED AND NOT REMOVED, until a `remove` is logged for it or an override of it is granted. **Log a `remove` only when the device has no override on it at all, anyone's.** So if you never applied a refused override, make sure of that before you clear it. A refusal with "it's already overridden" needs no `remove`.
+## How entries are judged
+Every run replays the whole log, so **the past is judged by today's rules.** Raising a minimum, or adding an earlier fault, can turn an override that was granted into a refused one. Its device stays out.
 
-**An `extend` or a `review` that's refused with "it isn't overridden" takes its device out too,** since its override may never have been logged, or been logged as removed by mistake. From then on it counts as a refused override by that person, with a blank reason. If the device is already under REFUSED AND NOT REMOVED, its row is unchanged.
+### When an override is granted
+An `override` is granted when all of these hold:
+1. The device has no granted override already.
+2. Its `until` is in the future.
+3. Each group that the device is in can spare it. Without the device, the group has either its `minimum` working, or its patrol's `minimum` working and one patrol that's cover and is booked until the override expires.
+4. Its `role` may sign for an override of that age.
+
+A device isn't working while it has a fault or an override, whether that was granted or refused, and even if it has expired. An override's age counts from when it was first asked for. One that's reapplied within `reapply_window` of its removal keeps its age, and the gap counts too.
+
+An `extend` needs a granted override, an `until` that's later than its expiry, and 2 to 4. A `review` needs a granted override, and 4.
+
+A granted override is overdue for review if it has expired, has outgrown the authority that signed for it, or was left out of the last handover. A refused override never comes up for review.
+
+### When a patrol is cover
+A patrol is cover for its group when all of these hold:
+1. It's still booked. It hasn't been ended, and its `until` hasn't come.
+2. Its last round is no older than the group's `round_every`. A booking counts as a round.
+3. It isn't in doubt, which it can be after a refused entry, as below.
+
+A `patrol` is accepted if the group accepts patrols, its `until` is in the future, and `by` has no booking in another area, even one that's late or in doubt.
 
 **Passing a patrol on isn't a round.** The patrol becomes `to`'s own, to walk, end, book again or pass on, and `by` keeps only their patrols of other groups. It keeps its end, its last round and its place under PATROLS, so one that's late or in doubt stays so until `to` logs a round or books it again. A `pass_patrol` is refused for the first of these that applies. A booking that's late or in doubt counts, and one that has run out doesn't.
 
@@ -91,11 +175,19 @@ An entry that the rules refuse is listed on the register, and changes nothing ex
 | `to` has one, as when `to` is `by` | NAME already patrols that group |
 | `to` has a booking in another area | NAME is patrolling AREA |
 
-**A refused `end_patrol` or `pass_patrol` puts each patrol of that group in doubt,** since any of them may have stopped. Each is marked under PATROLS, and isn't cover until its own next round or booking. **A `patrol` that's refused with "they're patrolling AREA" does the same to all of that person's patrols,** since they may have walked off.
+### What a refused entry changes
+An entry that the rules refuse is listed under REFUSED ENTRIES. It changes nothing else, except in these cases, where the program stops counting on protection that may be gone.
 
-**The past is judged by today's rules.** Every run replays the whole log. So raising a minimum, or adding an earlier fault, can turn an override that was granted into a refused one. Its device stays out.
+| The refused entry | What it changes |
+|-|-|
+| An `override` of a device with no granted one | The override is assumed to be on, since the log can't say whether it was applied. |
+| An `extend` or a `review` of a device with no override, granted or refused | An override by that person, with a blank reason, is assumed to be on. It may never have been logged, or been logged as removed by mistake. |
+| An `end_patrol` or a `pass_patrol` | Each patrol of that group is put in doubt, since any of them may have stopped. |
+| A `patrol`, with "they're patrolling AREA" | Each of that person's patrols is put in doubt, since they may have walked off. |
 
-An override is overdue for review if it has expired, has outgrown the authority that signed for it, or was left out of the last handover. A refused override never comes up for review.
+A patrol that's in doubt is marked under PATROLS, and isn't cover until its own next round or booking.
+
+An override that's assumed to be on counts as a refused one. It's shown under REFUSED AND NOT REMOVED, and its device is out until a `remove` is logged for it or an override of it is granted. **Log a `remove` only when the device has no override on it at all, anyone's.** So if you never applied a refused override, make sure of that before you clear it. A refusal with "it's already overridden" needs no `remove`.
 
 ## Limits
 **Authority**
@@ -127,52 +219,30 @@ An override is overdue for review if it has expired, has outgrown the authority 
 - So does taking a device that the log names out of the rules. If its name is put back, it counts as a working device.
 
 ## The library
-`import overrides`. It uses no files and no clock. [example/library.stet](example/library.stet) is a short program to start from, and [overrides/overrides.stet](overrides/overrides.stet) lists all that's public. Its `report`, `Register.check` and `ahead` give the same answers as the command. `read_log` replays a log as `replay` does, and also gives the time of its last entry, which shows whether any was left out. Both replay a log with no entries, for which that time is none. It returns each reason as it was typed, so clean one before you print it.
+A Stet program uses the library by writing `import overrides`. The library uses no files and no clock. [example/library.stet](example/library.stet) is a short program to start from, and [overrides/overrides.stet](overrides/overrides.stet) lists all that's public. Its `report`, `Register.check` and `ahead` give the same answers as the command. `read_log` replays a log as `replay` does, and also gives the time of its last entry, which shows whether any was left out. Both replay a log with no entries, for which that time is none. The library returns each reason as it was typed, so clean one before you print it.
 
 ## What's proved
-The proofs hold for any site and any entries. They're about what the log says, judged by the rules that are given now. So a role is the one that an entry states, and a person is a name as it's spelled (see Limits).
+`stet prove` checks these for any rules and any entries. They're about what the log says, so a role is the one that an entry states, and a person is a name as it's spelled.
 
-**For one entry** ([register.stet](overrides/register.stet), [predictions.stet](overrides/predictions.stet)):
-- An override or an extension is granted only if each group of its device then has its minimum, or a patrol that has kept to its rounds, isn't in doubt and is booked until the expiry. No override that's granted turns a protected group into an unprotected one.
-- An override is granted, extended or signed for only by a role that may sign at its age. A review keeps the more senior signature, under the name of whoever gave it.
-- An entry of any kind that meets the rules is accepted and takes effect. A fault or a handover is never refused. `Register.check` gives the answer that `Register.record` would.
-- A refused entry is listed. A refused override takes its device out, and so does an extension or a review of a device that has none. A refused `end_patrol` or `pass_patrol` puts that group's patrols in doubt, and a booking that's refused for a second area does the same to that person's. No refusal changes anything else.
-- Apart from being put in doubt, a booked patrol is changed, passed on or ended only by its own person's entries for its own group.
-- A pass is accepted exactly when `by` has a patrol of the group, and `to` has none of it and none in another area. It changes who has that patrol, and nothing else about the booked patrols or their order. So the pass itself never changes whether or until when a group is covered, or when a round is due. Keeping the cover then takes `to`'s rounds, and no longer `by`'s.
-- Nobody has patrols booked in two areas at once.
-- A handover marks exactly the granted overrides that it leaves out. A mark stays until that override is reviewed, extended or removed, or until the next handover.
+- **Granting.** An override or an extension is granted exactly when the conditions above hold. No override that's granted turns a protected group into an unprotected one, and nobody signs for one that's older than their role allows. A fault, a refused override or a patrol that lapses can still leave a group unprotected.
+- **Other entries.** Each is accepted exactly when it meets the rules, and then takes effect. A fault or a handover is never refused. A refused entry changes just what the table above says.
+- **Nothing is forgotten.** A device counts as working exactly when every fault of it in the log has a `repair` after it, and every `override`, `extend` and `review` has a `remove` after it. An override stays on the register with the same age until it's removed, and reapplying it within the window keeps that age.
+- **Patrols.** One that's put in doubt isn't cover until whoever has it logs a round or books it again. A pass changes who walks, and never whether or until when a group is covered, or when a round is due. Nobody has patrols booked in two areas at once.
+- **Replaying.** Each entry up to the time that's asked for is recorded once and in order, and no later one is. The replay fails exactly when some line can't be read, is out of order or has an unknown name.
+- **The register.** The library's report lists each override and each fault that's outstanding, once. It marks a granted override as overdue, a patrol as late and a group as unprotected exactly when it is. One more override is granted exactly when the report's answer for that device allows it.
+- **The look ahead.** If things go as it assumes, a group is unprotected, or an override is overdue, exactly from the time that it gives, and never in its period if it gives none. An extension by the role that it names is granted exactly when it's to a later, future time that the look ahead allows.
+- **The command.** It gives no answer from a log with no entries. When it loads a log, it warns exactly if entries were left out. Given the register and the time, `check` and `ahead` choose between the exit codes 0 and 1 as described above. No input makes it crash, short of using up its memory.
 
-**For a whole log** ([log_file.stet](overrides/log_file.stet), [history.stet](overrides/history.stet)):
-- `replay` and `read_log` record each entry up to and including the time that's asked for, once and in order, and none after it. They fail exactly when some line, before or after that time, can't be read, is out of order or has an unknown name. `read_log` gives the time of the log's last entry, which is after the time that's asked for exactly when an entry was left out.
-- Granted overrides alone never take a group below its minimum, unless the log has a `patrol` entry for it. Even then they leave as many devices as a patrol needs. A group can still be left unprotected by a fault, a refused override or a patrol that lapses, and the report then shows that.
-- Every granted override on the register was asked for in the log with the expiry that it has, when its groups could spare it, by a role that could sign. Every patrol's booking and last round were logged by whoever had it at the time, and a pass never counts as either.
-- An override, granted or refused, stays on the register with the same age until its removal is recorded. Reapplying it within the window keeps that age, whatever is logged in between.
-- A patrol that's put in doubt isn't cover until whoever has it logs a round or books it again, even if it's passed on.
-- A device counts as working exactly when it isn't faulty, and every `override`, `extend` and `review` of it in the log has a `remove` after it. If one has none, the device is on the register, as granted or as refused.
-- A device is faulty exactly when the log has a fault for it, and no repair after that.
-
-**For the report** ([report.stet](overrides/report.stet), [predictions.stet](overrides/predictions.stet)):
-- It lists each granted or refused override once until it's removed, and each fault once until it's repaired. It lists every group, and the patrols that are still booked.
-- It marks a granted override as expired, escalated or missed at handover, a patrol as late, and a group as unprotected, exactly when it is. A refused override gets no such mark.
-- It counts each group's working devices correctly, and names the most junior role that could sign for each granted override.
-- It has an answer for every device that has no granted override. A request is granted exactly when that answer is yes, the role is the one named or one listed after it, and the expiry is in the future and no later than the answer allows.
-
-**For the look ahead** ([outlook.stet](overrides/outlook.stet), [predictions.stet](overrides/predictions.stet)):
-- Suppose that nothing changes, except that each patrol that's cover now keeps to its rounds. Then throughout the period, the report has a group unprotected, or an override overdue, exactly from the time that the look ahead gave, and never if it gave none. That logging those rounds keeps things as supposed is only tested.
-- An extension logged now by the role named is granted exactly when it's to a future time, later than the present expiry, that the look ahead allows. That role is the most junior that could sign at the period's end.
-- It lists the groups that are short and no others, each with the devices that are out, how many must come back, and whether a patrol is enough. It lists the next rounds that are described above, and no others.
-
-**In the command** ([main.stet](src/main.stet)): it prints no answer from a log with no entries. The register that it loads is the replay's, cut at `--at`. A load that succeeds warns exactly when the log goes on past the time that's answered for. The warning's words are only tested. Given a register and a time, `check` chooses the exit code 0 exactly when the request would be granted, and `ahead` chooses 1 exactly when a group is unprotected in the period. No input makes it crash, short of using up its memory.
+`stet prove --list-claims` gives the exact statements, and some smaller ones.
 
 ## What's only tested
-- Reading the rules file, when a byte-order mark counts as blank, and turning one line of the log into an entry. The proofs start from the site and the entries that those give.
-- That rules are refused if two devices' names look alike, and that good rules are accepted.
-- The printed sheets, including how a reason is cleaned, and all other wording. The proofs stop at the `Report` and the `Outlook`. Tests read the sheet back, and on random logs they check that `check` does what the sheet said it would.
-- The area and the total of devices that are shown for a group, the reason that a refusal gives, the order of the report's and the look ahead's rows, and that the look ahead repeats no row.
+`stet test --scripts` runs the tests. Among them, the register, its report and the look ahead are compared with an independent model on random logs. Only tests cover these:
+
+- Reading the rules file, including the check for names that look alike, and turning a line of the log into an entry or skipping it as blank. The proofs start from the rules and the entries that those give.
+- The printed sheets and all other wording, including how a reason is cleaned. The proofs stop at the library's `Report` and `Outlook`.
+- The reason that a refusal gives, the order of rows, a group's area and total of devices, and that the look ahead repeats no row.
+- That logging the rounds makes things go as the look ahead assumes.
 - The rest of the command: its arguments, reading its files, the time that it uses without `--at`, handing the register and the time to `show`, `check` and `ahead`, and passing the answer on to the output and the exit code.
 - Size: 336,000 entries on 5,000 devices, in groups of ten, take about a second and 40 MB. Very large groups take longer, and so do refused entries, since each is kept and printed.
 
-The register, its report and the look ahead are also compared with an independent model on random logs.
-
-## What's checked at run time
-That each name is one printable line, isn't blank and has no space at either end, and that `--for` is more than zero. The command reports each as bad input.
+Two things are checked on every run, and reported as bad input. Each name has to be one printable line that isn't blank and has no space at either end, and `--for` has to be more than zero.
