@@ -218,10 +218,16 @@ pub spec fn changes_own_patrol(before: Register, after: Register, entry: Entry) 
 
 // Once an override is granted or extended, each group of its device is protected until it expires.
 pub spec fn protects_until_expiry(after: Register, entry: Entry) -> Bool {
-  :override(Request { device, until, .. }) | :extend(Extension { device, until, .. }) =
-    entry.event else return true
-  every group in after.site.groups {
-    if group.devices.has(device) { is_protected(after, group, none, entry.at, until) }
+  match entry.event {
+    :override(request) => has_protected_groups(after, request.device, entry.at, request.until)
+    :extend(extension) => has_protected_groups(after, extension.device, entry.at, extension.until)
+    else => true
+  }
+}
+
+spec fn has_protected_groups(state: Register, device: Label, now: Moment, until: Moment) -> Bool {
+  every group in state.site.groups {
+    if group.devices.has(device) { is_protected(state, group, none, now, until) }
   }
 }
 

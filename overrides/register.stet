@@ -384,6 +384,7 @@ fn Register.apply(edit self, entry: Entry) {
 
   proved require if entry.event is :pass_patrol(_) { may_pass(self, entry) }
 
+  // The parts are too much for the prover to take at once.
   claim effects.takes_effect(old self, self, entry) by {
     prove effects.changes_own_override(old self, self, entry)
     prove effects.keeps_senior_signature(old self, self, entry)
